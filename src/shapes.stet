@@ -1,0 +1,67 @@
+// The animator's table of which mouth shape goes with each sound. Its lines look like these:
+//
+//     X (rest): sil sp
+//     MBP (closed): M B P
+//     AI: AA AE AY
+import ./source { Line, Mistake }
+
+pub type Lips = open | closed | resting
+pub data Mouth { shape: Text, lips: Lips }
+pub type Table { mouths: Map<Text, Mouth>, pub readonly rest: Mouth }
+
+// What silence shows if the table marks no shape as the resting one.
+const default_rest = "rest"
+
+pub fn Table.mouth_for(self, sound: Str) -> read Mouth? { @mouths.get(sound) }
+
+pub fn Table.has_closed_shape(self) -> Bool { @mouths.any((_, mouth) => mouth.lips == :closed) }
+
+pub fn parse(text: Str) -> Table {
+  var mouths = Map<Text, Mouth>(), speaking_lips = Map<Text, Lips>(), rest: Text? = none
+  for line in source.lines(text) {
+    Entry { mouth, sounds } = parse_entry(line)
+
+    // One drawing may serve both for rest and for speech, so those marks are checked separately.
+    if mouth.lips == :resting {
+      if rest is some(earlier) and earlier != mouth.shape {
+        fail line.mistake("the resting shape is already {earlier}")
+      }
+
+      rest = mouth.shape
+    } else if speaking_lips.get_or_insert(mouth.shape, mouth.lips) != mouth.lips {
+      fail line.mistake("{mouth.shape} is marked (closed) on only some of its lines")
+    }
+
+    for sound in sounds {
+      if mouths.get(sound) is some(earlier) and earlier != mouth {
+        fail line.mistake("the sound {sound} already has the shape {earlier.shape}")
+      }
+
+      mouths[sound] = mouth
+    }
+  }
+
+  Table { mouths, rest: Mouth { shape: rest else default_rest, lips: :resting } }
+}
+
+data Entry { mouth: Mouth, sounds: List<Text> }
+
+fn parse_entry(line: Line) -> Entry {
+  text = line.words.join(" ")
+  (heading, some(sounds)) = text.cut(':')
+    else fail line.mistake("expected a shape, a colon and its sounds, as in \"AI: AA AE\"")
+  (name, mark) = heading.trim().cut('(')
+  if name.is_blank() { fail line.mistake("the shape has no name") }
+
+  lips: Lips = match mark {
+    none => :open
+    some("closed)") => :closed
+    some("rest)") => :resting
+    some(_) => fail line.mistake("a shape can only be marked (closed) or (rest)")
+  }
+
+  Entry {
+    mouth: Mouth { shape: name.trim(), lips },
+    sounds: sounds.words().map(word => Text(word)),
+  }
+}

@@ -1,0 +1,35 @@
+fn mistake_in(text: Str) -> Text {
+  _ = parse(text) catch e { return "{e.line else 0}: {e.message}" }
+  "none"
+}
+
+test "each sound gets its line's shape and mark" {
+  shapes = parse("X (rest): sil\nMBP (closed): M B P\nwide open : AA a:\nwide open: AE")
+  expect shapes.mouth_for("B") == Mouth { shape: "MBP", lips: :closed }
+  expect shapes.mouth_for("sil") == Mouth { shape: "X", lips: :resting }
+  expect shapes.mouth_for(each("AA", "a:", "AE")) == Mouth { shape: "wide open", lips: :open }
+  expect shapes.mouth_for("b") is none
+  expect shapes.rest == Mouth { shape: "X", lips: :resting }
+  expect shapes.has_closed_shape()
+}
+
+test "a table needs no marks" {
+  shapes = parse("AI: AA")
+  expect shapes.rest == Mouth { shape: "rest", lips: :resting }
+  expect not shapes.has_closed_shape()
+}
+
+test "one drawing can be both the resting mouth and the closed one" {
+  shapes = parse("A (rest):\nA (closed): M")
+  expect shapes.rest == Mouth { shape: "A", lips: :resting }
+  expect shapes.mouth_for("M") == Mouth { shape: "A", lips: :closed }
+}
+
+test "a mistake is reported with its line" {
+  expect mistake_in("\nAI AA") == `2: expected a shape, a colon and its sounds, as in "AI: AA AE"`
+  expect mistake_in("(closed): M") == "1: the shape has no name"
+  expect mistake_in("MBP (shut): M") == "1: a shape can only be marked (closed) or (rest)"
+  expect mistake_in("AI: AA\nO: AA") == "2: the sound AA already has the shape AI"
+  expect mistake_in("X (rest):\nY (rest):") == "2: the resting shape is already X"
+  expect mistake_in("A (closed): M\nA: P") == "2: A is marked (closed) on only some of its lines"
+}
