@@ -1,0 +1,69 @@
+// Divides the dialogue's time into frames, and the frames into drawings. Both are counted from 0
+// here. The arithmetic is exact, so a long take doesn't drift.
+import ./dialogue { Microseconds, Seconds }
+
+type Millionths = Decimal(6)
+pub type FrameRate = Millionths where it > 0, "has to be above 0"
+
+// How many frames each drawing is held for.
+pub table Hold | frames: Int {
+  ones         | 1
+  twos         | 2
+}
+
+pub type Grid { pub readonly rate: FrameRate, pub readonly hold: Hold, pub readonly frames: Size }
+  claim @frames >= 1
+
+// Times and rates both count millionths, so their product counts these parts of a frame.
+const ticks_per_frame = 1_000_000_000_000
+
+pub fn Grid.ticks(self, time: Seconds) -> i128 { i128(time.units) * @rate.units }
+
+// Returns none if there would be no frames, or too many to count.
+pub fn Grid.covering(length: Seconds, rate: FrameRate, hold: Hold) -> Grid? {
+  // The dialogue ends during the last frame.
+  claim if result is some(grid) {
+    grid.rate == rate
+      and grid.hold == hold
+      and (grid.frames - 1) * ticks_per_frame < length.units * rate.units
+      and length.units * rate.units <= grid.frames * ticks_per_frame
+  }
+
+  ticks = i128(length.units) * rate.units
+  frames = try Size.of((ticks + ticks_per_frame - 1) / ticks_per_frame)
+  if frames == 0 { return none }
+  Grid { rate, hold, frames }
+}
+
+// On twos, an odd number of frames leaves the last drawing with just one.
+pub fn Grid.drawings(self) -> Size { @frames.ceil_div(@hold.frames) }
+
+pub fn Grid.drawing_of(self, frame: Size) -> Size { frame / @hold.frames }
+
+pub fn Grid.first_frame(self, drawing: Size) -> Int { drawing * @hold.frames }
+
+pub fn Grid.start_time(self, frame: Size) -> Microseconds {
+  require frame < @frames
+
+  Microseconds.units(Int(i128(frame) * ticks_per_frame / @rate.units))
+}
+
+// The moment, in ticks, that's halfway through a drawing's frames.
+pub spec fn Grid.middle(self, drawing: Int) -> Int {
+  first = drawing * @hold.frames
+  (first + min(first + @hold.frames, @frames)) * (ticks_per_frame / 2)
+}
+
+// Rounds a time to the nearest change of drawing, and returns the drawing that starts there, or
+// `drawings()` for the end of the sheet. A tie goes to the earlier one.
+pub fn Grid.nearest_edge(self, time: Seconds) -> Size {
+  claim result <= @drawings()
+  claim every drawing in 0..@drawings() { (drawing < result) == (@middle(drawing) < @ticks(time)) }
+
+  ticks = @ticks(time)
+  last_middle = (i128(@first_frame(@drawings() - 1)) + @frames) * (ticks_per_frame / 2)
+  if ticks > last_middle { return @drawings() }
+
+  ticks_per_drawing = @hold.frames * ticks_per_frame
+  Size((ticks + ticks_per_drawing / 2 - 1) / ticks_per_drawing)
+}

@@ -1,0 +1,28 @@
+fn grid_of(length: Seconds, rate: FrameRate, hold: Hold) -> Grid {
+  Grid.covering(length, rate, hold) else panic("a test's dialogue is short")
+}
+
+test "the frames cover the dialogue, on ones and on twos alike" {
+  hold = each(Hold.all)
+  expect grid_of(1, 24, hold).frames == 24
+  expect grid_of(1.001, 24, hold).frames == 25
+  expect grid_of(0.000001, 24, hold).frames == 1
+  expect grid_of(0.28, 25, hold).frames == 7  // In floats, this product is a little over 7.
+  expect grid_of(3600, 23.976, hold).frames == 86_314
+}
+
+test "too many frames to count are refused" {
+  expect Grid.covering(9_000_000_000_000, 9_000_000_000_000, :ones) is none
+}
+
+test "a time rounds to the nearest change of drawing" {
+  times: List<Seconds> = [0, 0.05, 0.051, 0.1, 0.101, 0.45, 0.451, 0.5]
+  expect times.map(time => Int(grid_of(0.5, 10, :ones).nearest_edge(time)))
+    == [0, 0, 1, 1, 1, 4, 5, 5]
+
+  // The third drawing has only the fifth frame.
+  expect times.map(time => Int(grid_of(0.5, 10, :twos).nearest_edge(time)))
+    == [0, 0, 0, 0, 1, 2, 3, 3]
+}
+
+test "a frame knows when it starts" { expect grid_of(2, 24, :twos).start_time(25) == 1.041666 }
