@@ -17,13 +17,23 @@ pub fn Cue.is_closure(self) -> Bool { @mouth.lips == :closed }
 
 // The cues cover all the time from 0 to `length`, in order, with the resting mouth in the gaps.
 pub type Dialogue { pub readonly cues: List<Cue>, pub readonly length: Seconds }
+  claim is_in_order(@cues) and @cues.size >= 1 and @cues[0].start == 0
 
-data Sound { start: Seconds, end: Seconds, name: Text, line: Int }
+spec fn is_in_order(cues: [Cue]) -> Bool {
+  every later in 0..cues.size {
+    every earlier in 0..later { cues[earlier].start <= cues[later].start }
+  }
+}
+
+data Sound { start: Seconds, end: Seconds, name: Text, line: Int } where start <= end
 
 pub fn parse(text: Str, table: Table) -> Dialogue {
   sounds = source.lines(text).map(line => parse_sound(line))
   var cues = List<Cue>(), length: Seconds = 0
   for Sound { start, end, name, line } in sounds {
+    invariant is_in_order(cues) and every cue in cues { cue.start <= length }
+    invariant if cues.is_empty() { length == 0 } else { cues[0].start == 0 }
+
     mouth = table.mouth_for(name) else fail Mistake { line, message: list_unknown(sounds, table) }
     if start < length {
       fail Mistake {

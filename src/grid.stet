@@ -2,7 +2,7 @@
 // here. The arithmetic is exact, so a long take doesn't drift.
 import ./dialogue { Microseconds, Seconds }
 
-type Millionths = Decimal(6)
+pub type Millionths = Decimal(6)
 pub type FrameRate = Millionths where it > 0, "has to be above 0"
 
 // How many frames each drawing is held for.

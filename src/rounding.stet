@@ -1,0 +1,40 @@
+// The sheet that plain rounding gives, in which a brief cue may get no drawing at all.
+import ./dialogue { Cue, Dialogue }
+import ./grid { Grid }
+
+// `edges` has the drawing at which each cue starts. Nothing is kept for each frame, so a long
+// silence costs no memory.
+pub type Rounding { pub readonly cues: List<Cue>, pub readonly grid: Grid, edges: List<Size> }
+  claim @cues.size >= 1 and @edges.size == @cues.size and @edges[0] == 0
+  claim every edge in @edges { edge <= @grid.drawings() }
+  claim every later in 0..@edges.size {
+    every earlier in 0..later { @edges[earlier] <= @edges[later] }
+  }
+
+pub fn Rounding.new(dialogue: Dialogue, grid: Grid) -> Rounding {
+  claim result.cues == dialogue.cues and result.grid == grid
+
+  // Each drawing shows the last cue to have started by the drawing's middle.
+  claim every drawing in 0..grid.drawings() {
+    every index, cue in dialogue.cues {
+      (index <= result.cue_at(drawing)) == (grid.ticks(cue.start) <= grid.middle(drawing))
+    }
+  }
+
+  Rounding {
+    cues: dialogue.cues,
+    grid,
+    edges: dialogue.cues.map(cue => grid.nearest_edge(cue.start)),
+  }
+}
+
+// Returns the index of the cue that a drawing shows.
+pub fn Rounding.cue_at(self, drawing: Size) -> Size {
+  claim result < @cues.size
+  claim every cue in 0..@cues.size { (cue <= result) == (@edge(cue) <= drawing) }
+
+  @edges.partition_point(edge => edge <= drawing) - 1
+}
+
+// Returns the change of drawing that's nearest to a cue's start.
+pub fn Rounding.edge(self, cue: Size) -> Size { @edges[cue] }

@@ -1,0 +1,24 @@
+import ./grid { Hold }
+import ./shapes
+
+fn drawings_for(text: Str, hold: Hold) -> Text {
+  spoken = dialogue.parse(text, shapes.parse(". (rest):\nM (closed): m\nA: a\nO: o"))
+  rounding = Rounding(spoken, Grid.covering(spoken.length, 10, hold) else panic("it's short"))
+  List
+    .filled_by(rounding.grid.drawings(), at => rounding.cues[rounding.cue_at(at)].mouth.shape)
+    .join("")
+}
+
+test "each drawing shows what's spoken at its middle" {
+  text = "0.16 0.44 a\n0.44 0.56 m\n0.8 1.1 o"
+  expect drawings_for(text, :ones) == "..AAMM..OOO"
+  expect drawings_for(text, :twos) == ".AM.OO"
+}
+
+test "a cue that falls between two middles gets no drawing" {
+  expect drawings_for("0 0.16 a\n0.16 0.24 m\n0.24 0.4 o", :ones) == "AAOO"
+}
+
+test "the last sound is held to the end of its frame" {
+  expect drawings_for("0 0.1 a\n0.1 0.21 o", :ones) == "AOO"
+}
