@@ -7,6 +7,7 @@ import ./grid { FrameRate, Grid, Hold }
 import ./report
 import ./rounding { Rounding }
 import ./shapes
+import ./sheet { Sheet }
 import ./source { Mistake }
 
 // Prints an exposure sheet of mouth shapes for a line of dialogue.
@@ -21,7 +22,7 @@ Options is cli.Cli {
   dialogue as "DIALOGUE", shapes as "--shapes TABLE", fps as "--fps RATE", hold as "--on"
 }
 
-fn plan(options: Options) -> Rounding {
+fn plan(options: Options) -> Sheet {
   table = shapes.parse(io.read_text(options.shapes.path())) catch Mistake(mistake) {
     fail BadFile { name: options.shapes.text(), mistake }
   }
@@ -35,7 +36,7 @@ fn plan(options: Options) -> Rounding {
     warn("{options.shapes.text()}: no shape is marked (closed), so brief closures won't be kept")
   }
 
-  Rounding(spoken, frames)
+  Sheet(Rounding(spoken, frames))
 }
 
 data BadFile { name: Text, mistake: Mistake }
@@ -56,7 +57,7 @@ fn report_error(exit_code: u8, message: Str) -> u8 {
 
 fn main() -> u8 {
   options = cli.read<Options>("lipsync") catch e { return cli.report(e) }
-  sheet = plan(options) catch e {
+  planned = plan(options) catch e {
     return match e {
       BadFile(file) => report_error(1, file.message())
       TooManyFrames(_) => report_error(1, "the sheet would have too many frames to count")
@@ -64,7 +65,11 @@ fn main() -> u8 {
     }
   }
 
-  io.with_stdout(add => report.write_sheet(sheet, line => add("{line}\n"))) catch e {
+  for warning in report.warnings(planned) {
+    warn("{options.dialogue.text()}:{warning.line}: {warning.message}")
+  }
+
+  io.with_stdout(add => report.write_sheet(planned, line => add("{line}\n"))) catch e {
     return report_error(3, "the sheet is incomplete: {e}")
   }
 

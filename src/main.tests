@@ -43,6 +43,23 @@ test "the sheet has a row for each frame, on ones or on twos" with scenarios {
   })
 }
 
+test "the sheet shows what was borrowed, and a warning says what didn't fit" with scenarios {
+  stdout = """
+    4 frames at 24 fps, on twos
+
+    Frame   Time  Shape  Sounds
+        1  0.000  MBP    B (borrowed from AI)
+        2  0.042  MBP
+        3  0.083  AI     AA
+        4  0.125  AI
+
+    """
+  stderr = "lipsync: warning: line:3: no room for P at 0.15s, so it's left out\n"
+  with_dialogue("0 0.01 B\n0.01 0.15 AA\n0.15 0.16 P\n", () => {
+    expect lipsync("--fps 24 --on twos") == CommandResult { stdout, stderr }
+  })
+}
+
 test "names line up in any script, and can't control the terminal" with scenarios {
   with_dialogue("0 1 ɑ\n1 2 m\u{1b}\n", () => {
     write_file("table", "大きい口: ɑ\nM\u{1b} (closed): m\u{1b}\n")

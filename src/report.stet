@@ -1,35 +1,57 @@
-// How the sheet looks.
+// How the sheet and its warnings look.
 import printf
 import unicode
-import ./dialogue
-import ./rounding { Rounding }
+import ./dialogue { Cue, Microseconds }
+import ./sheet { Sheet }
 
 // Passes on one row at a time, so that a long sheet is never all in memory.
-pub fn write_sheet<E>(sheet: Rounding, write_line: fn(Str) fails E) {
-  grid = sheet.grid
+pub fn write_sheet<E>(planned: Sheet, write_line: fn(Str) fails E) {
+  grid = planned.rounding.grid
+  cues = planned.rounding.cues
   rate = grid.rate.text().without_trailing_zeros()
   write_line("{grid.frames.with_noun("frame", "frames")} at {rate} fps, on {grid.hold.name}")
   write_line("")
 
-  last_frame = grid.frames - 1
   columns = Columns {
     frame: widest(["Frame", "{grid.frames}"]),
-    time: widest(["Time", time_text(grid.start_time(last_frame))]),
-    shape: max(widest(["Shape"]), widest(sheet.cues.map(cue => cue.mouth.shape))),
+    time: widest(["Time", time_text(grid.start_time(grid.frames - 1))]),
+    shape: max(widest(["Shape"]), widest(cues.map(cue => cue.mouth.shape))),
   }
 
   write_line(columns.row("Frame", "Time", "Shape", "Sounds"))
 
   var previous: Size? = none
   for frame in 0..grid.frames {
-    index = sheet.cue_at(grid.drawing_of(frame))
-    cue = sheet.cues[index]
-    sounds = if index == previous { "" } else { cue.sounds.join(" ") }
-    write_line(
-      columns.row("{frame + 1}", time_text(grid.start_time(frame)), cue.mouth.shape, sounds)
-    )
+    drawing = grid.drawing_of(frame)
+    index = planned.cue_at(drawing)
+    time = time_text(grid.start_time(frame))
+    sounds = if index == previous { "" } else { caption(planned, drawing) }
+    write_line(columns.row("{frame + 1}", time, cues[index].mouth.shape, sounds))
     previous = index
   }
+}
+
+// `line` is the closure's line in the dialogue's file.
+pub data Warning { line: Int, message: Text }
+
+pub fn warnings(planned: Sheet) -> List<Warning> {
+  planned.left_out.map(closure => no_room(planned.rounding.cues[closure], "it's left out"))
+}
+
+fn no_room(closure: Cue, outcome: Str) -> Warning {
+  sounds = closure.sounds.join(" ")
+  Warning {
+    line: closure.line,
+    message: "no room for {sounds} at {dialogue.show(closure.start)}, so {outcome}",
+  }
+}
+
+// What's written beside the first frame of a cue.
+fn caption(planned: Sheet, drawing: Size) -> Text {
+  cues = planned.rounding.cues
+  sounds = cues[planned.cue_at(drawing)].sounds.join(" ")
+  lender = planned.lender(drawing) else return sounds
+  "{sounds} (borrowed from {cues[lender].mouth.shape})"
 }
 
 // The width of each column but the last.
@@ -49,7 +71,7 @@ fn widest(cells: [Text]) -> Int {
   cells.map(cell => unicode.display_width(printf.replace_control_chars(cell))).max() else 0
 }
 
-fn time_text(time: dialogue.Microseconds) -> Text {
+fn time_text(time: Microseconds) -> Text {
   milliseconds = time.units.mul_div(1, 1000, :half_up) else panic("dividing can't overflow")
   "{milliseconds / 1000}.{(milliseconds % 1000).zero_pad(3)}"
 }

@@ -38,3 +38,8 @@ pub fn Rounding.cue_at(self, drawing: Size) -> Size {
 
 // Returns the change of drawing that's nearest to a cue's start.
 pub fn Rounding.edge(self, cue: Size) -> Size { @edges[cue] }
+
+pub fn Rounding.drops(self, cue: Size) -> Bool {
+  end = if cue + 1 < @cues.size { @edge(cue + 1) } else { @grid.drawings() }
+  @edge(cue) == end
+}

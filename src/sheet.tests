@@ -1,0 +1,64 @@
+import ./dialogue
+import ./grid { Grid }
+import ./shapes
+
+// Makes a sheet on ones at 1 fps from sounds and their lengths in tenths of a frame, as in "a20
+// m1". Returns a letter for each drawing, and then the sounds that are warned about.
+fn drawn(sounds: Str) -> Text {
+  var text = "", tenths = 0
+  for sound in sounds.words() {
+    start = tenths
+    tenths += sound[1..].to_int() else panic("a length follows the letter")
+    text += "{start}e-1 {tenths}e-1 {sound[..1]}\n"
+  }
+
+  table = shapes.parse(". (rest): .\nM (closed): m p\nF (closed): f\nA: a\nE: e\nO: o")
+  spoken = dialogue.parse(text, table)
+  sheet = Sheet(Rounding(spoken, Grid.covering(spoken.length, 1, :ones) else panic("it's short")))
+
+  var summary = ""
+  for at in 0..sheet.rounding.grid.drawings() {
+    summary += spoken.cues[sheet.cue_at(at)].mouth.shape
+  }
+
+  for closure in sheet.left_out { summary += ", no {spoken.cues[closure].sounds[0]}" }
+  summary
+}
+
+test "a closure that rounding keeps borrows nothing" { expect drawn("a24 p2 o24") == "AAMOO" }
+
+test "a brief open sound borrows nothing" { expect drawn("a20 e1 o19") == "AAOO" }
+
+test "a dropped closure borrows from the earlier neighbor, or else from the later one" {
+  expect drawn("a20 p1 o19") == "AMOO"
+  expect drawn("a20 p0 o20") == "AMOO"
+  expect drawn(".20 p1 o19") == ".MOO"
+  expect drawn("a10 p1 o19") == "AMO"
+}
+
+test "a closure can borrow at either end of the sheet" {
+  expect drawn("p1 a29") == "MAA"
+  expect drawn("a29 p1") == "AAM"
+  expect drawn("p1") == "M"
+}
+
+test "a neighbor is found past other sounds that were dropped" {
+  expect drawn("a17 e1 p1 e1 o10") == "AMO"
+}
+
+test "two closures in a row with one shape borrow once" { expect drawn("a20 m1 p1 o18") == "AMOO" }
+
+test "two closures between the same drawings take one each, in order" {
+  expect drawn("a20 f1 p1 o18") == "AFMO"
+}
+
+test "a neighbor lends at both ends if it still keeps a drawing" {
+  expect drawn("p1 a28 p1") == "MAM"
+  expect drawn("p1 a18 p1") == "MA, no p"
+}
+
+test "a closure can lend a spare drawing, but never its last" {
+  expect drawn("f20 p1") == "FFM"
+  expect drawn("f19 p1") == "FM"
+  expect drawn("f9 p1") == "F, no p"
+}
