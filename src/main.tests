@@ -60,6 +60,28 @@ test "the sheet shows what was borrowed, and a warning says what didn't fit" wit
   })
 }
 
+test "a replaced shape is marked on the sheet, and warnings come in order" with scenarios {
+  stdout = """
+    5 frames at 10 fps, on twos
+
+    Frame   Time  Shape  Sounds
+        1  0.000  O      OW
+        2  0.100  O
+        3  0.200  MBP    B (replaces X)
+        4  0.300  MBP
+        5  0.400  AI     AA
+
+    """
+  stderr = """
+    lipsync: warning: line:2: no room for B at 0.2s, so it replaces X at frame 3
+    lipsync: warning: line:4: no room for P at 0.49s, so it's left out
+
+    """
+  with_dialogue("0 0.2 OW\n0.2 0.21 B\n0.4 0.49 AA\n0.49 0.5 P\n", () => {
+    expect lipsync("--fps 10 --on twos") == CommandResult { stdout, stderr }
+  })
+}
+
 test "names line up in any script, and can't control the terminal" with scenarios {
   with_dialogue("0 1 ɑ\n1 2 m\u{1b}\n", () => {
     write_file("table", "大きい口: ɑ\nM\u{1b} (closed): m\u{1b}\n")

@@ -35,7 +35,16 @@ pub fn write_sheet<E>(planned: Sheet, write_line: fn(Str) fails E) {
 pub data Warning { line: Int, message: Text }
 
 pub fn warnings(planned: Sheet) -> List<Warning> {
-  planned.left_out.map(closure => no_room(planned.rounding.cues[closure], "it's left out"))
+  cues = planned.rounding.cues
+  var found = planned.left_out.map(closure => no_room(cues[closure], "it's left out"))
+  for drawing in planned.replaced {
+    shape = cues[planned.rounding.cue_at(drawing)].mouth.shape
+    frame = planned.rounding.grid.first_frame(drawing) + 1
+    found.push(no_room(cues[planned.cue_at(drawing)], "it replaces {shape} at frame {frame}"))
+  }
+
+  found.sort_by(warning => warning.line)
+  found
 }
 
 fn no_room(closure: Cue, outcome: Str) -> Warning {
@@ -51,7 +60,8 @@ fn caption(planned: Sheet, drawing: Size) -> Text {
   cues = planned.rounding.cues
   sounds = cues[planned.cue_at(drawing)].sounds.join(" ")
   lender = planned.lender(drawing) else return sounds
-  "{sounds} (borrowed from {cues[lender].mouth.shape})"
+  how = if planned.replaced.has(drawing) { "replaces" } else { "borrowed from" }
+  "{sounds} ({how} {cues[lender].mouth.shape})"
 }
 
 // The width of each column but the last.

@@ -21,6 +21,10 @@ fn drawn(sounds: Str) -> Text {
     summary += spoken.cues[sheet.cue_at(at)].mouth.shape
   }
 
+  for at in sheet.replaced {
+    summary += ", replaced {spoken.cues[sheet.rounding.cue_at(at)].sounds[0]}"
+  }
+
   for closure in sheet.left_out { summary += ", no {spoken.cues[closure].sounds[0]}" }
   summary
 }
@@ -61,4 +65,17 @@ test "a closure can lend a spare drawing, but never its last" {
   expect drawn("f20 p1") == "FFM"
   expect drawn("f19 p1") == "FM"
   expect drawn("f9 p1") == "F, no p"
+}
+
+test "with nothing to spare, a closure replaces a pause, or else the earlier neighbor" {
+  expect drawn("a10 p1 o9") == "MO, replaced a"
+  expect drawn("a10 p1 .9") == "AM, replaced ."
+  expect drawn("p1 a9") == "M, replaced a"
+}
+
+test "the only opening between two closures is never replaced" {
+  expect drawn("m10 a10 p1 o9") == "MAM, replaced o"
+  expect drawn("m10 a10 p1 o9 m10") == "MAOM, no p"
+  expect drawn("p1 a10 p1 o18") == "AMO, no p"
+  expect drawn("m1 a9 m1 a9 m1 a9 m1 a9") == "MAMA, replaced a, replaced a, no m, no m"
 }
