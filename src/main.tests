@@ -132,3 +132,96 @@ test "a reader that goes away ends the tool with 141" with scenarios {
     expect process.wait_for_exit(1m) == 141
   })
 }
+
+// The rest of this file checks the printed sheet against the rules, without calling the program's
+// own code. Times are in milliseconds. Each sound has a shape of its own, named by its position, so
+// that the sheet shows which sound a frame went to.
+table Span | ms: Int {
+  instant  | 0
+  brief    | 5
+  short    | 20
+  medium   | 50
+  long     | 115
+}
+
+table Rate | fps: Int {
+  animatic | 10
+  film     | 24
+  pal      | 25
+}
+
+data Spoken { span: Span, is_closed: Bool, follows_pause: Bool }
+data Timed { name: Text, start: Int, end: Int, is_closed: Bool }
+
+// It always ends with a vowel, so that the dialogue takes some time.
+fn time_sounds(spoken: [Spoken], ending_ms: Int) -> List<Timed> {
+  var sounds = List<Timed>(), now = 0
+  for index, sound in spoken {
+    start = if sound.follows_pause { now + 70 } else { now }
+    now = start + sound.span.ms
+    sounds.push(Timed { name: "s{index}", start, end: now, is_closed: sound.is_closed })
+  }
+
+  sounds.push(Timed { name: "last", start: now, end: now + ending_ms, is_closed: false })
+  sounds
+}
+
+// What's heard halfway through the drawing that has this frame, with no borrowing.
+fn heard_at(sounds: [Timed], frame: Int, frames: Int, hold: Int, fps: Int) -> Text {
+  first = frame - frame % hold
+  middle = (first + min(first + hold, frames)) * 500
+  if middle >= sounds[sounds.size - 1].end * fps { return "last" }
+  sounds.first_where(sound => sound.start * fps <= middle < sound.end * fps)?.name else "rest"
+}
+
+test "any printed sheet keeps the rules" (
+  spoken: List<Spoken>,
+  ending: u8,
+  rate: Rate,
+  on_twos: Bool,
+) with scenarios {
+  sounds = time_sounds(spoken, Int(ending) + 1)
+  (fps, hold) = (rate.fps, if on_twos { 2 } else { 1 })
+  frames = (sounds[sounds.size - 1].end * fps).ceil_div(1000)
+  heard = List.filled_by(frames, frame => heard_at(sounds, frame, frames, hold, fps))
+
+  var line = "", table = ""
+  for sound in sounds {
+    line += "{sound.start}e-3 {sound.end}e-3 {sound.name}\n"
+    table += "{sound.name} {if sound.is_closed { "(closed)" } else { "" }}: {sound.name}\n"
+  }
+
+  with_dialogue(line, () => {
+    write_file("table", table)
+    outcome = lipsync("--fps {fps} --on {if on_twos { "twos" } else { "ones" }}")
+    expect outcome.exit_code == 0
+    rows = outcome.stdout.lines()[3..].map(row => row.words().list())
+    expect rows.map(row => row[0].to_int() else 0) == List.filled_by(frames, frame => frame + 1)
+    shown = rows.map(row => Text(row[2]))
+
+    for frame, shape in shown {
+      expect shape == shown[frame - frame % hold]
+      if shape == heard[frame] { continue }
+
+      // A borrowed drawing is within half a drawing of a closure that had none.
+      closure = sounds.first_where(sound => sound.name == shape) else panic("rest borrowed")
+      expect closure.is_closed and not heard.has(shape) and shown.count(s => s == shape) <= hold
+      first = frame - frame % hold
+      expect (2 * first - hold) * 500 <= closure.start * fps <= (2 * first + 3 * hold) * 500
+      if not shown.has(heard[frame]) {
+        expect outcome.stderr.contains("it replaces {heard[frame]} at frame {first + 1}\n")
+      }
+    }
+
+    for closure in sounds.filter(sound => sound.is_closed) {
+      is_left_out = outcome.stderr.lines().any(warning => {
+        warning.contains("no room for {closure.name} ") and warning.ends_with("left out")
+      })
+
+      expect shown.has(closure.name) != is_left_out
+      if heard.has(closure.name) { expect not is_left_out }
+    }
+
+    expect shown.filter_map(shape => sounds.find_where(sound => sound.name == shape)).is_sorted()
+  })
+}

@@ -79,3 +79,34 @@ test "the only opening between two closures is never replaced" {
   expect drawn("p1 a10 p1 o18") == "AMO, no p"
   expect drawn("m1 a9 m1 a9 m1 a9 m1 a9") == "MAMA, replaced a, replaced a, no m, no m"
 }
+
+// The most closures that can be given a spare drawing, found by trying every way. Each of `gaps` is
+// a dropped closure between that vowel and the one before it. To stay in sync, a vowel lends only
+// its first and its last drawing, so `lent` has each (lender, gap) that's been used.
+fn most_served(spare: [Int], gaps: [Int], lent: List<(Int, Int)> = []) -> Int {
+  gap = gaps.first() else return 0
+  var best = most_served(spare, gaps[1..], lent)
+  for lender in [gap - 1, gap] {
+    if not 0 <= lender < spare.size or spare[lender] == 0 or lent.has((lender, gap)) { continue }
+    var remaining = copy spare
+    remaining[lender] -= 1
+    best = max(best, 1 + most_served(remaining, gaps[1..], lent + [(lender, gap)]))
+  }
+
+  best
+}
+
+test "no other choice of neighbors would need fewer warnings" {
+  spare: List<Int> = [each(0..3), each(0..3), each(0..3)]
+  var sounds = "", gaps = List<Int>()
+  for gap in 0..=3 {
+    for closure in ["f0 ", "p0 "][..each(0..3)] {
+      sounds += closure
+      gaps.push(gap)
+    }
+
+    if gap < 3 { sounds += "{["a", "e", "o"][gap]}{(spare[gap] + 1) * 10} " }
+  }
+
+  expect drawn(sounds).count(",") == gaps.size - most_served(spare, gaps)
+}
