@@ -40,6 +40,8 @@ pub fn Rounding.cue_at(self, drawing: Size) -> Size {
 pub fn Rounding.edge(self, cue: Size) -> Size { @edges[cue] }
 
 pub fn Rounding.drops(self, cue: Size) -> Bool {
+  claim result == every drawing in 0..@grid.drawings() { @cue_at(drawing) != cue }
+
   end = if cue + 1 < @cues.size { @edge(cue + 1) } else { @grid.drawings() }
   @edge(cue) == end
 }

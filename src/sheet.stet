@@ -10,22 +10,82 @@ pub type Sheet {
   pub readonly replaced: Set<Size> = Set(),  // The lent drawings that were their lender's last.
   pub readonly left_out: List<Size> = [],    // The closures that there was no room for.
 }
+  // Borrowing keeps speech in sync: only a dropped closure borrows, and only where it was spoken.
+  claim every drawing, closure in @loans { may_borrow(@rounding, closure, drawing) }
+
+spec fn may_borrow(plain: Rounding, closure: Int, drawing: Int) -> Bool {
+  0 <= closure < plain.cues.size
+    and plain.cues[closure].is_closure()
+    and plain.drops(closure)
+    and plain.edge(closure) - 1 <= drawing <= plain.edge(closure)
+}
+
+spec fn Sheet.shows(self, cue: Int) -> Bool {
+  any drawing in 0..@rounding.grid.drawings() { @cue_at(drawing) == cue }
+}
+
+// Whether the sheet lacks a cue because a closure took its last drawing, which is warned about.
+spec fn Sheet.has_replaced(self, cue: Int) -> Bool {
+  any drawing in @replaced { @rounding.cue_at(drawing) == cue }
+}
 
 // All the spare drawings are lent first, so that nothing is replaced while there's another way.
 pub fn Sheet.new(take rounding: Rounding) -> Sheet {
+  // The sheet is as long as it was, and each drawing is as it was unless a closure borrowed it.
+  claim result.rounding == old rounding
+  claim every drawing in 0..result.rounding.grid.drawings() {
+    result.cue_at(drawing) == result.rounding.cue_at(drawing)
+      or may_borrow(result.rounding, result.cue_at(drawing), drawing)
+  }
+
+  // No closure goes missing without a warning.
+  claim every index, cue in result.rounding.cues {
+    if cue.is_closure() { result.shows(index) or result.left_out.has(index) }
+  }
+
+  // Borrowing never erases a closure, and never erases another shape without a warning.
+  claim every index, cue in result.rounding.cues {
+    result.rounding.drops(index)
+      or result.shows(index)
+      or (not cue.is_closure() and result.has_replaced(index))
+  }
+
   var sheet = Sheet { rounding }, waiting = List<Size>()
   for closure, cue in rounding.cues {
+    invariant sheet.rounding == rounding
+    invariant every index in 0..rounding.cues.size { rounding.drops(index) or sheet.shows(index) }
+    invariant every index in 0..closure {
+      if rounding.cues[index].is_closure() { sheet.shows(index) or waiting.has(index) }
+    }
+
+    invariant every index in waiting {
+      index < closure and rounding.cues[index].is_closure() and rounding.drops(index)
+    }
+
     if not cue.is_closure() or not rounding.drops(closure) { continue }
     if sheet.spare_drawing(closure) is some(drawing) {
-      sheet.loans[drawing] = closure
+      sheet.lend(drawing, closure)
     } else {
       waiting.push(closure)
     }
   }
 
-  for closure in waiting {
+  for at, closure in waiting {
+    invariant sheet.rounding == rounding
+    invariant every index, cue in rounding.cues {
+      rounding.drops(index)
+        or sheet.shows(index)
+        or (not cue.is_closure() and sheet.has_replaced(index))
+    }
+
+    invariant every index, cue in rounding.cues {
+      if cue.is_closure() {
+        sheet.shows(index) or sheet.left_out.has(index) or waiting[at..].has(index)
+      }
+    }
+
     if sheet.replaceable_drawing(closure) is some(drawing) {
-      sheet.loans[drawing] = closure
+      sheet.lend(drawing, closure)
       sheet.replaced.add(drawing)
     } else {
       sheet.left_out.push(closure)
@@ -33,6 +93,24 @@ pub fn Sheet.new(take rounding: Rounding) -> Sheet {
   }
 
   sheet
+}
+
+fn Sheet.lend(edit self, drawing: Size, closure: Size) {
+  proved require drawing < @rounding.grid.drawings() and may_borrow(@rounding, closure, drawing)
+  claim identical(self, Sheet { ..old self, loans: @loans })
+  claim @shows(closure)
+  claim every cue in 0..@rounding.cues.size {
+    if (old self).shows(cue) {
+      @shows(cue) or (cue == (old self).cue_at(drawing) and not (old self).is_spare(drawing))
+    }
+  }
+
+  spec before = self
+  @loans[drawing] = closure
+  prove if drawing > 0 { @cue_at(drawing - 1) == before.cue_at(drawing - 1) }
+  prove if drawing + 1 < @rounding.grid.drawings() {
+    @cue_at(drawing + 1) == before.cue_at(drawing + 1)
+  }
 }
 
 // Returns the index of the cue that a drawing shows.
@@ -66,6 +144,11 @@ fn Sheet.drawings_beside(self, closure: Size) -> List<Size> {
 
 // A drawing is spare if its cue has another one.
 fn Sheet.is_spare(self, drawing: Size) -> Bool {
+  proved require drawing < @rounding.grid.drawings()
+  claim result
+    == (drawing > 0 and @cue_at(drawing - 1) == @cue_at(drawing)
+      or drawing + 1 < @rounding.grid.drawings() and @cue_at(drawing + 1) == @cue_at(drawing))
+
   @on_sheet(drawing - 1, drawing + 1).any(other => @cue_at(other) == @cue_at(drawing))
 }
 
