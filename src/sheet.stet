@@ -29,6 +29,14 @@ spec fn Sheet.has_replaced(self, cue: Int) -> Bool {
   any drawing in @replaced { @rounding.cue_at(drawing) == cue }
 }
 
+// Whether neither of a dropped closure's neighbors has a drawing to spare.
+spec fn Sheet.is_crowded(self, closure: Size) -> Bool {
+  edge = @rounding.edge(closure)
+  every drawing in 0..@rounding.grid.drawings() {
+    if edge - 1 <= drawing <= edge { not @is_spare(drawing) }
+  }
+}
+
 // All the spare drawings are lent first, so that nothing is replaced while there's another way.
 pub fn Sheet.new(take rounding: Rounding) -> Sheet {
   // The sheet is as long as it was, and each drawing is as it was unless a closure borrowed it.
@@ -50,6 +58,11 @@ pub fn Sheet.new(take rounding: Rounding) -> Sheet {
       or (not cue.is_closure() and result.has_replaced(index))
   }
 
+  // A closure is left out only if there really is no room.
+  claim every closure in result.left_out {
+    not result.shows(closure) and result.is_crowded(closure)
+  }
+
   var sheet = Sheet { rounding }, waiting = List<Size>()
   for closure, cue in rounding.cues {
     invariant sheet.rounding == rounding
@@ -59,8 +72,22 @@ pub fn Sheet.new(take rounding: Rounding) -> Sheet {
     }
 
     invariant every index in waiting {
-      index < closure and rounding.cues[index].is_closure() and rounding.drops(index)
+      index < closure
+        and rounding.cues[index].is_closure()
+        and rounding.drops(index)
+        and not sheet.shows(index)
+        and sheet.is_crowded(index)
     }
+
+    invariant every later in 0..waiting.size {
+      every earlier in 0..later { waiting[earlier] < waiting[later] }
+    }
+
+    invariant every index in closure..rounding.cues.size {
+      if rounding.drops(index) { not sheet.shows(index) }
+    }
+
+    invariant sheet.left_out.is_empty()
 
     if not cue.is_closure() or not rounding.drops(closure) { continue }
     if sheet.spare_drawing(closure) is some(drawing) {
@@ -84,6 +111,14 @@ pub fn Sheet.new(take rounding: Rounding) -> Sheet {
       }
     }
 
+    invariant every index in at..waiting.size {
+      not sheet.shows(waiting[index]) and sheet.is_crowded(waiting[index])
+    }
+
+    invariant every index in sheet.left_out {
+      waiting[..at].has(index) and not sheet.shows(index) and sheet.is_crowded(index)
+    }
+
     if sheet.replaceable_drawing(closure) is some(drawing) {
       sheet.lend(drawing, closure)
       sheet.replaced.add(drawing)
@@ -97,12 +132,21 @@ pub fn Sheet.new(take rounding: Rounding) -> Sheet {
 
 fn Sheet.lend(edit self, drawing: Size, closure: Size) {
   proved require drawing < @rounding.grid.drawings() and may_borrow(@rounding, closure, drawing)
+  proved require not @shows(closure)
   claim identical(self, Sheet { ..old self, loans: @loans })
   claim @shows(closure)
   claim every cue in 0..@rounding.cues.size {
     if (old self).shows(cue) {
       @shows(cue) or (cue == (old self).cue_at(drawing) and not (old self).is_spare(drawing))
     }
+  }
+
+  claim every cue in 0..@rounding.cues.size {
+    if @shows(cue) { cue == closure or (old self).shows(cue) }
+  }
+
+  claim every other in 0..@rounding.grid.drawings() {
+    if @is_spare(other) { (old self).is_spare(other) }
   }
 
   spec before = self
