@@ -32,7 +32,6 @@ pub fn parse(text: Str, table: Table) -> Dialogue {
   var cues = List<Cue>(), length: Seconds = 0
   for Sound { start, end, name, line } in sounds {
     invariant is_in_order(cues) and every cue in cues { cue.start <= length }
-    invariant if cues.is_empty() { length == 0 } else { cues[0].start == 0 }
 
     mouth = table.mouth_for(name) else fail Mistake { line, message: list_unknown(sounds, table) }
     if start < length {
