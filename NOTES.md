@@ -18,3 +18,16 @@
    borrowed that frame.
 5. On twos, the shape changes only on frames 1, 3, 5 and so on.
 6. Borrowing never costs me another closure, and never costs me any other shape without a warning.
+
+## Other rules
+- Times are rounded to the microsecond. A sound that starts exactly at a drawing's middle gets it.
+- The last sound is held to the end of its frame. To end on the resting mouth, list a silence last.
+- Sounds in a row with the same shape count as one, so the M and P of "lamp" are a single closure.
+- A closure that takes no time still has to appear. Any other brief sound may be dropped by
+  rounding, with no warning.
+- A closure gets one drawing, and only one that's right beside it. So if three fall between the same
+  two drawings, one is left out however long the neighbors are.
+- Spare drawings go to closures in the order they're spoken, before anything is replaced.
+- A shape may have several lines in the table, and may be `(rest)` on one and `(closed)` on another.
+  It can't be `(closed)` on one and unmarked on another, and a sound can't have two shapes.
+- A table with no `(closed)` shape gets a warning. A dialogue that takes no time is refused.

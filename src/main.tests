@@ -82,6 +82,20 @@ test "a replaced shape is marked on the sheet, and warnings come in order" with 
   })
 }
 
+const example_dialogue: [u8] = embed "../example/maybe.txt"
+const example_table: [u8] = embed "../example/shapes.txt"
+
+test "the example keeps the B of \"maybe\"" with scenarios {
+  with_dialogue("", () => {
+    write_file("line", example_dialogue)
+    write_file("table", example_table)
+    outcome = lipsync("--fps 24 --on twos")
+    expect outcome.stderr == ""
+    expect outcome.stdout.lines()[3..].map(row => row.words().list()[2]).join(" ")
+      == "rest rest MBP MBP E E MBP MBP E E etc etc AI AI AI AI"
+  })
+}
+
 test "names line up in any script, and can't control the terminal" with scenarios {
   with_dialogue("0 1 ɑ\n1 2 m\u{1b}\n", () => {
     write_file("table", "大きい口: ɑ\nM\u{1b} (closed): m\u{1b}\n")
