@@ -21,6 +21,8 @@ pub fn Grid.ticks(self, time: Seconds) -> i128 { i128(time.units) * @rate.units 
 
 // Returns none if there would be no frames, or too many to count.
 pub fn Grid.covering(length: Seconds, rate: FrameRate, hold: Hold) -> Grid? {
+  claim (result is none) == (length == 0 or length.units * rate.units > (1 << 56) * ticks_per_frame)
+
   // The dialogue ends during the last frame.
   claim if result is some(grid) {
     grid.rate == rate
@@ -36,9 +38,18 @@ pub fn Grid.covering(length: Seconds, rate: FrameRate, hold: Hold) -> Grid? {
 }
 
 // On twos, an odd number of frames leaves the last drawing with just one.
-pub fn Grid.drawings(self) -> Size { @frames.ceil_div(@hold.frames) }
+pub fn Grid.drawings(self) -> Size {
+  claim (result - 1) * @hold.frames < @frames <= result * @hold.frames
 
-pub fn Grid.drawing_of(self, frame: Size) -> Size { frame / @hold.frames }
+  @frames.ceil_div(@hold.frames)
+}
+
+pub fn Grid.drawing_of(self, frame: Size) -> Size {
+  // Every frame belongs to a drawing on the sheet.
+  claim if frame < @frames { result < @drawings() }
+
+  frame / @hold.frames
+}
 
 pub fn Grid.first_frame(self, drawing: Size) -> Int { drawing * @hold.frames }
 
