@@ -1,5 +1,7 @@
 // These tests run the real main on a simulated machine.
+import random
 import server/scenarios { CommandResult, run_command, start_command, write_file }
+import ./model { Phone, Rest, Said, Take }
 
 const sample_table = "X (rest): sil\nMBP (closed): M B P\nAI: AA\nO: OW\n"
 
@@ -82,6 +84,39 @@ test "a replaced shape is marked on the sheet, and warnings come in order" with 
   })
 }
 
+// The shape of each frame.
+fn shapes_shown(outcome: CommandResult) -> Text {
+  outcome.stdout.lines()[3..].map(row => row.words().list()[2]).join(" ")
+}
+
+test "a closure after a pause is kept when one shape serves for both" with scenarios {
+  with_dialogue("0 0.2 AA\n0.21 0.22 P\n0.22 0.4 AA\n", () => {
+    write_file("table", "A (rest):\nA (closed): P\nAI: AA\n")
+    expect shapes_shown(lipsync("--fps 10")) == "AI A AI AI"
+  })
+}
+
+test "a gap of one frame between two sounds shows the resting mouth" with scenarios {
+  with_dialogue("0 0.083 AA\n0.125 0.2 OW\n", () => {
+    expect shapes_shown(lipsync("--fps 24")) == "AI AI X O O"
+  })
+}
+
+test "the heading and the times keep a rate's decimals" with scenarios {
+  with_dialogue("0 10 AA\n", () => {
+    rows = lipsync("--fps 23.976").stdout.lines().map(row => Text(row))
+    expect rows[0] == "240 frames at 23.976 fps, on ones"
+    expect rows.last() == "  240  9.968  AI"
+  })
+}
+
+test "a warning about a closure of several sounds names the line of the first" with scenarios {
+  with_dialogue("# lamp\n0 0.08 AA\n\n0.08 0.09 M\n0.09 0.1 P\n", () => {
+    expect lipsync("--fps 10").stderr
+      == "lipsync: warning: line:4: no room for M P at 0.08s, so it replaces AI at frame 1\n"
+  })
+}
+
 const example_dialogue: [u8] = embed "../example/maybe.txt"
 const example_table: [u8] = embed "../example/shapes.txt"
 
@@ -91,8 +126,7 @@ test "the example keeps the B of \"maybe\"" with scenarios {
     write_file("table", example_table)
     outcome = lipsync("--fps 24 --on twos")
     expect outcome.stderr == ""
-    expect outcome.stdout.lines()[3..].map(row => row.words().list()[2]).join(" ")
-      == "rest rest MBP MBP E E MBP MBP E E etc etc AI AI AI AI"
+    expect shapes_shown(outcome) == "rest rest MBP MBP E E MBP MBP E E etc etc AI AI AI AI"
   })
 }
 
@@ -145,6 +179,45 @@ test "a reader that goes away ends the tool with 141" with scenarios {
     process.close_output()
     expect process.wait_for_exit(1m) == 141
   })
+}
+
+fn expect_as_modeled(recording: Take) {
+  write_file("line", recording.dialogue_file())
+  write_file("table", recording.table_file())
+  outcome = lipsync(recording.options())
+  printed = recording.printed() else {
+    expect outcome == refusal(1, "line: there's no sound that takes any time")
+    return
+  }
+
+  expect outcome.exit_code == 0
+  expect outcome.stdout.lines().map(row => row.words().list().join(" ")) == printed.sheet
+  expect outcome.stderr
+    == printed.warnings.map(warning => "lipsync: warning: line:{warning}\n").join("")
+}
+
+test "the sheet and its warnings match a plain model" (recording: Take) with scenarios {
+  with_dialogue("", () => expect_as_modeled(recording))
+}
+
+// Generated dialogues are mostly short, and a closure only lacks room in a crowd.
+test "they match it in long, crowded speech too" with scenarios {
+  var rng = random.new(each(0..4))
+  with_dialogue(
+    "",
+    () => for rest in Rest.all {
+      for rate in model.Rate.all {
+        said = List.filled_by(150, _ => Said {
+          phone: Phone.all[rng.below(Phone.all.size)],
+          span: model.Span.all[rng.below(model.Span.all.size)],
+          pause: model.Span.all.get(rng.below(3 * model.Span.all.size)),
+          follows_comment: rng.below(10) == 0,
+        })
+
+        for on_twos in [false, true] { expect_as_modeled(Take { said, rest, rate, on_twos }) }
+      }
+    },
+  )
 }
 
 // The rest of this file checks the printed sheet against the rules, without calling the program's

@@ -1,0 +1,198 @@
+// A slow, plain model of all that the command prints, written from README.md and NOTES.md. It keeps
+// a list of every drawing, and shares no code with the program. Times are in microseconds.
+
+pub type Kind = open | closed | silent
+
+pub table Phone | group: Str | kind: Kind {
+  aa            | "AI"       | :open
+  ae            | "AI"       | :open
+  ow            | "O"        | :open
+  m             | "MBP"      | :closed
+  p             | "MBP"      | :closed
+  f             | "F"        | :closed
+  sil           | ""         | :silent
+}
+
+// The shape for silence, which may be one that's used for speech too.
+pub table Rest | shape: Str {
+  own          | "X"
+  like_closed  | "MBP"
+  like_open    | "AI"
+}
+
+pub table Span | micros: Int {
+  instant      | 0
+  sliver       | 1
+  brief        | 5000
+  short        | 20_000
+  film_frame   | 41_667
+  medium       | 50_000
+  tenth        | 100_000
+  long         | 230_000
+}
+
+pub table Rate | text: Str | thousandths: Int {
+  animatic     | "10"      | 10_000
+  half_pal     | "12.5"    | 12_500
+  ntsc_film    | "23.976"  | 23_976
+  film         | "24"      | 24_000
+  pal          | "25"      | 25_000
+  ntsc         | "29.97"   | 29_970
+}
+
+pub data Said { phone: Phone, span: Span, pause: Span? = none, follows_comment: Bool = false }
+pub data Take { said: List<Said>, rest: Rest, rate: Rate, on_twos: Bool }
+
+pub fn Take.table_file(self) -> Text {
+  "{@rest.shape} (rest): sil\nMBP (closed): m p\nF (closed): f\nAI: aa ae\nO: ow\n"
+}
+
+pub fn Take.dialogue_file(self) -> Text {
+  var text = ""
+  for index, sound in @sounds() {
+    if @said[index].follows_comment { text += "# a comment\n\n" }
+    text += "{seconds(sound.start)} {seconds(sound.end)} {sound.phone.name}\n"
+  }
+
+  text
+}
+
+pub fn Take.options(self) -> Text { "--fps {@rate.text} --on {@hold_name()}" }
+
+// The sheet has one space between its columns. A warning starts with its line in the dialogue.
+pub data Printed { sheet: List<Text>, warnings: List<Text> }
+
+// Returns none if the dialogue takes no time.
+pub fn Take.printed(self) -> Printed? {
+  length = @sounds().last()?.end else 0
+  if length == 0 { return none }
+
+  stretches = @stretches()
+  hold = if @on_twos { 2 } else { 1 }
+  frames = (length * @rate.thousandths).ceil_div(frame_parts)
+  middles = List.filled_by(frames.ceil_div(hold), drawing => {
+    (drawing * hold + min(drawing * hold + hold, frames)) * frame_parts / 2
+  })
+
+  starts = stretches.map(stretch => stretch.start * @rate.thousandths)
+  heard = middles.map(middle => starts.count(start => start <= middle) - 1)
+  edges = starts.map(start => middles.count(middle => middle < start))
+  Borrowed { shown, replaced } = borrow(stretches.map(stretch => stretch.kind), heard, edges)
+
+  count = if frames == 1 { "1 frame" } else { "{frames.with_commas()} frames" }
+  var sheet: List<Text> = [
+    "{count} at {@rate.text} fps, on {@hold_name()}",
+    "",
+    "Frame Time Shape Sounds",
+  ]
+  for frame in 0..frames {
+    drawing = frame / hold
+    (stretch, lender) = (stretches[shown[drawing]], stretches[heard[drawing]])
+    ms = (frame * 2_000_000 / @rate.thousandths + 1) / 2
+    var row = "{frame + 1} {ms / 1000}.{(ms % 1000).zero_pad(3)} {stretch.shape}"
+    if frame == 0 or shown[(frame - 1) / hold] != shown[drawing] {
+      for name in stretch.names { row += " {name}" }
+      if shown[drawing] != heard[drawing] {
+        how = if replaced.has(drawing) { "replaces" } else { "borrowed from" }
+        row += " ({how} {lender.shape})"
+      }
+    }
+
+    sheet.push(row)
+  }
+
+  var warnings = List<Text>()
+  for index, stretch in stretches {
+    if stretch.kind != :closed or heard.has(index) { continue }
+    no_room = "{stretch.line}: no room for {stretch.names.join(" ")} at {seconds(stretch.start)}s"
+    drawing = shown.find(index) else {
+      warnings.push("{no_room}, so it's left out")
+      continue
+    }
+
+    if replaced.has(drawing) {
+      lender = stretches[heard[drawing]]
+      warnings.push("{no_room}, so it replaces {lender.shape} at frame {drawing * hold + 1}")
+    }
+  }
+
+  Printed { sheet, warnings }
+}
+
+// Microseconds times thousandths of a frame per second count these parts of a frame.
+const frame_parts = 1_000_000_000
+
+fn Take.hold_name(self) -> Str {
+  if @on_twos { "twos" } else { "ones" }
+}
+
+fn seconds(micros: Int) -> Text { "{F64(micros) / 1e6}" }
+
+data Sound { phone: Phone, start: Int, end: Int, line: Int }
+
+fn Take.sounds(self) -> List<Sound> {
+  var sounds = List<Sound>(), now = 0, line = 0
+  for said in @said {
+    start = now + (said.pause?.micros else 0)
+    now = start + said.span.micros
+    line += if said.follows_comment { 3 } else { 1 }
+    sounds.push(Sound { phone: said.phone, start, end: now, line })
+  }
+
+  sounds
+}
+
+// A time in which the mouth stays the same.
+data Stretch { start: Int, line: Int, shape: Text, kind: Kind, names: List<Text> }
+
+fn Take.stretches(self) -> List<Stretch> {
+  var pieces = List<Stretch>(), now = 0
+  for Sound { phone, start, end, line } in @sounds() {
+    if now < start {
+      pieces.push(Stretch { start: now, line, shape: @rest.shape, kind: :silent, names: [] })
+    }
+
+    if start < end or phone.kind == :closed {
+      shape = if phone.kind == :silent { @rest.shape } else { phone.group }
+      pieces.push(Stretch { start, line, shape, kind: phone.kind, names: [phone.name] })
+    }
+
+    now = end
+  }
+
+  pieces
+    .chunks_by(piece => "{piece.shape} {piece.kind}")
+    .map(run => Stretch { ..run[0], names: run.flat_map(piece => piece.names) })
+}
+
+// The stretch that each drawing shows, and the drawings that were their stretch's last.
+data Borrowed { shown: List<Int>, replaced: List<Int> }
+
+// `heard` has the stretch at each drawing's middle, and `edges` has how many drawings come before
+// each stretch.
+fn borrow(kinds: [Kind], heard: [Int], edges: [Int]) -> Borrowed {
+  var shown = copy heard, replaced = List<Int>()
+  for may_replace in [false, true] {
+    for closure, kind in kinds {
+      if kind != :closed or shown.has(closure) { continue }
+      beside = [edges[closure] - 1, edges[closure]].filter(drawing => 0 <= drawing < shown.size)
+      choices = if may_replace {
+        beside
+          .filter(drawing => {
+            shown[max(drawing - 1, 0)..min(drawing + 2, shown.size)].all(
+              near => kinds[near] != :closed
+            )
+          })
+          .sorted_by(drawing => kinds[shown[drawing]] != :silent)
+      } else {
+        beside.filter(drawing => shown.count(other => other == shown[drawing]) > 1)
+      }
+
+      drawing = choices.first() else continue
+      shown[drawing] = closure
+      if may_replace { replaced.push(drawing) }
+    }
+  }
+
+  Borrowed { shown, replaced }
+}
