@@ -25,13 +25,146 @@ spec fn is_in_order(cues: [Cue]) -> Bool {
   }
 }
 
-data Sound { start: Seconds, end: Seconds, name: Text, line: Int } where start <= end
+// One line of the file.
+pub data Sound { start: Seconds, end: Seconds, name: Text, line: Int } where start <= end
 
-pub fn parse(text: Str, table: Table) -> Dialogue {
-  sounds = source.lines(text).map(line => parse_sound(line))
+pub fn parse(text: Str) -> List<Sound> {
+  // Each entry in the file becomes one sound, in the same order.
+  claim if succeeds {
+    entries = source.lines(text)
+    result.size == entries.size and every at, sound in result { is_read_from(sound, entries[at]) }
+  }
+
+  claim if succeeds { has_rising_lines(result) }
+
+  source.lines(text).map(line => parse_sound(line))
+}
+
+spec fn is_read_from(sound: Sound, entry: Line) -> Bool {
+  entry.words.size == 3
+    and parse_time(entry.words[0]) == sound.start
+    and parse_time(entry.words[1]) == sound.end
+    and entry.words[2] == sound.name
+    and entry.number == sound.line
+}
+
+pub spec fn has_rising_lines(sounds: [Sound]) -> Bool {
+  every later in 0..sounds.size {
+    every earlier in 0..later { sounds[earlier].line < sounds[later].line }
+  }
+}
+
+// When the first `count` sounds are over.
+pub spec fn end_of(sounds: [Sound], count: Int) -> Int {
+  if 0 < count <= sounds.size { sounds[count - 1].end.units } else { 0 }
+}
+
+pub spec fn closes_lips(sound: Sound, table: Table) -> Bool {
+  table.mouth_for(sound.name) is some(mouth) and mouth.lips == :closed
+}
+
+// Whether the file has only known sounds, with no overlaps, and takes some time.
+pub spec fn is_playable(sounds: [Sound], table: Table) -> Bool {
+  end_of(sounds, sounds.size) > 0 and every at, sound in sounds {
+    table.mouth_for(sound.name) is not none and end_of(sounds, at) <= sound.start.units
+  }
+}
+
+// Whether a cue lasts for the whole of this time, in microseconds.
+pub spec fn spans(cues: [Cue], index: Int, start: Int, end: Int) -> Bool {
+  0 <= index < cues.size
+    and cues[index].start.units <= start
+    and (index + 1 == cues.size or end <= cues[index + 1].start.units)
+}
+
+// Whether a cue stands for a sound. The lines tell apart closures that fall on the same instant.
+pub spec fn voices(cues: [Cue], index: Int, sound: Sound, table: Table) -> Bool {
+  spans(cues, index, sound.start.units, sound.end.units)
+    and table.mouth_for(sound.name) == cues[index].mouth
+    and cues[index].line <= sound.line
+    and (index + 1 == cues.size or sound.line < cues[index + 1].line)
+}
+
+pub spec fn rests(cues: [Cue], index: Int, start: Int, end: Int, table: Table) -> Bool {
+  spans(cues, index, start, end) and cues[index].mouth == table.rest
+}
+
+pub spec fn begins_with(cue: Cue, sound: Sound, table: Table) -> Bool {
+  cue.start == sound.start and cue.line == sound.line and table.mouth_for(sound.name) == cue.mouth
+}
+
+pub fn Dialogue.new(sounds: [Sound], table: Table) -> Dialogue {
+  proved require has_rising_lines(sounds)
+  claim succeeds == is_playable(sounds, table)
+  claim if succeeds { result.length.units == end_of(sounds, sounds.size) }
+
+  // No closure is lost, however brief, and nor is any other sound that takes time.
+  claim if succeeds {
+    every sound in sounds {
+      if sound.start < sound.end or closes_lips(sound, table) {
+        any index in 0..result.cues.size { voices(result.cues, index, sound, table) }
+      }
+    }
+  }
+
+  // The mouth rests in every gap, however short.
+  claim if succeeds {
+    every at, sound in sounds {
+      if end_of(sounds, at) < sound.start.units {
+        any index in 0..result.cues.size {
+          rests(result.cues, index, end_of(sounds, at), sound.start.units, table)
+        }
+      }
+    }
+  }
+
+  // No closure is made up, and each has the time and the line of its first sound.
+  claim if succeeds {
+    every cue in result.cues {
+      if cue.mouth.lips == :closed {
+        any sound in sounds { begins_with(cue, sound, table) }
+      }
+    }
+  }
+
+  // Sounds in a row with one shape are never split, so they close the lips once.
+  claim if succeeds {
+    every index in 1..result.cues.size { result.cues[index - 1].mouth != result.cues[index].mouth }
+  }
+
   var cues = List<Cue>(), length: Seconds = 0
-  for Sound { start, end, name, line } in sounds {
+  for done, Sound { start, end, name, line } in sounds {
     invariant is_in_order(cues) and every cue in cues { cue.start <= length }
+    invariant length.units == end_of(sounds, done)
+    invariant if cues.is_empty() { length == 0 } else { cues[0].start == 0 }
+    invariant every at in 0..done {
+      table.mouth_for(sounds[at].name) is not none
+        and end_of(sounds, at) <= sounds[at].start.units
+        and sounds[at].end <= length
+    }
+
+    invariant every cue in cues { done > 0 and cue.line <= sounds[done - 1].line }
+    invariant every at in 0..done {
+      if sounds[at].start < sounds[at].end or closes_lips(sounds[at], table) {
+        any index in 0..cues.size { voices(cues, index, sounds[at], table) }
+      }
+    }
+
+    invariant every at in 0..done {
+      if end_of(sounds, at) < sounds[at].start.units {
+        any index in 0..cues.size {
+          rests(cues, index, end_of(sounds, at), sounds[at].start.units, table)
+        }
+      }
+    }
+
+    invariant every cue in cues {
+      if cue.mouth.lips == :closed {
+        any sound in sounds { begins_with(cue, sound, table) }
+      }
+    }
+
+    invariant every index in 1..cues.size { cues[index - 1].mouth != cues[index].mouth }
 
     mouth = table.mouth_for(name) else fail Mistake { line, message: list_unknown(sounds, table) }
     if start < length {

@@ -1,5 +1,5 @@
 fn parse_sample(text: Str) -> Dialogue {
-  parse(text, shapes.parse("X (rest): sil\nMBP (closed): M B P\nAI: AA AE"))
+  Dialogue(parse(text), shapes.parse("X (rest): sil\nMBP (closed): M B P\nAI: AA AE"))
 }
 
 fn cues_in(text: Str) -> List<Text> {

@@ -2,7 +2,7 @@
 import cli
 import io
 import system
-import ./dialogue
+import ./dialogue { Dialogue }
 import ./grid { FrameRate, Grid, Hold }
 import ./report
 import ./rounding { Rounding }
@@ -27,7 +27,10 @@ fn plan(options: Options) -> Sheet {
     fail BadFile { name: options.shapes.text(), mistake }
   }
 
-  spoken = dialogue.parse(io.read_text(options.dialogue.path()), table) catch Mistake(mistake) {
+  spoken = Dialogue(
+    dialogue.parse(io.read_text(options.dialogue.path())),
+    table,
+  ) catch Mistake(mistake) {
     fail BadFile { name: options.dialogue.text(), mistake }
   }
 

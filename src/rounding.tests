@@ -2,7 +2,7 @@ import ./grid { Hold }
 import ./shapes
 
 fn drawings_for(text: Str, hold: Hold) -> Text {
-  spoken = dialogue.parse(text, shapes.parse(". (rest):\nM (closed): m\nA: a\nO: o"))
+  spoken = Dialogue(dialogue.parse(text), shapes.parse(". (rest):\nM (closed): m\nA: a\nO: o"))
   rounding = Rounding(spoken, Grid.covering(spoken.length, 10, hold) else panic("it's short"))
   List
     .filled_by(rounding.grid.drawings(), at => rounding.cues[rounding.cue_at(at)].mouth.shape)

@@ -7,7 +7,9 @@ import ./source { Line, Mistake }
 
 pub type Lips = open | closed | resting
 pub data Mouth { shape: Text, lips: Lips }
+
 pub type Table { mouths: Map<Text, Mouth>, pub readonly rest: Mouth }
+  claim @rest.lips == :resting
 
 // What silence shows if the table marks no shape as the resting one.
 const default_rest = "rest"

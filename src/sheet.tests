@@ -1,4 +1,4 @@
-import ./dialogue
+import ./dialogue { Dialogue }
 import ./grid { Grid }
 import ./shapes
 
@@ -13,7 +13,7 @@ fn drawn(sounds: Str) -> Text {
   }
 
   table = shapes.parse(". (rest): .\nM (closed): m p\nF (closed): f\nA: a\nE: e\nO: o")
-  spoken = dialogue.parse(text, table)
+  spoken = Dialogue(dialogue.parse(text), table)
   sheet = Sheet(Rounding(spoken, Grid.covering(spoken.length, 1, :ones) else panic("it's short")))
 
   var summary = ""

@@ -11,8 +11,14 @@ pub fn Line.mistake(self, take message: Text) -> Mistake { Mistake { line: @numb
 
 // A comment starts at a word that begins with #, so that a sound can be named h#, as in TIMIT.
 pub fn lines(text: Str) -> List<Line> {
+  claim every later in 0..result.size {
+    every earlier in 0..later { result[earlier].number < result[later].number }
+  }
+
   var found = List<Line>()
   for index, line in text.lines() {
+    invariant every entry in found { entry.number <= index }
+
     var words = line.words().list()
     if words.find_where(word => word.starts_with("#")) is some(comment) { words.truncate(comment) }
     if not words.is_empty() { found.push(Line { number: index + 1, words }) }
