@@ -2,10 +2,10 @@
 import cli
 import io
 import system
-import ./dialogue { Dialogue }
-import ./grid { FrameRate, Grid, Hold }
+import ./dialogue
+import ./grid { FrameRate, Hold }
+import ./plan { TooManyFrames }
 import ./report
-import ./rounding { Rounding }
 import ./shapes
 import ./sheet { Sheet }
 import ./source { Mistake }
@@ -22,28 +22,26 @@ Options is cli.Cli {
   dialogue as "DIALOGUE", shapes as "--shapes TABLE", fps as "--fps RATE", hold as "--on"
 }
 
-fn plan(options: Options) -> Sheet {
+fn read_and_plan(options: Options) -> Sheet {
   table = shapes.parse(io.read_text(options.shapes.path())) catch Mistake(mistake) {
     fail BadFile { name: options.shapes.text(), mistake }
   }
 
-  spoken = Dialogue(
-    dialogue.parse(io.read_text(options.dialogue.path())),
-    table,
-  ) catch Mistake(mistake) {
+  planned = {
+    sounds = dialogue.parse(io.read_text(options.dialogue.path()))
+    plan.sheet_for(sounds, table, options.fps, options.hold)
+  } catch Mistake(mistake) {
     fail BadFile { name: options.dialogue.text(), mistake }
   }
 
-  frames = Grid.covering(spoken.length, options.fps, options.hold) else fail TooManyFrames {}
   if not table.has_closed_shape() {
     warn("{options.shapes.text()}: no shape is marked (closed), so brief closures won't be kept")
   }
 
-  Sheet(Rounding(spoken, frames))
+  planned
 }
 
 data BadFile { name: Text, mistake: Mistake }
-data TooManyFrames {}
 
 fn BadFile.message(self) -> Text {
   place = if @mistake.line is some(line) { "{@name}:{line}" } else { @name }
@@ -60,7 +58,7 @@ fn report_error(exit_code: u8, message: Str) -> u8 {
 
 fn main() -> u8 {
   options = cli.read<Options>("lipsync") catch e { return cli.report(e) }
-  planned = plan(options) catch e {
+  planned = read_and_plan(options) catch e {
     return match e {
       BadFile(file) => report_error(1, file.message())
       TooManyFrames(_) => report_error(1, "the sheet would have too many frames to count")

@@ -1,7 +1,7 @@
 // The finished sheet: plain rounding, with single drawings lent to the closures that it dropped.
 // A loan only changes what one drawing shows, so it can't move anything else.
 import ./rounding { Rounding }
-import ./shapes { Lips }
+import ./shapes { Lips, Mouth }
 
 // Cues are named by their index in the rounding's list.
 pub type Sheet {
@@ -20,12 +20,12 @@ spec fn may_borrow(plain: Rounding, closure: Int, drawing: Int) -> Bool {
     and plain.edge(closure) - 1 <= drawing <= plain.edge(closure)
 }
 
-spec fn Sheet.shows(self, cue: Int) -> Bool {
+pub spec fn Sheet.shows(self, cue: Int) -> Bool {
   any drawing in 0..@rounding.grid.drawings() { @cue_at(drawing) == cue }
 }
 
 // Whether the sheet lacks a cue because a closure took its last drawing, which is warned about.
-spec fn Sheet.has_replaced(self, cue: Int) -> Bool {
+pub spec fn Sheet.has_replaced(self, cue: Int) -> Bool {
   any drawing in @replaced { @rounding.cue_at(drawing) == cue }
 }
 
@@ -162,6 +162,8 @@ pub fn Sheet.cue_at(self, drawing: Size) -> Size {
   @loans.get(drawing) else @rounding.cue_at(drawing)
 }
 
+pub fn Sheet.mouth_at(self, drawing: Size) -> read Mouth { @rounding.cues[@cue_at(drawing)].mouth }
+
 // Returns the cue that gave up this drawing, if it was borrowed.
 pub fn Sheet.lender(self, drawing: Size) -> Size? {
   if @loans.has(drawing) { @rounding.cue_at(drawing) } else { none }
@@ -202,7 +204,7 @@ fn Sheet.is_replaceable(self, drawing: Size) -> Bool {
     and @on_sheet(drawing - 1, drawing + 1).all(other => @lips_at(other) != :closed)
 }
 
-fn Sheet.lips_at(self, drawing: Size) -> Lips { @rounding.cues[@cue_at(drawing)].mouth.lips }
+fn Sheet.lips_at(self, drawing: Size) -> Lips { @mouth_at(drawing).lips }
 
 // Returns those of the two drawings that exist.
 fn Sheet.on_sheet(self, earlier: Int, later: Int) -> List<Size> {

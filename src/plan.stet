@@ -1,0 +1,115 @@
+// The whole way from the file's sounds to the finished sheet. The claims here are the rules of
+// NOTES.md, put in terms of those sounds, so they also cover how the steps are joined.
+import ./dialogue { Dialogue, Sound, begins_with, closes_lips, end_of, spans, voices }
+import ./grid { FrameRate, Grid, Hold }
+import ./rounding { Rounding }
+import ./shapes { Mouth, Table }
+import ./sheet { Sheet }
+
+pub data TooManyFrames {}
+
+// A time in microseconds, multiplied by a rate in millionths, counts these parts of a frame.
+const frame_parts = 1_000_000_000_000
+
+pub fn sheet_for(sounds: [Sound], table: Table, rate: FrameRate, hold: Hold) -> Sheet {
+  proved require dialogue.has_rising_lines(sounds)
+  spec length = end_of(sounds, sounds.size) * rate.units
+  claim succeeds == (dialogue.is_playable(sounds, table) and length <= (1 << 56) * frame_parts)
+
+  // The dialogue ends during the sheet's last frame.
+  claim if succeeds {
+    grid = result.rounding.grid
+    grid.rate == rate
+      and grid.hold == hold
+      and (grid.frames - 1) * frame_parts < length <= grid.frames * frame_parts
+  }
+
+  // Every closing of the lips is on the sheet, or on the list of those left out.
+  claim if succeeds {
+    every sound in sounds {
+      if closes_lips(sound, table) {
+        any cue in 0..result.rounding.cues.size {
+          voices(result.rounding.cues, cue, sound, table)
+            and (result.shows(cue) or result.left_out.has(cue))
+        }
+      }
+    }
+  }
+
+  // Speech stays in sync: a drawing shows the sound at its middle, unless a closure borrowed it.
+  claim if succeeds {
+    every drawing in 0..result.rounding.grid.drawings() {
+      every sound in sounds {
+        if has_middle(result.rounding.grid, drawing, sound.start.units, sound.end.units) {
+          table.mouth_for(sound.name) == result.mouth_at(drawing)
+            or is_borrowed(result, drawing, sounds, table)
+        }
+      }
+    }
+  }
+
+  // In the same way, the mouth rests during every gap.
+  claim if succeeds {
+    every drawing in 0..result.rounding.grid.drawings() {
+      every at, sound in sounds {
+        if has_middle(result.rounding.grid, drawing, end_of(sounds, at), sound.start.units) {
+          result.mouth_at(drawing) == table.rest or is_borrowed(result, drawing, sounds, table)
+        }
+      }
+    }
+  }
+
+  // Borrowing never erases a closure, and erases no other sound without listing it as replaced.
+  claim if succeeds {
+    every drawing in 0..result.rounding.grid.drawings() {
+      every sound in sounds {
+        if has_middle(result.rounding.grid, drawing, sound.start.units, sound.end.units) {
+          cue = result.rounding.cue_at(drawing)
+          voices(result.rounding.cues, cue, sound, table)
+            and (result.shows(cue) or (not closes_lips(sound, table) and result.has_replaced(cue)))
+        }
+      }
+    }
+  }
+
+  spoken = Dialogue(sounds, table)
+  grid = Grid.covering(spoken.length, rate, hold) else fail TooManyFrames {}
+  planned = Sheet(Rounding(spoken, grid))
+
+  // Rounding gives a drawing to the one cue that spans its middle, and only a loan changes that.
+  prove every drawing in 0..grid.drawings() {
+    every cue in 0..spoken.cues.size {
+      every start: Int, end: Int {
+        if spans(spoken.cues, cue, start, end) and has_middle(grid, drawing, start, end) {
+          planned.rounding.cue_at(drawing) == cue
+        }
+      }
+    }
+  }
+
+  prove every drawing in 0..grid.drawings() {
+    planned.cue_at(drawing) == planned.rounding.cue_at(drawing)
+      or is_borrowed(planned, drawing, sounds, table)
+  }
+
+  planned
+}
+
+// Whether a drawing's middle falls in this time, which is in microseconds.
+spec fn has_middle(grid: Grid, drawing: Int, start: Int, end: Int) -> Bool {
+  start * grid.rate.units <= grid.middle(drawing) < end * grid.rate.units
+}
+
+// Whether a drawing shows a closure from the file that rounding dropped, and no other drawing's
+// middle lies between the two.
+spec fn is_borrowed(planned: Sheet, drawing: Size, sounds: [Sound], table: Table) -> Bool {
+  grid = planned.rounding.grid
+  closure = planned.cue_at(drawing)
+  closure < planned.rounding.cues.size and planned.rounding.drops(closure) and any sound in sounds {
+    closes_lips(sound, table)
+      and begins_with(planned.rounding.cues[closure], sound, table)
+      and (drawing == 0 or grid.middle(drawing - 1) < sound.start.units * grid.rate.units)
+      and (drawing + 1 >= grid.drawings()
+        or sound.start.units * grid.rate.units <= grid.middle(drawing + 1))
+  }
+}
