@@ -2,10 +2,21 @@
 import printf
 import unicode
 import ./dialogue { Cue, Microseconds }
+import ./grid { Grid }
 import ./sheet { Sheet }
 
 // Passes on one row at a time, so that a long sheet is never all in memory.
 pub fn write_sheet<E>(planned: Sheet, write_line: fn(Str) fails E) {
+  // There's one row for each frame, in order. On twos, each pair of rows shows the same drawing.
+  claim if succeeds { frame_row.calls.size == planned.rounding.grid.frames }
+  claim before frame_row(_, _, row_frame, shape, _) {
+    row_frame == frame_row.calls.size
+      and shape
+        == planned.mouth_at(
+          if planned.rounding.grid.hold == :twos { row_frame / 2 } else { row_frame }
+        ).shape
+  }
+
   grid = planned.rounding.grid
   cues = planned.rounding.cues
   rate = grid.rate.text().without_trailing_zeros()
@@ -24,17 +35,33 @@ pub fn write_sheet<E>(planned: Sheet, write_line: fn(Str) fails E) {
   for frame in 0..grid.frames {
     drawing = grid.drawing_of(frame)
     index = planned.cue_at(drawing)
-    time = time_text(grid.start_time(frame))
     sounds = if index == previous { "" } else { caption(planned, drawing) }
-    write_line(columns.row("{frame + 1}", time, cues[index].mouth.shape, sounds))
+    write_line(frame_row(columns, grid, frame, cues[index].mouth.shape, sounds))
     previous = index
   }
+}
+
+fn frame_row(columns: Columns, grid: Grid, frame: Size, shape: Str, sounds: Str) -> Text {
+  columns.row("{frame + 1}", time_text(grid.start_time(frame)), shape, sounds)
 }
 
 // `line` is the closure's line in the dialogue's file.
 pub data Warning { line: Int, message: Text }
 
 pub fn warnings(planned: Sheet) -> List<Warning> {
+  // There's a warning at the line of each closure that was left out or replaced a shape, and no
+  // other.
+  claim result.size == planned.left_out.size + planned.replaced.size
+  claim every closure in planned.left_out {
+    any warning in result { warning.line == planned.rounding.cues[closure].line }
+  }
+
+  claim every drawing in planned.replaced {
+    any warning in result {
+      warning.line == planned.rounding.cues[planned.cue_at(drawing)].line
+    }
+  }
+
   cues = planned.rounding.cues
   var found = planned.left_out.map(closure => no_room(cues[closure], "it's left out"))
   for drawing in planned.replaced {
