@@ -19,8 +19,32 @@ pub fn Table.mouth_for(self, sound: Str) -> read Mouth? { @mouths.get(sound) }
 pub fn Table.has_closed_shape(self) -> Bool { @mouths.any((_, mouth) => mouth.lips == :closed) }
 
 pub fn parse(text: Str) -> Table {
+  // Each sound gets the shape and the mark of its line, whatever the later lines say.
+  claim if succeeds {
+    every line in source.lines(text) {
+      parse_entry(line) returns entry
+        and every sound in entry.sounds { result.mouth_for(sound) == entry.mouth }
+    }
+  }
+
+  // Silence gets the shape that's marked (rest).
+  claim if succeeds {
+    every line in source.lines(text) {
+      if parse_entry(line) returns entry and entry.mouth.lips == :resting {
+        result.rest == entry.mouth
+      }
+    }
+  }
+
   var mouths = Map<Text, Mouth>(), speaking_lips = Map<Text, Lips>(), rest: Text? = none
-  for line in source.lines(text) {
+  lines = source.lines(text)
+  for done, line in lines {
+    invariant every at in 0..done {
+      parse_entry(lines[at]) returns entry
+        and (entry.mouth.lips != :resting or rest == entry.mouth.shape)
+        and every sound in entry.sounds { mouths.get(sound) == entry.mouth }
+    }
+
     Entry { mouth, sounds } = parse_entry(line)
 
     // One drawing may serve both for rest and for speech, so those marks are checked separately.
@@ -34,7 +58,11 @@ pub fn parse(text: Str) -> Table {
       fail line.mistake("{mouth.shape} is marked (closed) on only some of its lines")
     }
 
-    for sound in sounds {
+    spec before = mouths
+    for added, sound in sounds {
+      invariant every known, earlier in before { mouths.get(known) == earlier }
+      invariant every at in 0..added { mouths.get(sounds[at]) == mouth }
+
       if mouths.get(sound) is some(earlier) and earlier != mouth {
         fail line.mistake("the sound {sound} already has the shape {earlier.shape}")
       }
