@@ -30,4 +30,5 @@
 - Spare drawings go to closures in the order they're spoken, before anything is replaced.
 - A shape may have several lines in the table, and may be `(rest)` on one and `(closed)` on another.
   It can't be `(closed)` on one and unmarked on another, and a sound can't have two shapes.
+- A line whose `(closed)` comes only after the colon is refused, since its closures would be lost.
 - A table with no `(closed)` shape gets a warning. A dialogue that takes no time is refused.

@@ -90,6 +90,10 @@ fn parse_entry(line: Line) -> Entry {
     some(_) => fail line.mistake("a shape can only be marked (closed) or (rest)")
   }
 
+  if lips != :closed and sounds.contains("(closed)") {
+    fail line.mistake("(closed) goes before the colon, as in \"MBP (closed): M B P\"")
+  }
+
   Entry {
     mouth: Mouth { shape: name.trim(), lips },
     sounds: sounds.words().map(word => Text(word)),

@@ -33,3 +33,10 @@ test "a mistake is reported with its line" {
   expect mistake_in("X (rest):\nY (rest):") == "2: the resting shape is already X"
   expect mistake_in("A (closed): M\nA: P") == "2: A is marked (closed) on only some of its lines"
 }
+
+// Read as a sound, the mark would leave the shape open, and its closures lost with no warning.
+test "a (closed) mark after the colon is refused" {
+  line = each("MBP: (closed) M B P", "MBP: M B P(closed)", "AI: AA\rMBP (closed): M B P")
+  expect mistake_in("F (closed): F\n{line}")
+    == `2: (closed) goes before the colon, as in "MBP (closed): M B P"`
+}
