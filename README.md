@@ -29,7 +29,8 @@ Build it with `stet build -o tmp/lipsync`, and then try it on the words "maybe n
 Without `--on twos` it works on ones. The rate may have decimals, as in `--fps 23.976`.
 
 Warnings go to standard error, and the sheet is still printed, with exit code 0. The code is 1 for a
-mistake in a file, 2 for a wrong option or an unreadable file, and 3 if the sheet can't be written.
+mistake in a file, 2 for a wrong option or an unreadable file, and 3 if the sheet or a warning
+can't be written.
 
 ## The two files
 **The dialogue** has a start, an end and a sound on each line, in order and without overlaps. Times

@@ -22,7 +22,8 @@ Options is cli.Cli {
   dialogue as "DIALOGUE", shapes as "--shapes TABLE", fps as "--fps RATE", hold as "--on"
 }
 
-fn read_and_plan(options: Options) -> Sheet {
+// Returns the sheet and all of its warnings.
+fn read_and_plan(options: Options) -> (Sheet, List<Text>) {
   table = shapes.parse(io.read_text(options.shapes.path())) catch Mistake(mistake) {
     fail BadFile { name: options.shapes.text(), mistake }
   }
@@ -34,11 +35,18 @@ fn read_and_plan(options: Options) -> Sheet {
     fail BadFile { name: options.dialogue.text(), mistake }
   }
 
+  var warnings = List<Text>()
   if not table.has_closed_shape() {
-    warn("{options.shapes.text()}: no shape is marked (closed), so brief closures won't be kept")
+    warnings.push(
+      "{options.shapes.text()}: no shape is marked (closed), so brief closures won't be kept"
+    )
   }
 
-  planned
+  for warning in report.warnings(planned) {
+    warnings.push("{options.dialogue.text()}:{warning.line}: {warning.message}")
+  }
+
+  (planned, warnings)
 }
 
 data BadFile { name: Text, mistake: Mistake }
@@ -48,8 +56,9 @@ fn BadFile.message(self) -> Text {
   "{place}: {@mistake.message}"
 }
 
-fn warn(message: Str) {
-  Log.line("lipsync: warning: {system.unquoted_line(message)}")
+// Returns false if the warning was lost, which `Log.line` wouldn't tell us.
+fn warn(message: Str) -> Bool {
+  Stderr.write("lipsync: warning: {system.unquoted_line(message)}\n") is :done
 }
 
 fn report_error(exit_code: u8, message: Str) -> u8 {
@@ -58,7 +67,7 @@ fn report_error(exit_code: u8, message: Str) -> u8 {
 
 fn main() -> u8 {
   options = cli.read<Options>("lipsync") catch e { return cli.report(e) }
-  planned = read_and_plan(options) catch e {
+  (planned, warnings) = read_and_plan(options) catch e {
     return match e {
       BadFile(file) => report_error(1, file.message())
       TooManyFrames(_) => report_error(1, "the sheet would have too many frames to count")
@@ -66,13 +75,14 @@ fn main() -> u8 {
     }
   }
 
-  for warning in report.warnings(planned) {
-    warn("{options.dialogue.text()}:{warning.line}: {warning.message}")
+  var is_warning_lost = false
+  for warning in warnings {
+    if not warn(warning) { is_warning_lost = true }
   }
 
   io.with_stdout(add => report.write_sheet(planned, line => add("{line}\n"))) catch e {
     return report_error(3, "the sheet is incomplete: {e}")
   }
 
-  0
+  if is_warning_lost { 3 } else { 0 }
 }

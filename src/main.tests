@@ -141,6 +141,14 @@ test "names line up in any script, and can't control the terminal" with scenario
   })
 }
 
+test "a name in a warning can't control the terminal" with scenarios {
+  with_dialogue("0 0.9 AA\n0.9 1 m\u{1b}\n", () => {
+    write_file("table", "AI: AA\nM (closed): m\u{1b}\n")
+    expect lipsync("--fps 1").stderr
+      == "lipsync: warning: line:2: no room for m\\x1b at 0.9s, so it replaces AI at frame 1\n"
+  })
+}
+
 test "a table with no closed shape gets a warning" with scenarios {
   with_dialogue("0 1 M\n", () => {
     write_file("table", "MBP: M\n")
