@@ -25,6 +25,20 @@ test "one drawing can be both the resting mouth and the closed one" {
   expect shapes.mouth_for("M") == Mouth { shape: "A", lips: :closed }
 }
 
+test "a resting shape doesn't count as a closed one" {
+  expect not parse("X (rest): sil\nAI: AA").has_closed_shape()
+}
+
+test "a line may repeat what an earlier one said" {
+  shapes = parse("X (rest): sil\nM (closed): m\nX (rest): sil sp\nM (closed): m p")
+  expect shapes.mouth_for(each("sil", "sp")) == Mouth { shape: "X", lips: :resting }
+  expect shapes.mouth_for(each("m", "p")) == Mouth { shape: "M", lips: :closed }
+}
+
+test "a sound can't be both a closure and a silence, even with one drawing for both" {
+  expect mistake_in("A (closed): M\nA (rest): M") == "2: the sound M already has the shape A"
+}
+
 test "a mistake is reported with its line" {
   expect mistake_in("\nAI AA") == `2: expected a shape, a colon and its sounds, as in "AI: AA AE"`
   expect mistake_in("(closed): M") == "1: the shape has no name"

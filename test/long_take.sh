@@ -12,6 +12,7 @@ awk 'BEGIN {
 "$PROGRAM" line --shapes table --fps 30 > out 2> err
 test ! -s err
 test "$(grep -c borrowed out)" = 108000
+test "$(sed -n 3p out)" = " Frame       Time  Shape  Sounds"
 test "$(tail -n 1 out)" = "324000  10799.967  AI"
 
 # On twos at 10 fps there's one drawing for every two closures, so most of them can't fit.
