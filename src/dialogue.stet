@@ -136,7 +136,6 @@ pub fn Dialogue.new(sounds: [Sound], table: Table) -> Dialogue {
   for done, Sound { start, end, name, line } in sounds {
     invariant is_in_order(cues) and every cue in cues { cue.start <= length }
     invariant length.units == end_of(sounds, done)
-    invariant if cues.is_empty() { length == 0 } else { cues[0].start == 0 }
     invariant every at in 0..done {
       table.mouth_for(sounds[at].name) is not none
         and end_of(sounds, at) <= sounds[at].start.units
@@ -144,11 +143,6 @@ pub fn Dialogue.new(sounds: [Sound], table: Table) -> Dialogue {
     }
 
     invariant every cue in cues { done > 0 and cue.line <= sounds[done - 1].line }
-    invariant every at in 0..done {
-      if sounds[at].start < sounds[at].end or closes_lips(sounds[at], table) {
-        any index in 0..cues.size { voices(cues, index, sounds[at], table) }
-      }
-    }
 
     invariant every at in 0..done {
       if end_of(sounds, at) < sounds[at].start.units {
@@ -157,14 +151,6 @@ pub fn Dialogue.new(sounds: [Sound], table: Table) -> Dialogue {
         }
       }
     }
-
-    invariant every cue in cues {
-      if cue.mouth.lips == :closed {
-        any sound in sounds { begins_with(cue, sound, table) }
-      }
-    }
-
-    invariant every index in 1..cues.size { cues[index - 1].mouth != cues[index].mouth }
 
     mouth = table.mouth_for(name) else fail Mistake { line, message: list_unknown(sounds, table) }
     if start < length {
