@@ -5,6 +5,9 @@
   and also to warn "if there's no room". On twos most sounds get just one drawing, so refusing would
   lose many closures. So it may, as a last resort and with a warning, unless that would run two
   closures together.
+- **Should there be a warning when rounding runs two closures together?** If the vowel between them
+  is too brief to get a drawing, the lips stay shut through both, and only the Sounds column tells
+  them apart. SPEC.md only protects closed lips, so there's none.
 - **How long is a sheet on twos when the dialogue lasts an odd number of frames?** It's as long as on
   ones, so its last drawing is held for a single frame.
 - **Which file formats?** SPEC.md names none. Both files are plain text, as README.md describes.
@@ -23,6 +26,7 @@
 - Times are rounded to the microsecond. A sound that starts exactly at a drawing's middle gets it.
 - The last sound is held to the end of its frame. To end on the resting mouth, list a silence last.
 - Sounds in a row with the same shape count as one, so the M and P of "lamp" are a single closure.
+- A warning about such a closure gives the time and the line of its first sound.
 - A closure that takes no time still has to appear. Any other brief sound may be dropped by
   rounding, with no warning.
 - A closure gets one drawing, and only one that's right beside it. So if three fall between the same

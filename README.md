@@ -59,14 +59,32 @@ one just before it or just after it:
 3. If it can't do that either, it's left out, with a warning. Working on ones may make room.
 
 ## What's proved
-These hold for every dialogue, rate and table, of the sheet as it's worked out before it's printed:
-- The dialogue ends during the sheet's last frame, and borrowing doesn't change the length.
-- Each drawing shows the sound or silence at its middle, unless it went to a closure that rounding
-  dropped, and is one of the two drawings on either side of that closure. So nothing else moves.
-- Every closure is on the sheet or on the list of those left out, and never both. It's only left out
-  if neither neighbor has a drawing to spare.
+These hold for every dialogue, rate and table. They start from the entries in the two files, and end
+just before the text is printed.
+- Each entry in the dialogue becomes one sound, with its times and its line. Each sound gets the
+  shape and the mark of its line in the table, and silence gets the shape that's marked `(rest)`.
+- Once read, a dialogue is refused exactly when a sound is unknown or starts before the one above it
+  ends, or when the whole takes no time or more than 2^56 frames.
+- The dialogue ends during the sheet's last frame, whatever is borrowed.
+- A drawing whose middle is in a sound shows that sound's shape, and one whose middle is in a gap,
+  however short, shows the resting mouth. The only exception is a drawing that went to a closure in
+  the file that rounding dropped, and is one of the two on either side of it. So nothing else moves.
+- Every closure in the file is on the sheet or on the list of those left out, and never both. It's
+  only left out if neither neighbor has a drawing to spare.
 - Borrowing never erases a closure. Any other shape that it erases is on the list of those replaced.
+- Each entry on those two lists gets a warning, with the line of the closure's first sound.
+- One row is made for each frame, in order, from the shape of that frame's drawing. On twos, frames
+  1 and 2 share a drawing, as do 3 and 4, and so on.
 
-The rest is only tested: reading the two files and filling the gaps with rest, which neighbor gives
-way, when a shape may be replaced, that closures stay in order, and printing, which includes one row
-for each frame, holding on twos and turning those two lists into warnings.
+The proofs cover runs that finish, and don't rule out a panic.
+
+## What's only tested
+- Reading: the options, splitting the files into lines and words, comments, turning a word into a
+  time, picking out the name, mark and sounds of a table's line, and which tables are refused.
+- Planning: which neighbor gives way, when a shape may be replaced, that a closure takes just one
+  drawing, that closures stay in order, and that the last sound is held to the end of its frame.
+- Printing: the heading, the text of each row and warning, writing them out, and the exit codes.
+
+src/model.tests is a plain model of the sheet and its warnings. Generated dialogues are run through
+the whole command and compared with it, with shared shapes, short gaps, listed silences and rates
+such as 23.976. The scripts in test/ try three hours of speech, and a full disk.
