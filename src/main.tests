@@ -117,6 +117,15 @@ test "a warning about a closure of several sounds names the line of the first" w
   })
 }
 
+test "files whose lines end with CR alone give the same sheet" with scenarios {
+  with_dialogue("0 0.2 AA # first\r0.2 0.21 P\r0.21 0.4 OW\r", () => {
+    expect shapes_shown(lipsync("--fps 10")) == "AI MBP O O"
+    write_file("line", "0 0.2 AA\n0.2 0.21 P\n0.21 0.4 OW\n")
+    write_file("table", "MBP (closed): M B P\rAI: AA\rO: OW\r")
+    expect shapes_shown(lipsync("--fps 10")) == "AI MBP O O"
+  })
+}
+
 const example_dialogue: [u8] = embed "../example/maybe.txt"
 const example_table: [u8] = embed "../example/shapes.txt"
 
