@@ -23,6 +23,7 @@
 6. Borrowing never costs me another closure, and never costs me any other shape without a warning.
 
 ## Other rules
+- A line may end with LF, CR LF, CR alone, or a Unicode line end (U+0085, U+2028 or U+2029).
 - Times are rounded to the microsecond. A sound that starts exactly at a drawing's middle gets it.
 - The last sound is held to the end of its frame. To end on the resting mouth, list a silence last.
 - Sounds in a row with the same shape count as one, so the M and P of "lamp" are a single closure.

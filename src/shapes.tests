@@ -50,7 +50,7 @@ test "a mistake is reported with its line" {
 
 // Read as a sound, the mark would leave the shape open, and its closures lost with no warning.
 test "a (closed) mark after the colon is refused" {
-  line = each("MBP: (closed) M B P", "MBP: M B P(closed)", "AI: AA\rMBP (closed): M B P")
+  line = each("MBP: (closed) M B P", "MBP: M B P(closed)")
   expect mistake_in("F (closed): F\n{line}")
     == `2: (closed) goes before the colon, as in "MBP (closed): M B P"`
 }

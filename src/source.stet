@@ -1,5 +1,6 @@
 // What the dialogue and the table of shapes have in common: both are text files that people edit,
 // with one entry on each line.
+import unicode
 
 // A line that has something on it, without its comment. Lines are numbered from 1.
 pub data Line { number: Int, words: List<Str> }
@@ -16,7 +17,7 @@ pub fn lines(text: Str) -> List<Line> {
   }
 
   var found = List<Line>()
-  for index, line in text.lines() {
+  for index, line in split_lines(text) {
     invariant every entry in found { entry.number <= index }
 
     var words = line.words().list()
@@ -25,6 +26,13 @@ pub fn lines(text: Str) -> List<Line> {
   }
 
   found
+}
+
+// `Str.lines` only knows LF and CR LF, but some programs end a line in other ways.
+fn split_lines(text: Str) -> List<Str> {
+  text.lines().flat_map(line => {
+    unicode.split_where(line, char => char is '\r' | '\u{85}' | '\u{2028}' | '\u{2029}')
+  })
 }
 
 test "blank lines and comments are skipped, but still counted" {
