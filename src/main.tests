@@ -168,6 +168,14 @@ test "a table with no closed shape gets a warning" with scenarios {
   })
 }
 
+test "a table with a miswritten mark prints no sheet" with scenarios {
+  line = each("MBP: M B P (Closed)", "MBP [closed]: M B P", "MBP (closed): P\nX: sil (rest)")
+  with_dialogue("0 0.2 AA\n0.2 0.21 P\n0.21 0.4 AA\n0.6 0.7 AA\n", () => {
+    write_file("table", "F (closed): F\nAI: AA\n{line}\n")
+    expect lipsync("--fps 10") is CommandResult { exit_code: 1, stdout: "", .. }
+  })
+}
+
 test "a mistake in a file names the file, and prints no sheet" with scenarios {
   with_dialogue("0 1 AA\n1 2 K\n", () => {
     expect lipsync("--fps 24") == refusal(1, "line:2: the table has no shape for K")
