@@ -54,3 +54,15 @@ test "a (closed) mark after the colon is refused" {
   expect mistake_in("F (closed): F\n{line}")
     == `2: (closed) goes before the colon, as in "MBP (closed): M B P"`
 }
+
+test "a mark takes effect or is refused, wherever and however it's written" {
+  lips = each(Lips.closed, Lips.resting)
+  word = if lips == :closed { each("closed", "Closed", "CLOSED") } else { each("rest", "Rest") }
+  (left, right) = each(("(", ")"), ("[", "]"), ("（", "）"), ("(", ""), ("", ")"), ("(lips ", ")"))
+  (inside, outside) = (each("", " ", "\u{a0}"), each("", " "))
+  mark = "{outside}{left}{inside}{word}{inside}{right}{outside}"
+
+  (line, at) = ("S : a b ", each(0, 2, 3, 6, 8))
+  shapes = parse("{line[..at]}{mark}{line[at..]} c") catch _ { return }
+  expect shapes.mouth_for("c")?.lips == lips
+}
