@@ -35,5 +35,6 @@
 - Spare drawings go to closures in the order they're spoken, before anything is replaced.
 - A shape may have several lines in the table, and may be `(rest)` on one and `(closed)` on another.
   It can't be `(closed)` on one and unmarked on another, and a sound can't have two shapes.
-- A line whose `(closed)` comes only after the colon is refused, since its closures would be lost.
+- A line is refused if it has `closed` or `rest` beside a round or square bracket, in any case, and
+  isn't marked so before its colon. Otherwise the mark would be ignored.
 - A table with no `(closed)` shape gets a warning. A dialogue that takes no time is refused.

@@ -3,6 +3,7 @@
 //     X (rest): sil sp
 //     MBP (closed): M B P
 //     AI: AA AE AY
+import unicode
 import ./source { Line, Mistake }
 
 pub type Lips = open | closed | resting
@@ -90,12 +91,23 @@ fn parse_entry(line: Line) -> Entry {
     some(_) => fail line.mistake("a shape can only be marked (closed) or (rest)")
   }
 
-  if lips != :closed and sounds.contains("(closed)") {
-    fail line.mistake("(closed) goes before the colon, as in \"MBP (closed): M B P\"")
+  // A mark that was read as part of the name, or as a sound, would be ignored without a word.
+  if lips != :closed and seems_marked(text, "closed") {
+    fail line.mistake("(closed) goes before the colon, written as in \"MBP (closed): M B P\"")
+  }
+
+  if lips != :resting and seems_marked(text, "rest") {
+    fail line.mistake("(rest) goes before the colon, written as in \"X (rest): sil\"")
   }
 
   Entry {
     mouth: Mouth { shape: name.trim(), lips },
     sounds: sounds.words().map(word => Text(word)),
   }
+}
+
+// Whether the word has a bracket beside it, in any case or spacing. Without one it may be a name.
+fn seems_marked(text: Str, word: Str) -> Bool {
+  squeezed = unicode.words(unicode.lower(unicode.nfkc(text))).join("")
+  ["({word}", "{word})", "[{word}", "{word}]"].any(mark => squeezed.contains(mark))
 }

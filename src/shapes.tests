@@ -52,7 +52,7 @@ test "a mistake is reported with its line" {
 test "a (closed) mark after the colon is refused" {
   line = each("MBP: (closed) M B P", "MBP: M B P(closed)")
   expect mistake_in("F (closed): F\n{line}")
-    == `2: (closed) goes before the colon, as in "MBP (closed): M B P"`
+    == `2: (closed) goes before the colon, written as in "MBP (closed): M B P"`
 }
 
 test "a mark takes effect or is refused, wherever and however it's written" {
@@ -65,4 +65,16 @@ test "a mark takes effect or is refused, wherever and however it's written" {
   (line, at) = ("S : a b ", each(0, 2, 3, 6, 8))
   shapes = parse("{line[..at]}{mark}{line[at..]} c") catch _ { return }
   expect shapes.mouth_for("c")?.lips == lips
+}
+
+test "a (rest) mark after the colon is refused" {
+  expect mistake_in(each("X: sil (rest)", "X (closed): M (rest)"))
+    == `1: (rest) goes before the colon, written as in "X (rest): sil"`
+}
+
+test "a shape or a sound may be named like a mark" {
+  shapes = parse("closed (rest): rest [rest]\nrest (closed): closed\nteeth closed: S (noise)")
+  expect shapes.mouth_for(each("rest", "[rest]")) == Mouth { shape: "closed", lips: :resting }
+  expect shapes.mouth_for("closed") == Mouth { shape: "rest", lips: :closed }
+  expect shapes.mouth_for("(noise)") == Mouth { shape: "teeth closed", lips: :open }
 }
