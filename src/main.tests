@@ -110,6 +110,19 @@ test "the heading and the times keep a rate's decimals" with scenarios {
   })
 }
 
+test "a dialogue of exactly 16 frames gets 16" with scenarios {
+  with_dialogue("0 {each("0.6666666666666666", "0.666667")} AA\n", () => {
+    expect lipsync("--fps 24").stdout.lines()[0] == "16 frames at 24 fps, on ones"
+  })
+}
+
+test "a sound of exactly two frames gets a drawing on twos" with scenarios {
+  start = each("0.041666666666666664", "0.041667")
+  with_dialogue("0 {start} AA\n{start} 0.125 OW\n0.125 0.25 AA\n", () => {
+    expect shapes_shown(lipsync("--fps 24 --on twos")) == "O O AI AI AI AI"
+  })
+}
+
 test "a warning about a closure of several sounds names the line of the first" with scenarios {
   with_dialogue("# lamp\n0 0.08 AA\n\n0.08 0.09 M\n0.09 0.1 P\n", () => {
     expect lipsync("--fps 10").stderr
