@@ -258,6 +258,44 @@ test "they match it in long, crowded speech too" with scenarios {
   )
 }
 
+// How long a sound lasts, in halves of a frame.
+type Halves = Int where 1 <= it <= 6
+
+// The right sheet is worked out in whole numbers, with no seconds and so with no rounding.
+test "times that fall on frames, or halfway between, give just those frames" (
+  opening: Halves,
+  others: List<Halves>,
+  rate: model.Rate,
+  on_twos: Bool,
+  has_six_places: Bool,
+) with scenarios {
+  var edges: List<Int> = [0, opening]
+  for halves in others { edges.push(edges[edges.size - 1] + halves) }
+  times = edges.map(halves => {
+    seconds = F64(halves * 500) / F64(rate.thousandths)
+    if has_six_places { seconds.to_fixed(6) } else { "{seconds}" }
+  })
+
+  var line = "", table = ""
+  for sound in 0..=others.size {
+    line += "{times[sound]} {times[sound + 1]} s{sound}\n"
+    table += "s{sound}: s{sound}\n"
+  }
+
+  (frames, hold) = (edges[edges.size - 1].ceil_div(2), if on_twos { 2 } else { 1 })
+  expected = List.filled_by(frames, frame => {
+    first = frame - frame % hold
+    middle = first + min(first + hold, frames)
+    "s{edges[..=others.size].count(start => start <= middle) - 1}"
+  })
+
+  with_dialogue(line, () => {
+    write_file("table", table)
+    outcome = lipsync("--fps {rate.text} --on {if on_twos { "twos" } else { "ones" }}")
+    expect shapes_shown(outcome) == expected.join(" ")
+  })
+}
+
 // The rest of this file checks the printed sheet against the rules, without calling the program's
 // own code. Times are in milliseconds. Each sound has a shape of its own, named by its position, so
 // that the sheet shows which sound a frame went to.
