@@ -24,7 +24,8 @@
 
 ## Other rules
 - A line may end with LF, CR LF, CR alone, or a Unicode line end (U+0085, U+2028 or U+2029).
-- Times are rounded to the microsecond. A sound that starts exactly at a drawing's middle gets it.
+- Times are compared to the nearest microsecond, and so are the frames' own. So at 24 fps, a dialogue
+  that ends at 0.666667 has 16 frames. A sound that starts at a drawing's middle gets it.
 - The last sound is held to the end of its frame. To end on the resting mouth, list a silence last.
 - Sounds in a row with the same shape count as one, so the M and P of "lamp" are a single closure.
 - A warning about such a closure gives the time and the line of its first sound.

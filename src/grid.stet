@@ -17,22 +17,27 @@ pub type Grid { pub readonly rate: FrameRate, pub readonly hold: Hold, pub reado
 // Times and rates both count millionths, so their product counts these parts of a frame.
 const ticks_per_frame = 1_000_000_000_000
 
-pub fn Grid.ticks(self, time: Seconds) -> i128 { i128(time.units) * @rate.units }
+// A time was rounded to the microsecond, which may have put it just past the frame that it was on.
+// So it counts from half a microsecond earlier, the first moment that rounds to it.
+fn ticks_at(time: Seconds, rate: FrameRate) -> i128 {
+  max(i128(time.units) * rate.units - rate.units / 2, 0)
+}
+
+pub fn Grid.ticks(self, time: Seconds) -> i128 { ticks_at(time, @rate) }
 
 // Returns none if there would be no frames, or too many to count.
 pub fn Grid.covering(length: Seconds, rate: FrameRate, hold: Hold) -> Grid? {
-  claim (result is none) == (length == 0 or length.units * rate.units > (1 << 56) * ticks_per_frame)
+  claim (result is none) == (length == 0 or ticks_at(length, rate) > (1 << 56) * ticks_per_frame)
 
   // The dialogue ends during the last frame.
   claim if result is some(grid) {
     grid.rate == rate
       and grid.hold == hold
-      and (grid.frames - 1) * ticks_per_frame < length.units * rate.units
-      and length.units * rate.units <= grid.frames * ticks_per_frame
+      and (grid.frames - 1) * ticks_per_frame < ticks_at(length, rate)
+      and ticks_at(length, rate) <= grid.frames * ticks_per_frame
   }
 
-  ticks = i128(length.units) * rate.units
-  frames = try Size.of((ticks + ticks_per_frame - 1) / ticks_per_frame)
+  frames = try Size.of((ticks_at(length, rate) + ticks_per_frame - 1) / ticks_per_frame)
   if frames == 0 { return none }
   Grid { rate, hold, frames }
 }

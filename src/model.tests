@@ -69,12 +69,13 @@ pub fn Take.printed(self) -> Printed? {
 
   stretches = @stretches()
   hold = if @on_twos { 2 } else { 1 }
-  frames = (length * @rate.thousandths).ceil_div(frame_parts)
+  var frames = 0
+  while @time_of(2 * frames) < length { frames += 1 }
   middles = List.filled_by(frames.ceil_div(hold), drawing => {
-    (drawing * hold + min(drawing * hold + hold, frames)) * frame_parts / 2
+    @time_of(drawing * hold + min(drawing * hold + hold, frames))
   })
 
-  starts = stretches.map(stretch => stretch.start * @rate.thousandths)
+  starts = stretches.map(stretch => stretch.start)
   heard = middles.map(middle => starts.count(start => start <= middle) - 1)
   edges = starts.map(start => middles.count(middle => middle < start))
   Borrowed { shown, replaced } = borrow(stretches.map(stretch => stretch.kind), heard, edges)
@@ -119,8 +120,8 @@ pub fn Take.printed(self) -> Printed? {
   Printed { sheet, warnings }
 }
 
-// Microseconds times thousandths of a frame per second count these parts of a frame.
-const frame_parts = 1_000_000_000
+// When this many halves of a frame have gone by, to the nearest microsecond.
+fn Take.time_of(self, halves: Int) -> Int { (halves * 1_000_000_000 / @rate.thousandths + 1) / 2 }
 
 fn Take.hold_name(self) -> Str {
   if @on_twos { "twos" } else { "ones" }

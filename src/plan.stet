@@ -11,9 +11,13 @@ pub data TooManyFrames {}
 // A time in microseconds, multiplied by a rate in millionths, counts these parts of a frame.
 const frame_parts = 1_000_000_000_000
 
+// Where a time falls, in those parts. Up to half a microsecond past a frame's edge or a drawing's
+// middle counts as on it, since the file can't say it more exactly.
+spec fn moment(time: Int, rate: FrameRate) -> Int { max(time * rate.units - rate.units / 2, 0) }
+
 pub fn sheet_for(sounds: [Sound], table: Table, rate: FrameRate, hold: Hold) -> Sheet {
   proved require dialogue.has_rising_lines(sounds)
-  spec length = end_of(sounds, sounds.size) * rate.units
+  spec length = moment(end_of(sounds, sounds.size), rate)
   claim succeeds == (dialogue.is_playable(sounds, table) and length <= (1 << 56) * frame_parts)
 
   // The dialogue ends during the sheet's last frame.
@@ -97,7 +101,7 @@ pub fn sheet_for(sounds: [Sound], table: Table, rate: FrameRate, hold: Hold) -> 
 
 // Whether a drawing's middle falls in this time, which is in microseconds.
 spec fn has_middle(grid: Grid, drawing: Int, start: Int, end: Int) -> Bool {
-  start * grid.rate.units <= grid.middle(drawing) < end * grid.rate.units
+  moment(start, grid.rate) <= grid.middle(drawing) < moment(end, grid.rate)
 }
 
 // Whether a drawing shows a closure from the file that rounding dropped, and no other drawing's
@@ -108,8 +112,8 @@ spec fn is_borrowed(planned: Sheet, drawing: Size, sounds: [Sound], table: Table
   closure < planned.rounding.cues.size and planned.rounding.drops(closure) and any sound in sounds {
     closes_lips(sound, table)
       and begins_with(planned.rounding.cues[closure], sound, table)
-      and (drawing == 0 or grid.middle(drawing - 1) < sound.start.units * grid.rate.units)
+      and (drawing == 0 or grid.middle(drawing - 1) < moment(sound.start.units, grid.rate))
       and (drawing + 1 >= grid.drawings()
-        or sound.start.units * grid.rate.units <= grid.middle(drawing + 1))
+        or moment(sound.start.units, grid.rate) <= grid.middle(drawing + 1))
   }
 }
