@@ -7,7 +7,18 @@
   closures together.
 - **Should there be a warning when rounding runs two closures together?** If the vowel between them
   is too brief to get a drawing, the lips stay shut through both, and only the Sounds column tells
-  them apart. SPEC.md only protects closed lips, so there's none.
+  them apart. SPEC.md only protects closed lips, so there's none. On twos at 24 fps, it can happen
+  to any vowel under 83 ms, so "baby" may show as one long closure.
+- **Should a closure give up its first choice to make room for the next?** Each chooses in turn, so a
+  later one may be left out, with a warning, where replacing another sound would have kept both. And
+  of three between the same two drawings, one is left out however long the neighbors are.
+- **Should a very short gap count as silence?** It does, so a gap of 10 ms inside a word shows a
+  whole resting drawing if it falls on that drawing's middle.
+- **Should there be a warning when an open sound takes no time?** There's none, so a track of point
+  labels gives a sheet with nothing but closures and the resting mouth.
+- **Should a table be refused when it's only probably wrong?** `closed: M B P` is read as an open
+  shape named "closed", and `MBP (closed): M AI: AA` as one shape with three sounds. Both are
+  accepted, since "closed" can be a name and `a:` is a sound.
 - **How long is a sheet on twos when the dialogue lasts an odd number of frames?** It's as long as on
   ones, so its last drawing is held for a single frame.
 - **Which file formats?** SPEC.md names none. Both files are plain text, as README.md describes.
@@ -31,8 +42,7 @@
 - A warning about such a closure gives the time and the line of its first sound.
 - A closure that takes no time still has to appear. Any other brief sound may be dropped by
   rounding, with no warning.
-- A closure gets one drawing, and only one that's right beside it. So if three fall between the same
-  two drawings, one is left out however long the neighbors are.
+- A closure gets one drawing, and only one that's right beside it.
 - Spare drawings go to closures in the order they're spoken, before anything is replaced.
 - A shape may have several lines in the table, and may be `(rest)` on one and `(closed)` on another.
   It can't be `(closed)` on one and unmarked on another, and a sound can't have two shapes.

@@ -60,7 +60,7 @@ one just before it or just after it:
 
 ## What's proved
 These hold for every dialogue, rate and table. They start from the entries in the two files, and end
-just before the text is printed.
+just before the text is printed. Times count to the nearest microsecond.
 - Each entry in the dialogue becomes one sound, with its times and its line. Each sound gets the
   shape and the mark of its line in the table, and silence gets the shape that's marked `(rest)`.
 - Once read, a dialogue is refused exactly when a sound is unknown or starts before the one above it
@@ -70,7 +70,8 @@ just before the text is printed.
   however short, shows the resting mouth. The only exception is a drawing that went to a closure in
   the file that rounding dropped, and is one of the two on either side of it. So nothing else moves.
 - Every closure in the file is on the sheet or on the list of those left out, and never both. It's
-  only left out if neither neighbor has a drawing to spare.
+  only left out if neither drawing beside it can be spared once the other closures have borrowed.
+  Two closures count as on the sheet even if the lips don't open between them.
 - Borrowing never erases a closure. Any other shape that it erases is on the list of those replaced.
 - Each entry on those two lists gets a warning, with the line of the closure's first sound.
 - One row is made for each frame, in order, from the shape of that frame's drawing. On twos, frames
@@ -87,4 +88,5 @@ The proofs cover runs that finish, and don't rule out a panic.
 
 src/model.tests is a plain model of the sheet and its warnings. Generated dialogues are run through
 the whole command and compared with it, with shared shapes, short gaps, listed silences and rates
-such as 23.976. The scripts in test/ try three hours of speech, and a full disk.
+such as 23.976. Others have times that fall exactly on frames. The scripts in test/ try three hours
+of speech, and a full disk.
