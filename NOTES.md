@@ -1,27 +1,12 @@
 # Notes
 
 ## Open questions
-- **May a closure take a neighbor's only drawing?** SPEC.md says that closed lips "have to appear",
-  and also to warn "if there's no room". On twos most sounds get just one drawing, so refusing would
-  lose many closures. So it may, as a last resort and with a warning, unless that would run two
-  closures together.
 - **Should there be a warning when rounding runs two closures together?** If the vowel between them
   is too brief to get a drawing, the lips stay shut through both, and only the Sounds column tells
   them apart. SPEC.md only protects closed lips, so there's none. On twos at 24 fps, it can happen
   to any vowel under 83 ms, so "baby" may show as one long closure.
-- **Should a closure give up its first choice to make room for the next?** Each chooses in turn, so a
-  later one may be left out, with a warning, where replacing another sound would have kept both. And
-  of three between the same two drawings, one is left out however long the neighbors are.
-- **Should a very short gap count as silence?** It does, so a gap of 10 ms inside a word shows a
-  whole resting drawing if it falls on that drawing's middle.
 - **Should there be a warning when an open sound takes no time?** There's none, so a track of point
   labels gives a sheet with nothing but closures and the resting mouth.
-- **Should a table be refused when it's only probably wrong?** `closed: M B P` is read as an open
-  shape named "closed", and `MBP (closed): M AI: AA` as one shape with three sounds. Both are
-  accepted, since "closed" can be a name and `a:` is a sound.
-- **How long is a sheet on twos when the dialogue lasts an odd number of frames?** It's as long as on
-  ones, so its last drawing is held for a single frame.
-- **Which file formats?** SPEC.md names none. Both files are plain text, as README.md describes.
 
 ## Rules that must always hold
 1. Every closing of the lips is on my sheet, or I'm warned that it isn't.

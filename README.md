@@ -58,6 +58,17 @@ one just before it or just after it:
    one, or else the earlier sound. It never replaces a closure, or the opening beside one.
 3. If it can't do that either, it's left out, with a warning. Working on ones may make room.
 
+## Limits
+- Closures choose in turn, and none gives up its choice for the next. So a later one may be left
+  out, with a warning, where replacing another sound would have kept both. Of three between the same
+  two drawings, one is left out however long the neighbors are.
+- Any gap is silence, however short. One of 10 ms inside a word shows a whole resting drawing if it
+  falls on that drawing's middle.
+- A table that's only probably wrong is accepted. `closed: M B P` is an open shape named "closed",
+  and `MBP (closed): M AI: AA` is one shape with three sounds.
+- A sheet is as long on twos as on ones, so an odd one ends with a drawing of one frame.
+- Only the two plain formats above are read.
+
 ## What's proved
 These hold for every dialogue, rate and table. They start from the entries in the two files, and end
 just before the text is printed. Times count to the nearest microsecond.
