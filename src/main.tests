@@ -4,6 +4,7 @@ import server/scenarios { CommandResult, run_command, start_command, write_file 
 import ./model { Phone, Rest, Said, Take }
 
 const sample_table = "X (rest): sil\nMBP (closed): M B P\nAI: AA\nO: OW\n"
+const fuller_table = "{sample_table}FV (closed): F V\nAI: AH\nE: EY IY\n"
 
 // Runs a test's commands on a machine that has the files "line" and "table".
 fn with_dialogue(line: Str, scene: fn()) {
@@ -82,6 +83,98 @@ test "a replaced shape is marked on the sheet, and warnings come in order" with 
   with_dialogue("0 0.2 OW\n0.2 0.21 B\n0.4 0.49 AA\n0.49 0.5 P\n", () => {
     expect lipsync("--fps 10 --on twos") == CommandResult { stdout, stderr }
   })
+}
+
+test "closures that run together get a warning" with scenarios {
+  stdout = """
+    12 frames at 24 fps, on twos
+
+    Frame   Time  Shape  Sounds
+        1  0.000  MBP    B
+        2  0.042  MBP
+        3  0.083  MBP
+        4  0.125  MBP
+        5  0.167  MBP    B
+        6  0.208  MBP
+        7  0.250  MBP
+        8  0.292  MBP
+        9  0.333  E      IY
+       10  0.375  E
+       11  0.417  E
+       12  0.458  E
+
+    """
+  stderr = """
+    lipsync: warning: line:3: no room to open the lips before B at 0.205s, so two closures run together at frame 5
+
+    """
+  with_dialogue("0 0.14 B\n0.14 0.205 EY\n0.205 0.33 B\n0.33 0.5 IY\n", () => {
+    write_file("table", fuller_table)
+    expect lipsync("--fps 24 --on twos") == CommandResult { stdout, stderr }
+  })
+}
+
+test "a closure that borrows from another can run together with it" with scenarios {
+  stdout = """
+    4 frames at 10 fps, on ones
+
+    Frame   Time  Shape  Sounds
+        1  0.000  MBP    M
+        2  0.100  MBP    M P (borrowed from MBP)
+        3  0.200  O      OW
+        4  0.300  O
+
+    """
+  stderr = """
+    lipsync: warning: line:3: no room to open the lips before M P at 0.22s, so two closures run together at frame 2
+
+    """
+  with_dialogue("0 0.2 M\n0.2 0.22 AH\n0.22 0.23 M\n0.23 0.24 P\n0.24 0.4 OW\n", () => {
+    write_file("table", fuller_table)
+    expect lipsync("--fps 10 --on ones") == CommandResult { stdout, stderr }
+  })
+}
+
+test "closures of two shapes run together across one that's left out" with scenarios {
+  stdout = """
+    3 frames at 10 fps, on ones
+
+    Frame   Time  Shape  Sounds
+        1  0.000  MBP    M
+        2  0.100  FV     F
+        3  0.200  O      OW
+
+    """
+  stderr = """
+    lipsync: warning: line:3: no room for P at 0.11s, so it's left out
+    lipsync: warning: line:5: no room to open the lips before F at 0.13s, so two closures run together at frame 2
+
+    """
+  with_dialogue("0 0.1 M\n0.1 0.11 AA\n0.11 0.12 P\n0.12 0.13 AA\n0.13 0.2 F\n0.2 0.3 OW\n", () => {
+    write_file("table", fuller_table)
+    expect lipsync("--fps 10 --on ones") == CommandResult { stdout, stderr }
+  })
+}
+
+test "closures with only silence between them get no warning" with scenarios {
+  stdout = """
+    5 frames at 10 fps, on ones
+
+    Frame   Time  Shape  Sounds
+        1  0.000  MBP    M
+        2  0.100  FV     F
+        3  0.200  FV     V
+        4  0.300  MBP    B
+        5  0.400  O      OW
+
+    """
+  with_dialogue(
+    "0 0.1 M\n0.1 0.2 F\n0.21 0.3 V\n0.3 0.31 sil\n0.31 0.4 B\n0.4 0.4 sil\n0.4 0.41 EY\n0.41 0.5 OW\n",
+    () => {
+      write_file("table", fuller_table)
+      expect lipsync("--fps 10 --on ones") == CommandResult { stdout }
+    },
+  )
 }
 
 // The shape of each frame.
