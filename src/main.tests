@@ -479,5 +479,23 @@ test "any printed sheet keeps the rules" (
     }
 
     expect shown.filter_map(shape => sounds.find_where(sound => sound.name == shape)).is_sorted()
+
+    // There's a warning wherever the lips stay shut from one frame to the next though they opened
+    // in the dialogue, and nowhere else.
+    closures =
+      shown.map(shape => sounds.find_where(sound => sound.is_closed and sound.name == shape))
+    var run_together = List<Text>()
+    for frame in 1..frames {
+      (some(earlier), some(later)) = (closures[frame - 1], closures[frame]) else continue
+      if sounds[earlier..later].any(sound => not sound.is_closed and sound.start < sound.end) {
+        run_together.push("line:{later + 1}: {frame + 1}")
+      }
+    }
+
+    expect run_together
+      == outcome.stderr.lines().filter(warning => warning.contains("together")).map(warning => {
+        words = warning.words().list()
+        "{words[2]} {words[words.size - 1]}"
+      })
   })
 }

@@ -102,22 +102,34 @@ pub fn Take.printed(self) -> Printed? {
     sheet.push(row)
   }
 
-  var warnings = List<Text>()
+  var warnings = List<(Int, Text)>()
   for index, stretch in stretches {
     if stretch.kind != :closed or heard.has(index) { continue }
-    no_room = "{stretch.line}: no room for {stretch.names.join(" ")} at {seconds(stretch.start)}s"
+    no_room = "no room for {stretch.names.join(" ")} at {seconds(stretch.start)}s"
     drawing = shown.find(index) else {
-      warnings.push("{no_room}, so it's left out")
+      warnings.push((stretch.line, "{no_room}, so it's left out"))
       continue
     }
 
     if replaced.has(drawing) {
       lender = stretches[heard[drawing]]
-      warnings.push("{no_room}, so it replaces {lender.shape} at frame {drawing * hold + 1}")
+      outcome = "it replaces {lender.shape} at frame {drawing * hold + 1}"
+      warnings.push((stretch.line, "{no_room}, so {outcome}"))
     }
   }
 
-  Printed { sheet, warnings }
+  openings = @sounds().filter(sound => sound.phone.kind == :open and sound.start < sound.end)
+  for drawing in 1..shown.size {
+    (earlier, later) = (stretches[shown[drawing - 1]], stretches[shown[drawing]])
+    if earlier.kind != :closed or later.kind != :closed { continue }
+    if openings.any(sound => earlier.line < sound.line < later.line) {
+      closure = "{later.names.join(" ")} at {seconds(later.start)}s"
+      outcome = "two closures run together at frame {drawing * hold + 1}"
+      warnings.push((later.line, "no room to open the lips before {closure}, so {outcome}"))
+    }
+  }
+
+  Printed { sheet, warnings: warnings.sorted().map(((line, message)) => "{line}: {message}") }
 }
 
 // When this many halves of a frame have gone by, to the nearest microsecond.
