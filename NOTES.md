@@ -1,10 +1,6 @@
 # Notes
 
 ## Open questions
-- **Should there be a warning when rounding runs two closures together?** If the vowel between them
-  is too brief to get a drawing, the lips stay shut through both, and only the Sounds column tells
-  them apart. SPEC.md only protects closed lips, so there's none. On twos at 24 fps, it can happen
-  to any vowel under 83 ms, so "baby" may show as one long closure.
 - **Should there be a warning when an open sound takes no time?** There's none, so a track of point
   labels gives a sheet with nothing but closures and the resting mouth.
 
@@ -17,6 +13,8 @@
    borrowed that frame.
 5. On twos, the shape changes only on frames 1, 3, 5 and so on.
 6. Borrowing never costs me another closure, and never costs me any other shape without a warning.
+7. If the lips open between two closures in my dialogue and my sheet goes straight from one to the
+   other, I'm warned, and I never get that warning otherwise.
 
 ## Other rules
 - A line may end with LF, CR LF, CR alone, or a Unicode line end (U+0085, U+2028 or U+2029).
@@ -27,6 +25,8 @@
 - A warning about such a closure gives the time and the line of its first sound.
 - A closure that takes no time still has to appear. Any other brief sound may be dropped by
   rounding, with no warning.
+- A resting drawing between two closures keeps them from running together, even if it has the same
+  shape as they do.
 - A closure gets one drawing, and only one that's right beside it.
 - Spare drawings go to closures in the order they're spoken, before anything is replaced.
 - A shape may have several lines in the table, and may be `(rest)` on one and `(closed)` on another.

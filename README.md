@@ -58,6 +58,16 @@ one just before it or just after it:
    one, or else the earlier sound. It never replaces a closure, or the opening beside one.
 3. If it can't do that either, it's left out, with a warning. Working on ones may make room.
 
+## When the lips never open
+An open sound is one that's neither `(closed)` nor `(rest)`. It never borrows, so a brief one may get
+no drawing. If the sheet then goes straight from one closure to another, a warning names the later
+one and its first frame:
+
+    lipsync: warning: baby.txt:3: no room to open the lips before B at 0.205s, so two closures run together at frame 5
+
+The two may have different shapes. There's no such warning unless an open sound that takes time lies
+between them.
+
 ## Limits
 - Closures choose in turn, and none gives up its choice for the next. So a later one may be left
   out, with a warning, where replacing another sound would have kept both. Of three between the same

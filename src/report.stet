@@ -49,9 +49,9 @@ fn frame_row(columns: Columns, grid: Grid, frame: Size, shape: Str, sounds: Str)
 pub data Warning { line: Int, message: Text }
 
 pub fn warnings(planned: Sheet) -> List<Warning> {
-  // There's a warning at the line of each closure that was left out or replaced a shape, and no
-  // other.
-  claim result.size == planned.left_out.size + planned.replaced.size
+  // There's a warning at the line of each closure that was left out, replaced a shape or runs
+  // together with the one before it, and no other.
+  claim result.size == planned.left_out.size + planned.replaced.size + planned.run_together().size
   claim every closure in planned.left_out {
     any warning in result { warning.line == planned.rounding.cues[closure].line }
   }
@@ -62,6 +62,8 @@ pub fn warnings(planned: Sheet) -> List<Warning> {
     }
   }
 
+  claim every drawing in planned.run_together() { result.has(no_opening(planned, drawing)) }
+
   cues = planned.rounding.cues
   var found = planned.left_out.map(closure => no_room(cues[closure], "it's left out"))
   for drawing in planned.replaced {
@@ -70,16 +72,27 @@ pub fn warnings(planned: Sheet) -> List<Warning> {
     found.push(no_room(cues[planned.cue_at(drawing)], "it replaces {shape} at frame {frame}"))
   }
 
+  found.append(planned.run_together().map(drawing => no_opening(planned, drawing)))
+
   found.sort_by(warning => warning.line)
   found
 }
 
 fn no_room(closure: Cue, outcome: Str) -> Warning {
-  sounds = closure.sounds.join(" ")
+  Warning { line: closure.line, message: "no room for {describe(closure)}, so {outcome}" }
+}
+
+fn no_opening(planned: Sheet, drawing: Size) -> Warning {
+  closure = planned.rounding.cues[planned.cue_at(drawing)]
+  outcome = "two closures run together at frame {planned.rounding.grid.first_frame(drawing) + 1}"
   Warning {
     line: closure.line,
-    message: "no room for {sounds} at {dialogue.show(closure.start)}, so {outcome}",
+    message: "no room to open the lips before {describe(closure)}, so {outcome}",
   }
+}
+
+fn describe(closure: Cue) -> Text {
+  "{closure.sounds.join(" ")} at {dialogue.show(closure.start)}"
 }
 
 // What's written beside the first frame of a cue.

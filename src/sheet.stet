@@ -169,6 +169,59 @@ pub fn Sheet.lender(self, drawing: Size) -> Size? {
   if @loans.has(drawing) { @rounding.cue_at(drawing) } else { none }
 }
 
+// Returns the drawings at which one closure follows another, though the lips opened between them.
+// It goes through the closures and not the drawings, so that a long silence costs no time.
+pub fn Sheet.run_together(self) -> Set<Size> {
+  claim every drawing in result { drawing < @rounding.grid.drawings() }
+  claim every drawing in 0..@rounding.grid.drawings() {
+    result.has(drawing) == @skips_opening(drawing)
+  }
+
+  var found = Set<Size>()
+  for closure, cue in @rounding.cues {
+    invariant every drawing in found {
+      drawing < @rounding.grid.drawings() and @skips_opening(drawing)
+    }
+
+    invariant every drawing in 0..@rounding.grid.drawings() {
+      if @cue_at(drawing) < closure and @skips_opening(drawing) { found.has(drawing) }
+    }
+
+    if not cue.is_closure() { continue }
+
+    // A closure starts at its edge, or one drawing off if it borrowed or lent there.
+    edge = @rounding.edge(closure)
+    prove every drawing in 1..@rounding.grid.drawings() {
+      if @cue_at(drawing - 1) < closure and @cue_at(drawing) == closure {
+        edge - 1 <= drawing <= edge + 1
+      }
+    }
+
+    for drawing in max(edge - 1, 0)..min(edge + 2, @rounding.grid.drawings()) {
+      invariant every other in 0..@rounding.grid.drawings() {
+        if @skips_opening(other)
+            and (@cue_at(other) < closure or (@cue_at(other) == closure and other < drawing)) {
+          found.has(other)
+        }
+      }
+
+      if @cue_at(drawing) == closure and @skips_opening(drawing) { found.add(drawing) }
+    }
+  }
+
+  found
+}
+
+fn Sheet.skips_opening(self, drawing: Size) -> Bool {
+  if drawing == 0 { return false }
+  cues = @rounding.cues
+  (earlier, later) = (@cue_at(drawing - 1), @cue_at(drawing))
+  earlier < later
+    and cues[earlier].is_closure()
+    and cues[later].is_closure()
+    and cues[earlier..later].any(cue => cue.mouth.lips == :open)
+}
+
 // The earlier neighbor goes first. Then the lips open on time for the sound that follows, and the
 // later neighbor keeps its spare drawing for the next closure.
 fn Sheet.spare_drawing(self, closure: Size) -> Size? {
