@@ -177,6 +177,82 @@ test "closures with only silence between them get no warning" with scenarios {
   )
 }
 
+test "each open sound in a track of point labels gets a warning" with scenarios {
+  stdout = """
+    9 frames at 24 fps, on twos
+
+    Frame   Time  Shape  Sounds
+        1  0.000  X
+        2  0.042  X
+        3  0.083  MBP    M (borrowed from X)
+        4  0.125  MBP
+        5  0.167  X
+        6  0.208  X
+        7  0.250  MBP    B (borrowed from X)
+        8  0.292  MBP
+        9  0.333  X
+
+    """
+  stderr = """
+    lipsync: warning: line:2: EY at 0.18s takes no time, so it's left out
+    lipsync: warning: line:4: IY at 0.34s takes no time, so it's left out
+
+    """
+  with_dialogue("0.1 0.1 M\n0.18 0.18 EY\n0.32 0.32 B\n0.34 0.34 IY\n", () => {
+    write_file("table", fuller_table)
+    expect lipsync("--fps 24 --on twos") == CommandResult { stdout, stderr }
+  })
+}
+
+test "an open sound that takes no time doesn't part two closures" with scenarios {
+  stdout = """
+    3 frames at 10 fps, on ones
+
+    Frame   Time  Shape  Sounds
+        1  0.000  MBP    M
+        2  0.100  FV     F
+        3  0.200  O      OW
+
+    """
+  stderr = """
+    lipsync: warning: line:2: AA at 0.1s takes no time, so it's left out
+
+    """
+  with_dialogue("0 0.1 M\n0.1 0.1 AA\n0.1 0.2 F\n0.2 0.3 OW\n", () => {
+    write_file("table", fuller_table)
+    expect lipsync("--fps 10 --on ones") == CommandResult { stdout, stderr }
+  })
+}
+
+test "warnings about the table come first, and then the dialogue's in order" with scenarios {
+  with_dialogue("0 0 OW\n0 0.1 M\n0.1 0.1 AA\n0.1 0.11 OW\n0.11 0.2 P\n0.2 0.2 OW\n", () => {
+    expect lipsync("--fps 10").stderr == """
+      lipsync: warning: line:1: OW at 0s takes no time, so it's left out
+      lipsync: warning: line:3: AA at 0.1s takes no time, so it's left out
+      lipsync: warning: line:5: no room to open the lips before P at 0.11s, so two closures run together at frame 2
+      lipsync: warning: line:6: OW at 0.2s takes no time, so it's left out
+
+      """
+    write_file("line", "0 0 OW\n0 0.1 AA\n")
+    write_file("table", "AI: AA\nO: OW\n")
+    expect lipsync("--fps 10").stderr == """
+      lipsync: warning: table: no shape is marked (closed), so brief closures won't be kept
+      lipsync: warning: line:1: OW at 0s takes no time, so it's left out
+
+      """
+  })
+}
+
+test "a dialogue that's refused gets only its error" with scenarios {
+  with_dialogue("0 0 AA\n", () => {
+    expect lipsync("--fps 24") == refusal(1, "line: there's no sound that takes any time")
+    write_file("line", "0 0 AA\n0 1 K\n")
+    expect lipsync("--fps 24") == refusal(1, "line:2: the table has no shape for K")
+    write_file("line", "0 0 AA\n0 9e12 AA\n")
+    expect lipsync("--fps 9e12") == refusal(1, "the sheet would have too many frames to count")
+  })
+}
+
 // The shape of each frame.
 fn shapes_shown(outcome: CommandResult) -> Text {
   outcome.stdout.lines()[3..].map(row => row.words().list()[2]).join(" ")
