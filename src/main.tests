@@ -556,6 +556,11 @@ test "any printed sheet keeps the rules" (
 
     expect shown.filter_map(shape => sounds.find_where(sound => sound.name == shape)).is_sorted()
 
+    for sound in sounds {
+      is_warned_of = outcome.stderr.lines().any(warning => warning.contains(": {sound.name} at "))
+      expect is_warned_of == (not sound.is_closed and sound.start == sound.end)
+    }
+
     // There's a warning wherever the lips stay shut from one frame to the next though they opened
     // in the dialogue, and nowhere else.
     closures =

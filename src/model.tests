@@ -129,6 +129,12 @@ pub fn Take.printed(self) -> Printed? {
     }
   }
 
+  for Sound { phone, start, end, line } in @sounds() {
+    if phone.kind == :open and start == end {
+      warnings.push((line, "{phone.name} at {seconds(start)}s takes no time, so it's left out"))
+    }
+  }
+
   Printed { sheet, warnings: warnings.sorted().map(((line, message)) => "{line}: {message}") }
 }
 
