@@ -1,8 +1,7 @@
 # Notes
 
 ## Open questions
-- **Should there be a warning when an open sound takes no time?** There's none, so a track of point
-  labels gives a sheet with nothing but closures and the resting mouth.
+None.
 
 ## Rules that must always hold
 1. Every closing of the lips is on my sheet, or I'm warned that it isn't.
@@ -15,6 +14,7 @@
 6. Borrowing never costs me another closure, and never costs me any other shape without a warning.
 7. If the lips open between two closures in my dialogue and my sheet goes straight from one to the
    other, I'm warned, and I never get that warning otherwise.
+8. Every open sound that takes no time gets a warning.
 
 ## Other rules
 - A line may end with LF, CR LF, CR alone, or a Unicode line end (U+0085, U+2028 or U+2029).
@@ -24,7 +24,7 @@
 - Sounds in a row with the same shape count as one, so the M and P of "lamp" are a single closure.
 - A warning about such a closure gives the time and the line of its first sound.
 - A closure that takes no time still has to appear. Any other brief sound may be dropped by
-  rounding, with no warning.
+  rounding, with no warning but those of rules 7 and 8.
 - A resting drawing between two closures keeps them from running together, even if it has the same
   shape as they do.
 - A closure gets one drawing, and only one that's right beside it.

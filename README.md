@@ -30,7 +30,8 @@ Without `--on twos` it works on ones. The rate may have decimals, as in `--fps 2
 
 Warnings go to standard error, and the sheet is still printed, with exit code 0. The code is 1 for a
 mistake in a file, 2 for a wrong option or an unreadable file, and 3 if the sheet or a warning
-can't be written.
+can't be written. Warnings about the dialogue come in the order of its lines, after any about the
+table. A dialogue that's refused gets only its error.
 
 ## The two files
 **The dialogue** has a start, an end and a sound on each line, in order and without overlaps. Times
@@ -67,6 +68,10 @@ one and its first frame:
 
 The two may have different shapes. There's no such warning unless an open sound that takes time lies
 between them.
+
+An open sound that ends when it starts, as in a track of point labels, gets its own warning:
+
+    lipsync: warning: points.txt:2: EY at 0.18s takes no time, so it's left out
 
 ## Limits
 - Closures choose in turn, and none gives up its choice for the next. So a later one may be left

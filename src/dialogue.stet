@@ -63,6 +63,10 @@ pub spec fn closes_lips(sound: Sound, table: Table) -> Bool {
   table.mouth_for(sound.name) is some(mouth) and mouth.lips == :closed
 }
 
+pub spec fn opens_lips(sound: Sound, table: Table) -> Bool {
+  table.mouth_for(sound.name) is some(mouth) and mouth.lips == :open
+}
+
 // Whether the file has only known sounds, with no overlaps, and takes some time.
 pub spec fn is_playable(sounds: [Sound], table: Table) -> Bool {
   end_of(sounds, sounds.size) > 0 and every at, sound in sounds {

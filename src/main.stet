@@ -28,9 +28,11 @@ fn read_and_plan(options: Options) -> (Sheet, List<Text>) {
     fail BadFile { name: options.shapes.text(), mistake }
   }
 
-  planned = {
+  (planned, about_dialogue) = {
     sounds = dialogue.parse(io.read_text(options.dialogue.path()))
-    plan.sheet_for(sounds, table, options.fps, options.hold)
+    finished = plan.sheet_for(sounds, table, options.fps, options.hold)
+    found = report.warnings(sounds, table, finished)
+    (finished, found)
   } catch Mistake(mistake) {
     fail BadFile { name: options.dialogue.text(), mistake }
   }
@@ -42,7 +44,7 @@ fn read_and_plan(options: Options) -> (Sheet, List<Text>) {
     )
   }
 
-  for warning in report.warnings(planned) {
+  for warning in about_dialogue {
     warnings.push("{options.dialogue.text()}:{warning.line}: {warning.message}")
   }
 

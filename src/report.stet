@@ -1,8 +1,9 @@
 // How the sheet and its warnings look.
 import printf
 import unicode
-import ./dialogue { Cue, Microseconds }
+import ./dialogue { Cue, Microseconds, Sound, opens_lips }
 import ./grid { Grid }
+import ./shapes { Table }
 import ./sheet { Sheet }
 
 // Passes on one row at a time, so that a long sheet is never all in memory.
@@ -45,13 +46,17 @@ fn frame_row(columns: Columns, grid: Grid, frame: Size, shape: Str, sounds: Str)
   columns.row("{frame + 1}", time_text(grid.start_time(frame)), shape, sounds)
 }
 
-// `line` is the closure's line in the dialogue's file.
+// `line` is where the closure or the open sound is in the dialogue's file.
 pub data Warning { line: Int, message: Text }
 
-pub fn warnings(planned: Sheet) -> List<Warning> {
+pub fn warnings(sounds: [Sound], table: Table, planned: Sheet) -> List<Warning> {
   // There's a warning at the line of each closure that was left out, replaced a shape or runs
-  // together with the one before it, and no other.
-  claim result.size == planned.left_out.size + planned.replaced.size + planned.run_together().size
+  // together with the one before it, and of each open sound that takes no time, and no other.
+  claim result.size
+    == planned.left_out.size
+      + planned.replaced.size
+      + planned.run_together().size
+      + sounds.count(sound => opens_lips(sound, table) and sound.start == sound.end)
   claim every closure in planned.left_out {
     any warning in result { warning.line == planned.rounding.cues[closure].line }
   }
@@ -63,6 +68,11 @@ pub fn warnings(planned: Sheet) -> List<Warning> {
   }
 
   claim every drawing in planned.run_together() { result.has(no_opening(planned, drawing)) }
+  claim every sound in sounds {
+    if opens_lips(sound, table) and sound.start == sound.end { result.has(no_time(sound)) }
+  }
+
+  claim result.map(warning => warning.line).is_sorted()
 
   cues = planned.rounding.cues
   var found = planned.left_out.map(closure => no_room(cues[closure], "it's left out"))
@@ -73,6 +83,9 @@ pub fn warnings(planned: Sheet) -> List<Warning> {
   }
 
   found.append(planned.run_together().map(drawing => no_opening(planned, drawing)))
+  unseen =
+    sounds.filter(sound => sound.start == sound.end and table.mouth_for(sound.name)?.lips == :open)
+  found.append(unseen.map(sound => no_time(sound)))
 
   found.sort_by(warning => warning.line)
   found
@@ -88,6 +101,13 @@ fn no_opening(planned: Sheet, drawing: Size) -> Warning {
   Warning {
     line: closure.line,
     message: "no room to open the lips before {describe(closure)}, so {outcome}",
+  }
+}
+
+fn no_time(sound: Sound) -> Warning {
+  Warning {
+    line: sound.line,
+    message: "{sound.name} at {dialogue.show(sound.start)} takes no time, so it's left out",
   }
 }
 
