@@ -253,6 +253,25 @@ test "a dialogue that's refused gets only its error" with scenarios {
   })
 }
 
+test "twos are still twos at 60 fps" with scenarios {
+  stdout = """
+    6 frames at 60 fps, on twos
+
+    Frame   Time  Shape  Sounds
+        1  0.000  AI     AA
+        2  0.017  AI
+        3  0.033  O      OW
+        4  0.050  O
+        5  0.067  O
+        6  0.083  O
+
+    """
+  with_dialogue("0 0.05 AA\n0.05 0.1 OW\n", () => {
+    write_file("table", fuller_table)
+    expect lipsync("--fps 60 --on twos") == CommandResult { stdout }
+  })
+}
+
 // The shape of each frame.
 fn shapes_shown(outcome: CommandResult) -> Text {
   outcome.stdout.lines()[3..].map(row => row.words().list()[2]).join(" ")
@@ -269,6 +288,28 @@ test "a gap of one frame between two sounds shows the resting mouth" with scenar
   with_dialogue("0 0.083 AA\n0.125 0.2 OW\n", () => {
     expect shapes_shown(lipsync("--fps 24")) == "AI AI X O O"
   })
+}
+
+test "on twos the shape changes only on odd frames, at any rate up to 120" with scenarios {
+  rates = List.filled_by(120, below => "{below + 1}")
+    + ["12.5", "23.976", "29.97", "47.952", "59.94", "119.88"]
+  with_dialogue(
+    "",
+    () => for rate in rates {
+      // Each sound lasts about a frame and is the only one at that frame's start and middle.
+      frame = 1.0 / (rate.to_float() else panic("it's a number"))
+      var line = "", start = 0.0
+      for index, sound in ["AA", "OW", "sil", "AA", "OW", "M"] {
+        end = (F64(index) + 0.9) * frame
+        line += "{start} {end} {sound}\n"
+        start = end
+      }
+
+      write_file("line", line)
+      expect shapes_shown(lipsync("--fps {rate} --on ones")) == "AI O X AI O MBP"
+      expect shapes_shown(lipsync("--fps {rate} --on twos")) == "O O AI AI MBP MBP"
+    },
+  )
 }
 
 test "the heading and the times keep a rate's decimals" with scenarios {
@@ -480,6 +521,8 @@ table Rate | fps: Int {
   animatic | 10
   film     | 24
   pal      | 25
+  game     | 60
+  high     | 120
 }
 
 data Spoken { span: Span, is_closed: Bool, follows_pause: Bool }

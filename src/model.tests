@@ -38,6 +38,9 @@ pub table Rate | text: Str | thousandths: Int {
   film         | "24"      | 24_000
   pal          | "25"      | 25_000
   ntsc         | "29.97"   | 29_970
+  double_film  | "48"      | 48_000
+  double_ntsc  | "59.94"   | 59_940
+  high         | "120"     | 120_000
 }
 
 pub data Said { phone: Phone, span: Span, pause: Span? = none, follows_comment: Bool = false }
