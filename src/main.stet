@@ -22,6 +22,13 @@ Options is cli.Cli {
   dialogue as "DIALOGUE", shapes as "--shapes TABLE", fps as "--fps RATE", hold as "--on"
 }
 
+// The sheet that's printed has the rate and the hold that were asked for.
+claim before report.write_sheet(planned, _) {
+  any cli.read<Options>(_, _, _, _, _) returned options {
+    planned.rounding.grid.rate == options.fps and planned.rounding.grid.hold == options.hold
+  }
+}
+
 // Returns the sheet and all of its warnings.
 fn read_and_plan(options: Options) -> (Sheet, List<Text>) {
   table = shapes.parse(io.read_text(options.shapes.path())) catch Mistake(mistake) {
