@@ -99,7 +99,12 @@ just before the text is printed. Times count to the nearest microsecond.
   only left out if neither drawing beside it can be spared once the other closures have borrowed.
   Two closures count as on the sheet even if the lips don't open between them.
 - Borrowing never erases a closure. Any other shape that it erases is on the list of those replaced.
-- Each entry on those two lists gets a warning, with the line of the closure's first sound.
+- Two closures are listed as run together exactly when they're on neighboring drawings, and an open
+  sound that takes time is on a line after the first and before the second.
+- Each entry on those three lists gets a warning, with the line of the closure's first sound. So
+  does each open sound that takes no time, with its own line. The dialogue gets no more warnings
+  than that, and they're in the order of its lines.
+- The sheet that's printed has the rate and the hold that were read from the options.
 - One row is made for each frame, in order, from the shape of that frame's drawing. On twos, frames
   1 and 2 share a drawing, as do 3 and 4, and so on.
 
@@ -110,9 +115,10 @@ The proofs cover runs that finish, and don't rule out a panic.
   time, picking out the name, mark and sounds of a table's line, and which tables are refused.
 - Planning: which neighbor gives way, when a shape may be replaced, that a closure takes just one
   drawing, that closures stay in order, and that the last sound is held to the end of its frame.
-- Printing: the heading, the text of each row and warning, writing them out, and the exit codes.
+- Printing: the heading, the text of each row and warning, that the table's warning comes first,
+  writing them all out, and the exit codes.
 
 src/model.tests is a plain model of the sheet and its warnings. Generated dialogues are run through
 the whole command and compared with it, with shared shapes, short gaps, listed silences and rates
-such as 23.976. Others have times that fall exactly on frames. The scripts in test/ try three hours
-of speech, and a full disk.
+such as 23.976. Others have times that fall exactly on frames. Ones and twos are tried at every
+whole rate up to 120 fps. The scripts in test/ try three hours of speech, and a full disk.

@@ -25,6 +25,15 @@ spec fn is_in_order(cues: [Cue]) -> Bool {
   }
 }
 
+spec fn follows_lines(cues: [Cue]) -> Bool {
+  every later in 0..cues.size {
+    every earlier in 0..later {
+      cues[earlier].line < cues[later].line
+        or (cues[earlier].line == cues[later].line and cues[earlier].mouth.lips == :resting)
+    }
+  }
+}
+
 // One line of the file.
 pub data Sound { start: Seconds, end: Seconds, name: Text, line: Int } where start <= end
 
@@ -130,6 +139,18 @@ pub fn Dialogue.new(sounds: [Sound], table: Table) -> Dialogue {
       }
     }
   }
+
+  // Nor is any opening of the lips.
+  claim if succeeds {
+    every cue in result.cues {
+      if cue.mouth.lips == :open {
+        any sound in sounds { begins_with(cue, sound, table) and sound.start < sound.end }
+      }
+    }
+  }
+
+  // The cues are in the order of the lines. Only a gap shares its line, with the sound after it.
+  claim if succeeds { follows_lines(result.cues) }
 
   // Sounds in a row with one shape are never split, so they close the lips once.
   claim if succeeds {

@@ -1,6 +1,8 @@
 // The whole way from the file's sounds to the finished sheet. The claims here are the rules of
 // NOTES.md, put in terms of those sounds, so they also cover how the steps are joined.
-import ./dialogue { Dialogue, Sound, begins_with, closes_lips, end_of, spans, voices }
+import ./dialogue {
+  Cue, Dialogue, Sound, begins_with, closes_lips, end_of, opens_lips, spans, voices,
+}
 import ./grid { FrameRate, Grid, Hold }
 import ./rounding { Rounding }
 import ./shapes { Mouth, Table }
@@ -76,6 +78,19 @@ pub fn sheet_for(sounds: [Sound], table: Table, rate: FrameRate, hold: Hold) -> 
     }
   }
 
+  // Two closures are found to run together exactly when the lips opened between them in the file.
+  claim if succeeds {
+    every drawing in 1..result.rounding.grid.drawings() {
+      cues = result.rounding.cues
+      result.run_together().has(drawing) == opens_between(
+        cues[result.cue_at(drawing - 1)],
+        cues[result.cue_at(drawing)],
+        sounds,
+        table,
+      )
+    }
+  }
+
   spoken = Dialogue(sounds, table)
   grid = Grid.covering(spoken.length, rate, hold) else fail TooManyFrames {}
   planned = Sheet(Rounding(spoken, grid))
@@ -97,6 +112,13 @@ pub fn sheet_for(sounds: [Sound], table: Table, rate: FrameRate, hold: Hold) -> 
   }
 
   planned
+}
+
+// Whether both are closures, and the file has an open sound that takes time between them.
+spec fn opens_between(earlier: Cue, later: Cue, sounds: [Sound], table: Table) -> Bool {
+  earlier.is_closure() and later.is_closure() and any sound in sounds {
+    opens_lips(sound, table) and sound.start < sound.end and earlier.line < sound.line < later.line
+  }
 }
 
 // Whether a drawing's middle falls in this time, which is in microseconds.
