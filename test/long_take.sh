@@ -19,3 +19,20 @@ test "$(tail -n 1 out)" = "324000  10799.967  AI"
 "$PROGRAM" line --shapes table --fps 10 --on twos > out 2> err
 test "$(tail -n +4 out | wc -l)" -eq 108000
 test $(($(grep -c 'MBP  *P' out) + $(grep -c 'left out' err))) = 108000
+
+# Here every vowel is too brief for a drawing, and is followed by one that takes no time.
+awk 'BEGIN {
+  for (ms = 0; ms < 10800000; ms += 100) {
+    vowel = (ms + 95) / 1000; end = (ms + 100) / 1000
+    printf "%.3f %.3f P\n%.3f %.3f AA\n%.3f %.3f AA\n", ms / 1000, vowel, vowel, end, end, end
+  }
+}' > shut
+
+"$PROGRAM" shut --shapes table --fps 30 > out 2> err
+test "$(grep -c 'run together' err)" = 107999
+test "$(grep -c 'takes no time' err)" = 108000
+test "$(wc -l < err)" -eq 215999
+
+# Finding the warnings doesn't visit every drawing, so a sheet of any length starts at once.
+printf '0 1 P\n9e9 9e9 P\n' > vast
+test "$("$PROGRAM" vast --shapes table --fps 24 | head -n 1)" = "216,000,000,000 frames at 24 fps, on ones"
