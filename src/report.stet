@@ -96,6 +96,8 @@ fn no_room(closure: Cue, outcome: Str) -> Warning {
 }
 
 fn no_opening(planned: Sheet, drawing: Size) -> Warning {
+  claim result.line == planned.rounding.cues[planned.cue_at(drawing)].line
+
   closure = planned.rounding.cues[planned.cue_at(drawing)]
   outcome = "two closures run together at frame {planned.rounding.grid.first_frame(drawing) + 1}"
   Warning {
@@ -105,6 +107,8 @@ fn no_opening(planned: Sheet, drawing: Size) -> Warning {
 }
 
 fn no_time(sound: Sound) -> Warning {
+  claim result.line == sound.line
+
   Warning {
     line: sound.line,
     message: "{sound.name} at {dialogue.show(sound.start)} takes no time, so it's left out",
