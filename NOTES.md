@@ -5,16 +5,21 @@ None.
 
 ## Rules that must always hold
 1. Every closing of the lips is on my sheet, or I'm warned that it isn't.
-2. Borrowing never pushes speech out of sync. The only drawings that change are those given to a
-   closure, and each is right where that closure was spoken.
+2. Borrowing never pushes speech out of sync. On ones and twos, the only drawings that change are
+   those given to a closure, and each is right where that closure was spoken. For mixed, see rule 10.
 3. The sheet is as long as the dialogue, whatever is borrowed.
 4. Every frame has exactly one shape, and it's the resting mouth during silence, unless a closure
-   borrowed that frame.
+   borrowed that frame. On mixed, the closure may pass it on to a sound that's brought back.
 5. On twos, the shape changes only on frames 1, 3, 5 and so on.
 6. Borrowing never costs me another closure, and never costs me any other shape without a warning.
 7. If the lips open between two closures in my dialogue and my sheet goes straight from one to the
    other, I'm warned, and I never get that warning otherwise.
 8. Every open sound that takes no time gets a warning.
+9. Mixed shows every sound that twos shows, in spoken order, on a sheet of the same length.
+10. Mixed differs from twos in just one frame for each sound brought back, right where that sound
+    was spoken.
+11. I'm warned wherever the mixed sheet leaves out a closure, replaces a shape or runs closures
+    together, and of nothing that it mended.
 
 ## Other rules
 - A line may end with LF, CR LF, CR alone, or a Unicode line end (U+0085, U+2028 or U+2029).
@@ -24,11 +29,16 @@ None.
 - Sounds in a row with the same shape count as one, so the M and P of "lamp" are a single closure.
 - A warning about such a closure gives the time and the line of its first sound.
 - A closure that takes no time still has to appear. Any other brief sound may be dropped by
-  rounding, with no warning but those of rules 7 and 8.
+  rounding, with no warning but those of rules 7 and 8. Mixed brings it back only to part two
+  closures.
 - A resting drawing between two closures keeps them from running together, even if it has the same
   shape as they do.
-- A closure gets one drawing, and only one that's right beside it.
+- A dropped closure gets one drawing, and only one that's right beside it.
 - Spare drawings go to closures in the order they're spoken, before anything is replaced.
+- On mixed, only the longest open sound between two closures may part them. If it finds no frame, a
+  shorter one isn't tried. Sounds in a row with one shape are measured together.
+- On mixed, a pair counts as on ones if its frames show two sounds, even of one shape. The last frame
+  of an odd sheet is no pair.
 - A shape may have several lines in the table, and may be `(rest)` on one and `(closed)` on another.
   It can't be `(closed)` on one and unmarked on another, and a sound can't have two shapes.
 - A line is refused if it has `closed` or `rest` beside a round or square bracket, in any case, and
