@@ -1,13 +1,13 @@
-// lipsync DIALOGUE --shapes TABLE --fps RATE [--on ones|twos]
+// lipsync DIALOGUE --shapes TABLE --fps RATE [--on ones|twos|mixed]
 import cli
 import io
 import system
 import ./dialogue
-import ./grid { FrameRate, Hold }
+import ./exposure { Exposure, Timing }
+import ./grid { FrameRate }
 import ./plan { TooManyFrames }
 import ./report
 import ./shapes
-import ./sheet { Sheet }
 import ./source { Mistake }
 
 // Prints an exposure sheet of mouth shapes for a line of dialogue.
@@ -15,29 +15,32 @@ data Options {
   dialogue: cli.File,  // the sounds, with lines like "0.20 0.23 B" (start and end in seconds)
   shapes: cli.File,    // your table, with lines like "AI: AA AE" and "MBP (closed): M B P"
   fps: FrameRate,      // frames per second, such as 24 or 29.97
-  hold: Hold = :ones,  // hold each drawing for one frame or two
+  // hold each drawing for one frame, for two, or for two where there's room
+  timing: Timing = :ones,
 }
 
 Options is cli.Cli {
-  dialogue as "DIALOGUE", shapes as "--shapes TABLE", fps as "--fps RATE", hold as "--on"
+  dialogue as "DIALOGUE", shapes as "--shapes TABLE", fps as "--fps RATE", timing as "--on"
 }
 
-// The sheet that's printed has the rate and the hold that were asked for.
+// The sheet that's printed has the rate and the timing that were asked for.
 claim before report.write_sheet(planned, _) {
   any cli.read<Options>(_, _, _, _, _) returned options {
-    planned.rounding.grid.rate == options.fps and planned.rounding.grid.hold == options.hold
+    planned.grid().rate == options.fps
+      and planned.timing == options.timing
+      and planned.grid().hold == if options.timing == :ones { :ones } else { :twos }
   }
 }
 
 // Returns the sheet and all of its warnings.
-fn read_and_plan(options: Options) -> (Sheet, List<Text>) {
+fn read_and_plan(options: Options) -> (Exposure, List<Text>) {
   table = shapes.parse(io.read_text(options.shapes.path())) catch Mistake(mistake) {
     fail BadFile { name: options.shapes.text(), mistake }
   }
 
   (planned, about_dialogue) = {
     sounds = dialogue.parse(io.read_text(options.dialogue.path()))
-    finished = plan.sheet_for(sounds, table, options.fps, options.hold)
+    finished = plan.exposure_for(sounds, table, options.fps, options.timing)
     found = report.warnings(sounds, table, finished)
     (finished, found)
   } catch Mistake(mistake) {

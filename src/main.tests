@@ -272,6 +272,41 @@ test "twos are still twos at 60 fps" with scenarios {
   })
 }
 
+fn expect_on_mixed(line: Str, fps: Str, expected: CommandResult) {
+  with_dialogue(line, () => {
+    write_file("table", "{fuller_table}etc: N T\n")
+    expect lipsync("--fps {fps} --on mixed") == expected
+  })
+}
+
+test "mixed stays on twos where nothing is lost" with scenarios {
+  stdout = """
+    16 frames at 24 fps, on twos, with 0 pairs on ones
+
+    Frame   Time  Shape  Sounds
+        1  0.000  X
+        2  0.042  X
+        3  0.083  MBP    M
+        4  0.125  MBP
+        5  0.167  E      EY
+        6  0.208  E
+        7  0.250  MBP    B (borrowed from E)
+        8  0.292  MBP
+        9  0.333  E      IY
+       10  0.375  E
+       11  0.417  etc    N
+       12  0.458  etc
+       13  0.500  AI     AA
+       14  0.542  AI
+       15  0.583  AI
+       16  0.625  AI
+
+    """
+  line =
+    "0.10 0.18 M\n0.18 0.32 EY\n0.32 0.34 B\n0.34 0.44 IY\n0.44 0.49 N\n0.49 0.63 AA\n0.63 0.66 T\n"
+  expect_on_mixed(line, "24", CommandResult { stdout })
+}
+
 // The shape of each frame.
 fn shapes_shown(outcome: CommandResult) -> Text {
   outcome.stdout.lines()[3..].map(row => row.words().list()[2]).join(" ")

@@ -3,6 +3,7 @@
 import ./dialogue {
   Cue, Dialogue, Sound, begins_with, closes_lips, end_of, opens_lips, spans, voices,
 }
+import ./exposure { Exposure, Timing }
 import ./grid { FrameRate, Grid, Hold }
 import ./rounding { Rounding }
 import ./shapes { Mouth, Table }
@@ -17,7 +18,14 @@ const frame_parts = 1_000_000_000_000
 // middle counts as on it, since the file can't say it more exactly.
 spec fn moment(time: Int, rate: FrameRate) -> Int { max(time * rate.units - rate.units / 2, 0) }
 
-pub fn sheet_for(sounds: [Sound], table: Table, rate: FrameRate, hold: Hold) -> Sheet {
+pub fn exposure_for(sounds: [Sound], table: Table, rate: FrameRate, timing: Timing) -> Exposure {
+  proved require dialogue.has_rising_lines(sounds)
+
+  Exposure(sheet_for(sounds, table, rate, timing.hold), timing)
+}
+
+// The whole drawings, before mixed splits any.
+fn sheet_for(sounds: [Sound], table: Table, rate: FrameRate, hold: Hold) -> Sheet {
   proved require dialogue.has_rising_lines(sounds)
   spec length = moment(end_of(sounds, sounds.size), rate)
   claim succeeds == (dialogue.is_playable(sounds, table) and length <= (1 << 56) * frame_parts)

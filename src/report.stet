@@ -2,26 +2,22 @@
 import printf
 import unicode
 import ./dialogue { Cue, Microseconds, Sound, opens_lips }
+import ./exposure { Exposure }
 import ./grid { Grid }
 import ./shapes { Table }
-import ./sheet { Sheet }
 
 // Passes on one row at a time, so that a long sheet is never all in memory.
-pub fn write_sheet<E>(planned: Sheet, write_line: fn(Str) fails E) {
-  // There's one row for each frame, in order. On twos, each pair of rows shows the same drawing.
-  claim if succeeds { frame_row.calls.size == planned.rounding.grid.frames }
+pub fn write_sheet<E>(planned: Exposure, write_line: fn(Str) fails E) {
+  // There's one row for each frame, in order, with that frame's shape.
+  claim if succeeds { frame_row.calls.size == planned.grid().frames }
   claim before frame_row(_, _, row_frame, shape, _) {
     row_frame == frame_row.calls.size
-      and shape
-        == planned.mouth_at(
-          if planned.rounding.grid.hold == :twos { row_frame / 2 } else { row_frame }
-        ).shape
+      and shape == planned.sheet.rounding.cues[planned.cue_at(row_frame)].mouth.shape
   }
 
-  grid = planned.rounding.grid
-  cues = planned.rounding.cues
-  rate = grid.rate.text().without_trailing_zeros()
-  write_line("{grid.frames.with_noun("frame", "frames")} at {rate} fps, on {grid.hold.name}")
+  grid = planned.grid()
+  cues = planned.sheet.rounding.cues
+  write_line(heading(planned))
   write_line("")
 
   columns = Columns {
@@ -34,12 +30,19 @@ pub fn write_sheet<E>(planned: Sheet, write_line: fn(Str) fails E) {
 
   var previous: Size? = none
   for frame in 0..grid.frames {
-    drawing = grid.drawing_of(frame)
-    index = planned.cue_at(drawing)
-    sounds = if index == previous { "" } else { caption(planned, drawing) }
+    index = planned.cue_at(frame)
+    sounds = if index == previous { "" } else { caption(planned, frame) }
     write_line(frame_row(columns, grid, frame, cues[index].mouth.shape, sounds))
     previous = index
   }
+}
+
+fn heading(planned: Exposure) -> Text {
+  grid = planned.grid()
+  rate = grid.rate.text().without_trailing_zeros()
+  text = "{grid.frames.with_noun("frame", "frames")} at {rate} fps, on {grid.hold.name}"
+  if planned.timing != :mixed { return text }
+  "{text}, with 0 pairs on ones"
 }
 
 fn frame_row(columns: Columns, grid: Grid, frame: Size, shape: Str, sounds: Str) -> Text {
@@ -49,40 +52,41 @@ fn frame_row(columns: Columns, grid: Grid, frame: Size, shape: Str, sounds: Str)
 // `line` is where the closure or the open sound is in the dialogue's file.
 pub data Warning { line: Int, message: Text }
 
-pub fn warnings(sounds: [Sound], table: Table, planned: Sheet) -> List<Warning> {
+pub fn warnings(sounds: [Sound], table: Table, planned: Exposure) -> List<Warning> {
   // There's a warning at the line of each closure that was left out, replaced a shape or runs
   // together with the one before it, and of each open sound that takes no time, and no other.
   claim result.size
-    == planned.left_out.size
-      + planned.replaced.size
+    == planned.sheet.left_out.size
+      + planned.sheet.replaced.size
       + planned.run_together().size
       + sounds.count(sound => opens_lips(sound, table) and sound.start == sound.end)
-  claim every closure in planned.left_out {
-    any warning in result { warning.line == planned.rounding.cues[closure].line }
+  claim every closure in planned.sheet.left_out {
+    any warning in result { warning.line == planned.sheet.rounding.cues[closure].line }
   }
 
-  claim every drawing in planned.replaced {
+  claim every drawing in planned.sheet.replaced {
     any warning in result {
-      warning.line == planned.rounding.cues[planned.cue_at(drawing)].line
+      warning.line == planned.sheet.rounding.cues[planned.sheet.cue_at(drawing)].line
     }
   }
 
-  claim every drawing in planned.run_together() { result.has(no_opening(planned, drawing)) }
+  claim every frame in planned.run_together() { result.has(no_opening(planned, frame)) }
   claim every sound in sounds {
     if opens_lips(sound, table) and sound.start == sound.end { result.has(no_time(sound)) }
   }
 
   claim result.map(warning => warning.line).is_sorted()
 
-  cues = planned.rounding.cues
-  var found = planned.left_out.map(closure => no_room(cues[closure], "it's left out"))
-  for drawing in planned.replaced {
-    shape = cues[planned.rounding.cue_at(drawing)].mouth.shape
-    frame = planned.rounding.grid.first_frame(drawing) + 1
-    found.push(no_room(cues[planned.cue_at(drawing)], "it replaces {shape} at frame {frame}"))
+  sheet = planned.sheet
+  cues = sheet.rounding.cues
+  var found = sheet.left_out.map(closure => no_room(cues[closure], "it's left out"))
+  for drawing in sheet.replaced {
+    shape = cues[sheet.rounding.cue_at(drawing)].mouth.shape
+    frame = planned.grid().first_frame(drawing) + 1
+    found.push(no_room(cues[sheet.cue_at(drawing)], "it replaces {shape} at frame {frame}"))
   }
 
-  found.append(planned.run_together().map(drawing => no_opening(planned, drawing)))
+  found.append(planned.run_together().map(frame => no_opening(planned, frame)))
   unseen =
     sounds.filter(sound => sound.start == sound.end and table.mouth_for(sound.name)?.lips == :open)
   found.append(unseen.map(sound => no_time(sound)))
@@ -95,11 +99,11 @@ fn no_room(closure: Cue, outcome: Str) -> Warning {
   Warning { line: closure.line, message: "no room for {describe(closure)}, so {outcome}" }
 }
 
-fn no_opening(planned: Sheet, drawing: Size) -> Warning {
-  claim result.line == planned.rounding.cues[planned.cue_at(drawing)].line
+fn no_opening(planned: Exposure, frame: Size) -> Warning {
+  claim result.line == planned.sheet.rounding.cues[planned.cue_at(frame)].line
 
-  closure = planned.rounding.cues[planned.cue_at(drawing)]
-  outcome = "two closures run together at frame {planned.rounding.grid.first_frame(drawing) + 1}"
+  closure = planned.sheet.rounding.cues[planned.cue_at(frame)]
+  outcome = "two closures run together at frame {frame + 1}"
   Warning {
     line: closure.line,
     message: "no room to open the lips before {describe(closure)}, so {outcome}",
@@ -120,11 +124,12 @@ fn describe(closure: Cue) -> Text {
 }
 
 // What's written beside the first frame of a cue.
-fn caption(planned: Sheet, drawing: Size) -> Text {
-  cues = planned.rounding.cues
-  sounds = cues[planned.cue_at(drawing)].sounds.join(" ")
-  lender = planned.lender(drawing) else return sounds
-  how = if planned.replaced.has(drawing) { "replaces" } else { "borrowed from" }
+fn caption(planned: Exposure, frame: Size) -> Text {
+  cues = planned.sheet.rounding.cues
+  sounds = cues[planned.cue_at(frame)].sounds.join(" ")
+  drawing = planned.grid().drawing_of(frame)
+  lender = planned.sheet.lender(drawing) else return sounds
+  how = if planned.sheet.replaced.has(drawing) { "replaces" } else { "borrowed from" }
   "{sounds} ({how} {cues[lender].mouth.shape})"
 }
 

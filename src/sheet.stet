@@ -1,4 +1,4 @@
-// The finished sheet: plain rounding, with single drawings lent to the closures that it dropped.
+// The sheet's drawings: plain rounding, with single drawings lent to the closures that it dropped.
 // A loan only changes what one drawing shows, so it can't move anything else.
 import ./rounding { Rounding }
 import ./shapes { Lips, Mouth }
