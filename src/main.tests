@@ -307,6 +307,20 @@ test "mixed stays on twos where nothing is lost" with scenarios {
   expect_on_mixed(line, "24", CommandResult { stdout })
 }
 
+test "on mixed, a closure that was left out takes one frame" with scenarios {
+  stdout = """
+    4 frames at 24 fps, on twos, with 1 pair on ones
+
+    Frame   Time  Shape  Sounds
+        1  0.000  MBP    B (borrowed from AI)
+        2  0.042  MBP
+        3  0.083  AI     AA
+        4  0.125  MBP    P (borrowed from AI)
+
+    """
+  expect_on_mixed("0 0.01 B\n0.01 0.15 AA\n0.15 0.16 P\n", "24", CommandResult { stdout })
+}
+
 // The shape of each frame.
 fn shapes_shown(outcome: CommandResult) -> Text {
   outcome.stdout.lines()[3..].map(row => row.words().list()[2]).join(" ")
@@ -497,7 +511,7 @@ test "they match it in long, crowded speech too" with scenarios {
           follows_comment: rng.below(10) == 0,
         })
 
-        for on_twos in [false, true] { expect_as_modeled(Take { said, rest, rate, on_twos }) }
+        for on in model.On.all { expect_as_modeled(Take { said, rest, rate, on }) }
       }
     },
   )

@@ -1,5 +1,5 @@
 // A slow, plain model of all that the command prints, written from README.md and NOTES.md. It keeps
-// a list of every drawing, and shares no code with the program. Times are in microseconds.
+// a list of every frame, and shares no code with the program. Times are in microseconds.
 
 pub type Kind = open | closed | silent
 
@@ -43,8 +43,10 @@ pub table Rate | text: Str | thousandths: Int {
   high         | "120"     | 120_000
 }
 
+pub type On = ones | twos | mixed
+
 pub data Said { phone: Phone, span: Span, pause: Span? = none, follows_comment: Bool = false }
-pub data Take { said: List<Said>, rest: Rest, rate: Rate, on_twos: Bool }
+pub data Take { said: List<Said>, rest: Rest, rate: Rate, on: On }
 
 pub fn Take.table_file(self) -> Text {
   "{@rest.shape} (rest): sil\nMBP (closed): m p\nF (closed): f\nAI: aa ae\nO: ow\n"
@@ -60,7 +62,7 @@ pub fn Take.dialogue_file(self) -> Text {
   text
 }
 
-pub fn Take.options(self) -> Text { "--fps {@rate.text} --on {@hold_name()}" }
+pub fn Take.options(self) -> Text { "--fps {@rate.text} --on {@on.name}" }
 
 // The sheet has one space between its columns. A warning starts with its line in the dialogue.
 pub data Printed { sheet: List<Text>, warnings: List<Text> }
@@ -71,7 +73,7 @@ pub fn Take.printed(self) -> Printed? {
   if length == 0 { return none }
 
   stretches = @stretches()
-  hold = if @on_twos { 2 } else { 1 }
+  hold = if @on == :ones { 1 } else { 2 }
   var frames = 0
   while @time_of(2 * frames) < length { frames += 1 }
   middles = List.filled_by(frames.ceil_div(hold), drawing => {
@@ -83,20 +85,27 @@ pub fn Take.printed(self) -> Printed? {
   edges = starts.map(start => middles.count(middle => middle < start))
   Borrowed { shown, replaced } = borrow(stretches.map(stretch => stretch.kind), heard, edges)
 
+  held = List.filled_by(frames, frame => shown[frame / hold])
+  seen = if @on == :mixed { mix(stretches, held, edges) } else { held }
+
   count = if frames == 1 { "1 frame" } else { "{frames.with_commas()} frames" }
-  var sheet: List<Text> = [
-    "{count} at {@rate.text} fps, on {@hold_name()}",
-    "",
-    "Frame Time Shape Sounds",
-  ]
+  var heading = "{count} at {@rate.text} fps, on {if hold == 1 { "ones" } else { "twos" }}"
+  if @on == :mixed {
+    pairs = seen.chunks(2).list().count(pair => pair.size == 2 and pair[0] != pair[1])
+    heading += ", with {pairs.with_commas()} {if pairs == 1 { "pair" } else { "pairs" }} on ones"
+  }
+
+  var sheet: List<Text> = [heading, "", "Frame Time Shape Sounds"]
   for frame in 0..frames {
     drawing = frame / hold
-    (stretch, lender) = (stretches[shown[drawing]], stretches[heard[drawing]])
+    (stretch, lender) = (stretches[seen[frame]], stretches[heard[drawing]])
     ms = (frame * 2_000_000 / @rate.thousandths + 1) / 2
     var row = "{frame + 1} {ms / 1000}.{(ms % 1000).zero_pad(3)} {stretch.shape}"
-    if frame == 0 or shown[(frame - 1) / hold] != shown[drawing] {
+    if frame == 0 or seen[frame - 1] != seen[frame] {
       for name in stretch.names { row += " {name}" }
-      if shown[drawing] != heard[drawing] {
+      if seen[frame] != held[frame] {
+        row += " (borrowed from {stretches[held[frame]].shape})"
+      } else if shown[drawing] != heard[drawing] {
         how = if replaced.has(drawing) { "replaces" } else { "borrowed from" }
         row += " ({how} {lender.shape})"
       }
@@ -109,25 +118,25 @@ pub fn Take.printed(self) -> Printed? {
   for index, stretch in stretches {
     if stretch.kind != :closed or heard.has(index) { continue }
     no_room = "no room for {stretch.names.join(" ")} at {seconds(stretch.start)}s"
-    drawing = shown.find(index) else {
+    frame = seen.find(index) else {
       warnings.push((stretch.line, "{no_room}, so it's left out"))
       continue
     }
 
-    if replaced.has(drawing) {
+    if shown.find(index) is some(drawing) and replaced.has(drawing) {
       lender = stretches[heard[drawing]]
-      outcome = "it replaces {lender.shape} at frame {drawing * hold + 1}"
+      outcome = "it replaces {lender.shape} at frame {frame + 1}"
       warnings.push((stretch.line, "{no_room}, so {outcome}"))
     }
   }
 
   openings = @sounds().filter(sound => sound.phone.kind == :open and sound.start < sound.end)
-  for drawing in 1..shown.size {
-    (earlier, later) = (stretches[shown[drawing - 1]], stretches[shown[drawing]])
+  for frame in 1..frames {
+    (earlier, later) = (stretches[seen[frame - 1]], stretches[seen[frame]])
     if earlier.kind != :closed or later.kind != :closed { continue }
     if openings.any(sound => earlier.line < sound.line < later.line) {
       closure = "{later.names.join(" ")} at {seconds(later.start)}s"
-      outcome = "two closures run together at frame {drawing * hold + 1}"
+      outcome = "two closures run together at frame {frame + 1}"
       warnings.push((later.line, "no room to open the lips before {closure}, so {outcome}"))
     }
   }
@@ -143,10 +152,6 @@ pub fn Take.printed(self) -> Printed? {
 
 // When this many halves of a frame have gone by, to the nearest microsecond.
 fn Take.time_of(self, halves: Int) -> Int { (halves * 1_000_000_000 / @rate.thousandths + 1) / 2 }
-
-fn Take.hold_name(self) -> Str {
-  if @on_twos { "twos" } else { "ones" }
-}
 
 fn seconds(micros: Int) -> Text { "{F64(micros) / 1e6}" }
 
@@ -217,4 +222,28 @@ fn borrow(kinds: [Kind], heard: [Int], edges: [Int]) -> Borrowed {
   }
 
   Borrowed { shown, replaced }
+}
+
+// The stretch that each frame shows on mixed, given those on twos.
+fn mix(stretches: [Stretch], twos: [Int], edges: [Int]) -> List<Int> {
+  var seen = copy twos
+  for closure, stretch in stretches {
+    if stretch.kind != :closed or seen.has(closure) { continue }
+    sides = [
+      seen.find_last_where(other => other < closure),
+      seen.find_where(other => other > closure),
+    ]
+    choices = sides
+      .filter_map(frame => frame)
+      .filter(frame => could_give(seen, frame, edges[closure]))
+      .sorted_by(frame => stretches[seen[frame]].kind == :closed)
+    if choices.first() is some(frame) { seen[frame] = closure }
+  }
+
+  seen
+}
+
+// Whether a frame can go to a stretch that has `edge` drawings before it.
+fn could_give(seen: [Int], frame: Int, edge: Int) -> Bool {
+  edge - 1 <= frame / 2 <= edge and seen.count(other => other == seen[frame]) > 1
 }

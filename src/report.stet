@@ -11,8 +11,7 @@ pub fn write_sheet<E>(planned: Exposure, write_line: fn(Str) fails E) {
   // There's one row for each frame, in order, with that frame's shape.
   claim if succeeds { frame_row.calls.size == planned.grid().frames }
   claim before frame_row(_, _, row_frame, shape, _) {
-    row_frame == frame_row.calls.size
-      and shape == planned.sheet.rounding.cues[planned.cue_at(row_frame)].mouth.shape
+    row_frame == frame_row.calls.size and shape == planned.cue(row_frame).mouth.shape
   }
 
   grid = planned.grid()
@@ -42,7 +41,7 @@ fn heading(planned: Exposure) -> Text {
   rate = grid.rate.text().without_trailing_zeros()
   text = "{grid.frames.with_noun("frame", "frames")} at {rate} fps, on {grid.hold.name}"
   if planned.timing != :mixed { return text }
-  "{text}, with 0 pairs on ones"
+  "{text}, with {planned.split_pairs().size.with_noun("pair", "pairs")} on ones"
 }
 
 fn frame_row(columns: Columns, grid: Grid, frame: Size, shape: Str, sounds: Str) -> Text {
@@ -56,11 +55,11 @@ pub fn warnings(sounds: [Sound], table: Table, planned: Exposure) -> List<Warnin
   // There's a warning at the line of each closure that was left out, replaced a shape or runs
   // together with the one before it, and of each open sound that takes no time, and no other.
   claim result.size
-    == planned.sheet.left_out.size
+    == planned.left_out().size
       + planned.sheet.replaced.size
       + planned.run_together().size
       + sounds.count(sound => opens_lips(sound, table) and sound.start == sound.end)
-  claim every closure in planned.sheet.left_out {
+  claim every closure in planned.left_out() {
     any warning in result { warning.line == planned.sheet.rounding.cues[closure].line }
   }
 
@@ -79,7 +78,7 @@ pub fn warnings(sounds: [Sound], table: Table, planned: Exposure) -> List<Warnin
 
   sheet = planned.sheet
   cues = sheet.rounding.cues
-  var found = sheet.left_out.map(closure => no_room(cues[closure], "it's left out"))
+  var found = planned.left_out().map(closure => no_room(cues[closure], "it's left out"))
   for drawing in sheet.replaced {
     shape = cues[sheet.rounding.cue_at(drawing)].mouth.shape
     frame = planned.grid().first_frame(drawing) + 1
@@ -100,9 +99,9 @@ fn no_room(closure: Cue, outcome: Str) -> Warning {
 }
 
 fn no_opening(planned: Exposure, frame: Size) -> Warning {
-  claim result.line == planned.sheet.rounding.cues[planned.cue_at(frame)].line
+  claim result.line == planned.cue(frame).line
 
-  closure = planned.sheet.rounding.cues[planned.cue_at(frame)]
+  closure = planned.cue(frame)
   outcome = "two closures run together at frame {frame + 1}"
   Warning {
     line: closure.line,
@@ -125,12 +124,10 @@ fn describe(closure: Cue) -> Text {
 
 // What's written beside the first frame of a cue.
 fn caption(planned: Exposure, frame: Size) -> Text {
-  cues = planned.sheet.rounding.cues
-  sounds = cues[planned.cue_at(frame)].sounds.join(" ")
-  drawing = planned.grid().drawing_of(frame)
-  lender = planned.sheet.lender(drawing) else return sounds
-  how = if planned.sheet.replaced.has(drawing) { "replaces" } else { "borrowed from" }
-  "{sounds} ({how} {cues[lender].mouth.shape})"
+  sounds = planned.cue(frame).sounds.join(" ")
+  lender = planned.lender(frame) else return sounds
+  how = if planned.replaces_at(frame) { "replaces" } else { "borrowed from" }
+  "{sounds} ({how} {planned.sheet.rounding.cues[lender].mouth.shape})"
 }
 
 // The width of each column but the last.

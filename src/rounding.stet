@@ -45,3 +45,11 @@ pub fn Rounding.drops(self, cue: Size) -> Bool {
   end = if cue + 1 < @cues.size { @edge(cue + 1) } else { @grid.drawings() }
   @edge(cue) == end
 }
+
+// Whether both cues are closures, and the lips open after the first and before the second.
+pub fn Rounding.has_opening_between(self, earlier: Size, later: Size) -> Bool {
+  earlier < later
+    and @cues[earlier].is_closure()
+    and @cues[later].is_closure()
+    and @cues[earlier..later].any(cue => cue.mouth.lips == :open)
+}

@@ -213,13 +213,7 @@ pub fn Sheet.run_together(self) -> Set<Size> {
 }
 
 fn Sheet.skips_opening(self, drawing: Size) -> Bool {
-  if drawing == 0 { return false }
-  cues = @rounding.cues
-  (earlier, later) = (@cue_at(drawing - 1), @cue_at(drawing))
-  earlier < later
-    and cues[earlier].is_closure()
-    and cues[later].is_closure()
-    and cues[earlier..later].any(cue => cue.mouth.lips == :open)
+  drawing > 0 and @rounding.has_opening_between(@cue_at(drawing - 1), @cue_at(drawing))
 }
 
 // The earlier neighbor goes first. Then the lips open on time for the sound that follows, and the

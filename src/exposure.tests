@@ -1,0 +1,50 @@
+import ./dialogue
+import ./plan
+import ./shapes
+
+// Makes a mixed sheet at 1 fps from sounds and their lengths in tenths of a frame, as in "a20 m1".
+fn mixed(sounds: Str) -> Exposure {
+  var text = "", tenths = 0
+  for sound in sounds.words() {
+    start = tenths
+    tenths += sound[1..].to_int() else panic("a length follows the letter")
+    text += "{start}e-1 {tenths}e-1 {sound[..1]}\n"
+  }
+
+  table = shapes.parse(". (rest): .\nM (closed): m\nF (closed): f\nP (closed): p\nA: a\nE: e\nO: o")
+  plan.exposure_for(dialogue.parse(text), table, 1, :mixed)
+}
+
+// Returns a letter for each frame, in lower case if it isn't as on twos.
+fn drawn(sounds: Str) -> Text {
+  exposure = mixed(sounds)
+  letters = List.filled_by(exposure.grid().frames, frame => {
+    shape = exposure.cue(frame).mouth.shape
+    if exposure.singles.has(frame) { shape.lower_ascii() } else { shape }
+  })
+
+  letters.join("")
+}
+
+test "a closure takes from a neighbor that isn't one, and otherwise from the earlier" {
+  expect drawn("m20 p0 a20") == "MMpA"
+  expect drawn("a20 p0 m20") == "ApMM"
+  expect drawn("m20 p0 f20") == "MpFF"
+  expect drawn("m20 a20 p0 o20 m20") == "MMApOOMM"
+}
+
+test "a closure can take a frame at either end of the sheet" {
+  expect drawn("p0 m20") == "pM"
+  expect drawn("m20 p0") == "Mp"
+}
+
+test "a sound never gives up its last frame" {
+  expect drawn("p0 m20 f0") == "pM"
+  expect drawn("m20 p0 a10") == "MpA"
+  expect drawn("m10 p0") == "M"
+}
+
+test "a later closure sees the frames that earlier ones took" {
+  expect drawn("m20 p0 f0 m20") == "MpfM"
+  expect drawn("m20 p0 f0 a20") == "MMpA"
+}
