@@ -29,7 +29,11 @@ pub fn Exposure.new(take sheet: Sheet, timing: Timing) -> Exposure {
   }
 
   var exposure = Exposure { sheet, timing }
-  if timing == :mixed { exposure.bring_back_closures() }
+  if timing == :mixed {
+    exposure.bring_back_closures()
+    exposure.bring_back_replaced()
+  }
+
   exposure
 }
 
@@ -39,6 +43,15 @@ fn Exposure.bring_back_closures(edit self) {
     offers = @offers_beside(closure)
     frame = offers.first_where(frame => not @cue(frame).is_closure()) else offers.first()
     if frame is some(chosen) { @give(chosen, closure) }
+  }
+}
+
+// A closure that replaced a cue has just that drawing, so it makes an offer only if it still has
+// both frames.
+fn Exposure.bring_back_replaced(edit self) {
+  for drawing in copy @sheet.replaced {
+    cue = @sheet.rounding.cue_at(drawing)
+    if @offers(cue, drawing, drawing).first() is some(frame) { @give(frame, cue) }
   }
 }
 
@@ -80,15 +93,26 @@ pub fn Exposure.cue_at(self, frame: Size) -> Size {
 
 pub fn Exposure.cue(self, frame: Size) -> read Cue { @sheet.rounding.cues[@cue_at(frame)] }
 
-// Returns the cue that gave up this frame, if it was borrowed by itself or with its drawing.
+// Returns the cue that gave up this frame, if it was borrowed by itself or with its drawing. A
+// cue that's back in its own drawing has borrowed nothing.
 pub fn Exposure.lender(self, frame: Size) -> Size? {
   drawing = @grid().drawing_of(frame)
+  if @cue_at(frame) == @sheet.rounding.cue_at(drawing) { return none }
   if @singles.has(frame) { @sheet.cue_at(drawing) } else { @sheet.lender(drawing) }
 }
 
 // Whether the closure at this frame cost its lender its place on the sheet.
 pub fn Exposure.replaces_at(self, frame: Size) -> Bool {
-  not @singles.has(frame) and @sheet.replaced.has(@grid().drawing_of(frame))
+  not @singles.has(frame) and @is_replaced(@grid().drawing_of(frame))
+}
+
+// Returns the drawings whose own cue is still replaced.
+pub fn Exposure.replaced(self) -> Set<Size> {
+  @sheet.replaced.filter(drawing => @is_replaced(drawing))
+}
+
+fn Exposure.is_replaced(self, drawing: Size) -> Bool {
+  @sheet.replaced.has(drawing) and not @brought_back.has(@sheet.rounding.cue_at(drawing))
 }
 
 // Returns the closures that there's still no room for.

@@ -48,3 +48,13 @@ test "a later closure sees the frames that earlier ones took" {
   expect drawn("m20 p0 f0 m20") == "MpfM"
   expect drawn("m20 p0 f0 a20") == "MMpA"
 }
+
+test "a replaced sound shares its drawing with the closure, in spoken order" {
+  expect drawn("a20 p0 o20") == "aPOO"
+  expect drawn("p0 a20 o20") == "PaOO"
+}
+
+test "a closure that was left out goes before a sound that was replaced" {
+  expect drawn("p0 f0 a20 o20") == "PfOO"
+  expect mixed("p0 f0 a20 o20").replaced().keys() == [0]
+}

@@ -321,6 +321,65 @@ test "on mixed, a closure that was left out takes one frame" with scenarios {
   expect_on_mixed("0 0.01 B\n0.01 0.15 AA\n0.15 0.16 P\n", "24", CommandResult { stdout })
 }
 
+test "on mixed, a closure shares its drawing with the sound that it replaced" with scenarios {
+  stdout = """
+    8 frames at 24 fps, on twos, with 1 pair on ones
+
+    Frame   Time  Shape  Sounds
+        1  0.000  etc    N
+        2  0.042  etc
+        3  0.083  E      EY
+        4  0.125  MBP    B (borrowed from E)
+        5  0.167  E      IY
+        6  0.208  E
+        7  0.250  etc    T
+        8  0.292  etc
+
+    """
+  line = "0 0.09 N\n0.09 0.16 EY\n0.16 0.19 B\n0.19 0.27 IY\n0.27 0.33 T\n"
+  expect_on_mixed(line, "24", CommandResult { stdout })
+}
+
+test "a pause comes back too, unless its drawing has only one frame" with scenarios {
+  stdout = """
+    9 frames at 10 fps, on twos, with 1 pair on ones
+
+    Frame   Time  Shape  Sounds
+        1  0.000  AI     AA
+        2  0.100  AI
+        3  0.200  MBP    B (borrowed from X)
+        4  0.300  X
+        5  0.400  O      OW
+        6  0.500  O
+        7  0.600  E      EY
+        8  0.700  E
+        9  0.800  MBP    P (replaces X)
+
+    """
+  stderr = """
+    lipsync: warning: line:5: no room for P at 0.78s, so it replaces X at frame 9
+
+    """
+  line = "0 0.15 AA\n0.15 0.17 B\n0.4 0.6 OW\n0.6 0.78 EY\n0.78 0.8 P\n0.8 0.9 sil\n"
+  expect_on_mixed(line, "10", CommandResult { stdout, stderr })
+}
+
+test "a closure that gives a frame to another still replaces its shape" with scenarios {
+  stdout = """
+    4 frames at 10 fps, on twos, with 1 pair on ones
+
+    Frame   Time  Shape  Sounds
+        1  0.000  MBP    P (replaces AI)
+        2  0.100  FV     F (borrowed from MBP)
+        3  0.200  O      OW
+        4  0.300  O
+
+    """
+  stderr = "lipsync: warning: line:1: no room for P at 0s, so it replaces AI at frame 1\n"
+  line = "0 0.01 P\n0.01 0.02 F\n0.02 0.2 AA\n0.2 0.4 OW\n"
+  expect_on_mixed(line, "10", CommandResult { stdout, stderr })
+}
+
 // The shape of each frame.
 fn shapes_shown(outcome: CommandResult) -> Text {
   outcome.stdout.lines()[3..].map(row => row.words().list()[2]).join(" ")

@@ -86,7 +86,7 @@ pub fn Take.printed(self) -> Printed? {
   Borrowed { shown, replaced } = borrow(stretches.map(stretch => stretch.kind), heard, edges)
 
   held = List.filled_by(frames, frame => shown[frame / hold])
-  seen = if @on == :mixed { mix(stretches, held, edges) } else { held }
+  seen = if @on == :mixed { mix(stretches, held, heard, edges) } else { held }
 
   count = if frames == 1 { "1 frame" } else { "{frames.with_commas()} frames" }
   var heading = "{count} at {@rate.text} fps, on {if hold == 1 { "ones" } else { "twos" }}"
@@ -104,9 +104,10 @@ pub fn Take.printed(self) -> Printed? {
     if frame == 0 or seen[frame - 1] != seen[frame] {
       for name in stretch.names { row += " {name}" }
       if seen[frame] != held[frame] {
-        row += " (borrowed from {stretches[held[frame]].shape})"
+        if not heard.has(seen[frame]) { row += " (borrowed from {stretches[held[frame]].shape})" }
       } else if shown[drawing] != heard[drawing] {
-        how = if replaced.has(drawing) { "replaces" } else { "borrowed from" }
+        is_lost = replaced.has(drawing) and not seen.has(heard[drawing])
+        how = if is_lost { "replaces" } else { "borrowed from" }
         row += " ({how} {lender.shape})"
       }
     }
@@ -123,7 +124,9 @@ pub fn Take.printed(self) -> Printed? {
       continue
     }
 
-    if shown.find(index) is some(drawing) and replaced.has(drawing) {
+    if shown.find(index) is some(drawing)
+        and replaced.has(drawing)
+        and not seen.has(heard[drawing]) {
       lender = stretches[heard[drawing]]
       outcome = "it replaces {lender.shape} at frame {frame + 1}"
       warnings.push((stretch.line, "{no_room}, so {outcome}"))
@@ -225,7 +228,7 @@ fn borrow(kinds: [Kind], heard: [Int], edges: [Int]) -> Borrowed {
 }
 
 // The stretch that each frame shows on mixed, given those on twos.
-fn mix(stretches: [Stretch], twos: [Int], edges: [Int]) -> List<Int> {
+fn mix(stretches: [Stretch], twos: [Int], heard: [Int], edges: [Int]) -> List<Int> {
   var seen = copy twos
   for closure, stretch in stretches {
     if stretch.kind != :closed or seen.has(closure) { continue }
@@ -238,6 +241,12 @@ fn mix(stretches: [Stretch], twos: [Int], edges: [Int]) -> List<Int> {
       .filter(frame => could_give(seen, frame, edges[closure]))
       .sorted_by(frame => stretches[seen[frame]].kind == :closed)
     if choices.first() is some(frame) { seen[frame] = closure }
+  }
+
+  for drawing, lost in heard {
+    (first, second) = (2 * drawing, 2 * drawing + 1)
+    if twos.has(lost) or seen.get(second) != twos[first] or seen[first] != twos[first] { continue }
+    seen[if lost < twos[first] { first } else { second }] = lost
   }
 
   seen

@@ -56,14 +56,14 @@ pub fn warnings(sounds: [Sound], table: Table, planned: Exposure) -> List<Warnin
   // together with the one before it, and of each open sound that takes no time, and no other.
   claim result.size
     == planned.left_out().size
-      + planned.sheet.replaced.size
+      + planned.replaced().size
       + planned.run_together().size
       + sounds.count(sound => opens_lips(sound, table) and sound.start == sound.end)
   claim every closure in planned.left_out() {
     any warning in result { warning.line == planned.sheet.rounding.cues[closure].line }
   }
 
-  claim every drawing in planned.sheet.replaced {
+  claim every drawing in planned.replaced() {
     any warning in result {
       warning.line == planned.sheet.rounding.cues[planned.sheet.cue_at(drawing)].line
     }
@@ -79,7 +79,7 @@ pub fn warnings(sounds: [Sound], table: Table, planned: Exposure) -> List<Warnin
   sheet = planned.sheet
   cues = sheet.rounding.cues
   var found = planned.left_out().map(closure => no_room(cues[closure], "it's left out"))
-  for drawing in sheet.replaced {
+  for drawing in planned.replaced() {
     shape = cues[sheet.rounding.cue_at(drawing)].mouth.shape
     frame = planned.grid().first_frame(drawing) + 1
     found.push(no_room(cues[sheet.cue_at(drawing)], "it replaces {shape} at frame {frame}"))
