@@ -32,6 +32,7 @@ pub fn Exposure.new(take sheet: Sheet, timing: Timing) -> Exposure {
   if timing == :mixed {
     exposure.bring_back_closures()
     exposure.bring_back_replaced()
+    exposure.part_closures()
   }
 
   exposure
@@ -52,6 +53,17 @@ fn Exposure.bring_back_replaced(edit self) {
   for drawing in copy @sheet.replaced {
     cue = @sheet.rounding.cue_at(drawing)
     if @offers(cue, drawing, drawing).first() is some(frame) { @give(frame, cue) }
+  }
+}
+
+// The closure with more frames gives first, and otherwise the earlier one. It keeps a frame, so the
+// closures that are still to be parted meet where they did.
+fn Exposure.part_closures(edit self) {
+  for meeting in @run_together().keys().sorted() {
+    opening = @sheet.rounding.longest_opening(@cue_at(meeting - 1), @cue_at(meeting))
+      else panic("the lips open between closures that run together")
+    frame = @offers_beside(opening).max_by(frame => @frames_of(@cue_at(frame)))
+    if frame is some(chosen) { @give(chosen, opening) }
   }
 }
 
@@ -82,6 +94,17 @@ fn Exposure.can_take(self, frame: Size, cue: Size) -> Bool {
   before: Int = if frame > 0 { @cue_at(frame - 1) } else { -1 }
   after = if frame + 1 < @grid().frames { @cue_at(frame + 1) } else { @sheet.rounding.cues.size }
   before < cue < after and (@cue_at(frame) == before or @cue_at(frame) == after)
+}
+
+fn Exposure.frames_of(self, cue: Size) -> Int { @frames_before(cue + 1) - @frames_before(cue) }
+
+// Counts the frames that show earlier cues. Nothing is borrowed more than a drawing from its edge,
+// so this only looks there, and a long closure costs no time.
+fn Exposure.frames_before(self, cue: Size) -> Size {
+  if cue == @sheet.rounding.cues.size { return @grid().frames }
+  var frame = max(2 * @sheet.rounding.edge(cue) - 2, 0)
+  while frame < @grid().frames and @cue_at(frame) < cue { frame += 1 }
+  frame
 }
 
 pub fn Exposure.grid(self) -> read Grid { @sheet.rounding.grid }

@@ -58,3 +58,26 @@ test "a closure that was left out goes before a sound that was replaced" {
   expect drawn("p0 f0 a20 o20") == "PfOO"
   expect mixed("p0 f0 a20 o20").replaced().keys() == [0]
 }
+
+test "the closure with more frames gives one to the opening, or else the earlier" {
+  expect drawn("m20 a1 f19") == "MaFF"
+  expect drawn("m20 a1 f29") == "MMaFF"
+  expect drawn("m60 a1 f49") == "MMMMMaFFFFF"
+  expect drawn("m20 a1 f9") == "MaF"
+}
+
+test "frames that a closure has given up no longer count" {
+  expect drawn("p20 a1 m39 a1 f39") == "PPaMMMaFFF"
+  expect drawn("m20 a1 f29 p0") == "MaFFP"
+}
+
+test "the longest opening is brought back, or the earliest on a tie" {
+  expect drawn("m12 a2 e3 o3 f20") == "MeFF"
+  expect drawn("m12 .5 a1 e2 f20") == "MeFF"
+}
+
+test "other sounds that rounding dropped stay off the sheet" {
+  expect drawn("a20 e1 o19") == "AAOO"
+  expect drawn("m20 a1 o19") == "MMOO"
+  expect drawn("m20 .1 f19") == "MMFF"
+}

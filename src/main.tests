@@ -380,6 +380,107 @@ test "a closure that gives a frame to another still replaces its shape" with sce
   expect_on_mixed(line, "10", CommandResult { stdout, stderr })
 }
 
+test "on mixed, an open sound takes a frame to part two closures" with scenarios {
+  stdout = """
+    12 frames at 24 fps, on twos, with 1 pair on ones
+
+    Frame   Time  Shape  Sounds
+        1  0.000  MBP    B
+        2  0.042  MBP
+        3  0.083  MBP
+        4  0.125  E      EY (borrowed from MBP)
+        5  0.167  MBP    B
+        6  0.208  MBP
+        7  0.250  MBP
+        8  0.292  MBP
+        9  0.333  E      IY
+       10  0.375  E
+       11  0.417  E
+       12  0.458  E
+
+    """
+  line = "0 0.14 B\n0.14 0.205 EY\n0.205 0.33 B\n0.33 0.5 IY\n"
+  expect_on_mixed(line, "24", CommandResult { stdout })
+}
+
+test "the longest open sound parts them, and sounds with one shape count as one" with scenarios {
+  stdout = """
+    6 frames at 10 fps, on twos, with 1 pair on ones
+
+    Frame   Time  Shape  Sounds
+        1  0.000  MBP    M
+        2  0.100  MBP
+        3  0.200  AI     AA AH (borrowed from FV)
+        4  0.300  FV     F
+        5  0.400  FV
+        6  0.500  FV
+
+    """
+  line = "0 0.12 M\n0.12 0.16 EY\n0.16 0.19 AA\n0.19 0.22 AH\n0.22 0.28 OW\n0.28 0.6 F\n"
+  expect_on_mixed(line, "10", CommandResult { stdout })
+}
+
+test "a closure that gives up its first frame has its text on the next" with scenarios {
+  stdout = """
+    8 frames at 10 fps, on twos, with 1 pair on ones
+
+    Frame   Time  Shape  Sounds
+        1  0.000  MBP    M
+        2  0.100  MBP
+        3  0.200  MBP
+        4  0.300  MBP
+        5  0.400  AI     AH (borrowed from MBP)
+        6  0.500  MBP    P (borrowed from MBP)
+        7  0.600  O      OW
+        8  0.700  O
+
+    """
+  line = "0 0.52 M\n0.52 0.56 AH\n0.56 0.58 P\n0.58 0.8 OW\n"
+  expect_on_mixed(line, "10", CommandResult { stdout })
+}
+
+test "an open sound parts closures that the first round put side by side" with scenarios {
+  stdout = """
+    12 frames at 10 fps, on twos, with 3 pairs on ones
+
+    Frame   Time  Shape  Sounds
+        1  0.000  MBP    M
+        2  0.100  AI     AA (borrowed from MBP)
+        3  0.200  MBP    B (borrowed from E)
+        4  0.300  E      EY
+        5  0.400  FV     F
+        6  0.500  FV
+        7  0.600  AI     AA
+        8  0.700  MBP    M (borrowed from AI)
+        9  0.800  AI     AH
+       10  0.900  AI
+       11  1.000  MBP    P
+       12  1.100  MBP
+
+    """
+  line = "0 0.12 M\n0.12 0.16 AA\n0.16 0.2 B\n0.2 0.4 EY\n0.4 0.6 F\n0.6 0.78 AA\n0.78 0.82 M\n0.82 1 AH\n1 1.2 P\n"
+  expect_on_mixed(line, "10", CommandResult { stdout })
+}
+
+test "closures can still run together on mixed, at an even frame" with scenarios {
+  stdout = """
+    4 frames at 10 fps, on twos, with 2 pairs on ones
+
+    Frame   Time  Shape  Sounds
+        1  0.000  MBP    M
+        2  0.100  MBP    P (borrowed from MBP)
+        3  0.200  AI     AH (borrowed from FV)
+        4  0.300  FV     F
+
+    """
+  stderr = """
+    lipsync: warning: line:3: no room to open the lips before P at 0.15s, so two closures run together at frame 2
+
+    """
+  line = "0 0.12 M\n0.12 0.15 AA\n0.15 0.17 P\n0.17 0.2 AH\n0.2 0.4 F\n"
+  expect_on_mixed(line, "10", CommandResult { stdout, stderr })
+}
+
 // The shape of each frame.
 fn shapes_shown(outcome: CommandResult) -> Text {
   outcome.stdout.lines()[3..].map(row => row.words().list()[2]).join(" ")

@@ -173,26 +173,35 @@ fn Take.sounds(self) -> List<Sound> {
 }
 
 // A time in which the mouth stays the same.
-data Stretch { start: Int, line: Int, shape: Text, kind: Kind, names: List<Text> }
+data Stretch { start: Int, end: Int, line: Int, shape: Text, kind: Kind, names: List<Text> }
 
 fn Take.stretches(self) -> List<Stretch> {
   var pieces = List<Stretch>(), now = 0
   for Sound { phone, start, end, line } in @sounds() {
     if now < start {
-      pieces.push(Stretch { start: now, line, shape: @rest.shape, kind: :silent, names: [] })
+      pieces.push(Stretch {
+        start: now,
+        end: start,
+        line,
+        shape: @rest.shape,
+        kind: :silent,
+        names: [],
+      })
     }
 
     if start < end or phone.kind == :closed {
       shape = if phone.kind == :silent { @rest.shape } else { phone.group }
-      pieces.push(Stretch { start, line, shape, kind: phone.kind, names: [phone.name] })
+      pieces.push(Stretch { start, end, line, shape, kind: phone.kind, names: [phone.name] })
     }
 
     now = end
   }
 
-  pieces
-    .chunks_by(piece => "{piece.shape} {piece.kind}")
-    .map(run => Stretch { ..run[0], names: run.flat_map(piece => piece.names) })
+  pieces.chunks_by(piece => "{piece.shape} {piece.kind}").map(run => Stretch {
+    ..run[0],
+    end: run[run.size - 1].end,
+    names: run.flat_map(piece => piece.names),
+  })
 }
 
 // The stretch that each drawing shows, and the drawings that were their stretch's last.
@@ -247,6 +256,21 @@ fn mix(stretches: [Stretch], twos: [Int], heard: [Int], edges: [Int]) -> List<In
     (first, second) = (2 * drawing, 2 * drawing + 1)
     if twos.has(lost) or seen.get(second) != twos[first] or seen[first] != twos[first] { continue }
     seen[if lost < twos[first] { first } else { second }] = lost
+  }
+
+  for later in 1..seen.size {
+    (first, second) = (seen[later - 1], seen[later])
+    if stretches[first].kind != :closed or stretches[second].kind != :closed { continue }
+    opening = List
+        .filled_by(stretches.size, index => index)
+        .filter(index => first < index < second and stretches[index].kind == :open)
+        .sorted_by(index => stretches[index].start - stretches[index].end)
+        .first()
+      else continue
+    choices = [later - 1, later]
+      .filter(frame => could_give(seen, frame, edges[opening]))
+      .sorted_by(frame => -seen.count(other => other == seen[frame]))
+    if choices.first() is some(frame) { seen[frame] = opening }
   }
 
   seen

@@ -53,3 +53,13 @@ pub fn Rounding.has_opening_between(self, earlier: Size, later: Size) -> Bool {
     and @cues[later].is_closure()
     and @cues[earlier..later].any(cue => cue.mouth.lips == :open)
 }
+
+// Returns the longest open cue between two others, or the earliest on a tie.
+pub fn Rounding.longest_opening(self, earlier: Size, later: Size) -> Size? {
+  var openings = List<Size>()
+  for cue in earlier + 1..later {
+    if @cues[cue].mouth.lips == :open { openings.push(cue) }
+  }
+
+  openings.max_by(cue => @cues[cue + 1].start.units - @cues[cue].start.units)
+}
