@@ -758,6 +758,19 @@ fn heard_at(sounds: [Timed], frame: Int, frames: Int, hold: Int, fps: Int) -> Te
   sounds.first_where(sound => sound.start * fps <= middle < sound.end * fps)?.name else "rest"
 }
 
+fn with_sounds(sounds: [Timed], scene: fn()) {
+  var line = "", table = ""
+  for sound in sounds {
+    line += "{sound.start}e-3 {sound.end}e-3 {sound.name}\n"
+    table += "{sound.name} {if sound.is_closed { "(closed)" } else { "" }}: {sound.name}\n"
+  }
+
+  with_dialogue(line, () => {
+    write_file("table", table)
+    scene()
+  })
+}
+
 test "any printed sheet keeps the rules" (
   spoken: List<Spoken>,
   ending: u8,
@@ -769,14 +782,7 @@ test "any printed sheet keeps the rules" (
   frames = (sounds[sounds.size - 1].end * fps).ceil_div(1000)
   heard = List.filled_by(frames, frame => heard_at(sounds, frame, frames, hold, fps))
 
-  var line = "", table = ""
-  for sound in sounds {
-    line += "{sound.start}e-3 {sound.end}e-3 {sound.name}\n"
-    table += "{sound.name} {if sound.is_closed { "(closed)" } else { "" }}: {sound.name}\n"
-  }
-
-  with_dialogue(line, () => {
-    write_file("table", table)
+  with_sounds(sounds, () => {
     outcome = lipsync("--fps {fps} --on {if on_twos { "twos" } else { "ones" }}")
     expect outcome.exit_code == 0
     rows = outcome.stdout.lines()[3..].map(row => row.words().list())
@@ -813,22 +819,89 @@ test "any printed sheet keeps the rules" (
       expect is_warned_of == (not sound.is_closed and sound.start == sound.end)
     }
 
-    // There's a warning wherever the lips stay shut from one frame to the next though they opened
-    // in the dialogue, and nowhere else.
-    closures =
-      shown.map(shape => sounds.find_where(sound => sound.is_closed and sound.name == shape))
-    var run_together = List<Text>()
-    for frame in 1..frames {
-      (some(earlier), some(later)) = (closures[frame - 1], closures[frame]) else continue
-      if sounds[earlier..later].any(sound => not sound.is_closed and sound.start < sound.end) {
-        run_together.push("line:{later + 1}: {frame + 1}")
-      }
+    expect_warned_of_shut_lips(sounds, shown, outcome)
+  })
+}
+
+// There's a warning wherever the lips stay shut from one frame to the next though they opened in
+// the dialogue, and nowhere else.
+fn expect_warned_of_shut_lips(sounds: [Timed], shown: [Text], outcome: CommandResult) {
+  closures = shown.map(shape => sounds.find_where(sound => sound.is_closed and sound.name == shape))
+  var run_together = List<Text>()
+  for frame in 1..shown.size {
+    (some(earlier), some(later)) = (closures[frame - 1], closures[frame]) else continue
+    if sounds[earlier..later].any(sound => not sound.is_closed and sound.start < sound.end) {
+      run_together.push("line:{later + 1}: {frame + 1}")
+    }
+  }
+
+  expect run_together
+    == outcome.stderr.lines().filter(warning => warning.contains("together")).map(warning => {
+      words = warning.words().list()
+      "{words[2]} {words[words.size - 1]}"
+    })
+}
+
+fn expect_mixed_to_keep_the_rules(sounds: [Timed], fps: Int) {
+  (twos, mixed) = (lipsync("--fps {fps} --on twos"), lipsync("--fps {fps} --on mixed"))
+  expect mixed.exit_code == 0
+  before = shapes_shown(twos).words().map(shape => Text(shape))
+  shown = shapes_shown(mixed).words().map(shape => Text(shape))
+  expect shown.size == before.size and before.all(shape => shown.has(shape))
+  expect shown.filter_map(shape => sounds.find_where(sound => sound.name == shape)).is_sorted()
+
+  for frame, shape in shown {
+    if shape == before[frame] { continue }
+    first = frame - frame % 2
+    if twos.stderr.contains("it replaces {shape} at frame {first + 1}\n") {
+      expect shown[first..first + 2].has(before[frame])
+      continue
     }
 
-    expect run_together
-      == outcome.stderr.lines().filter(warning => warning.contains("together")).map(warning => {
-        words = warning.words().list()
-        "{words[2]} {words[words.size - 1]}"
-      })
+    // Any other sound that's back has one frame, and lies between the middles on either side.
+    sound = sounds.first_where(sound => sound.name == shape) else panic("rest borrowed")
+    expect not before.has(shape) and shown.count(other => other == shape) == 1
+    expect (first - 1) * 1000 <= sound.start * fps and sound.end * fps <= (first + 3) * 1000
+    if not sound.is_closed {
+      for beside in [shown[frame - 1], shown[frame + 1]] {
+        expect sounds.any(closure => closure.is_closed and closure.name == beside)
+      }
+    }
+  }
+
+  // The other warnings are those on twos, less the ones that were mended.
+  remaining = twos.stderr.lines().filter(warning => {
+    words = warning.words().list()
+    if warning.contains("it replaces") {
+      first = (words[words.size - 1].to_int() else panic("it ends with a frame")) - 1
+      return not shown[first..min(first + 2, shown.size)].has(words[words.size - 4])
+    }
+
+    if warning.contains("no room for") { return not shown.has(words[6]) }
+    not warning.contains("together")
   })
+
+  expect mixed.stderr.lines().filter(warning => not warning.contains("together")) == remaining
+  expect_warned_of_shut_lips(sounds, shown, mixed)
+}
+
+test "any mixed sheet keeps the rules" (spoken: List<Spoken>, ending: u8, rate: Rate)
+    with scenarios {
+  sounds = time_sounds(spoken, Int(ending) + 1)
+  with_sounds(sounds, () => expect_mixed_to_keep_the_rules(sounds, rate.fps))
+}
+
+test "it keeps them in long, crowded speech too" with scenarios {
+  var rng = random.new(each(0..4))
+  spoken = List.filled_by(400, _ => Spoken {
+    span: Span.all[rng.below(Span.all.size)],
+    is_closed: rng.below(5) < 2,
+    follows_pause: rng.below(6) == 0,
+  })
+
+  sounds = time_sounds(spoken, 50)
+  with_sounds(
+    sounds,
+    () => for rate in Rate.all { expect_mixed_to_keep_the_rules(sounds, rate.fps) },
+  )
 }

@@ -20,6 +20,12 @@ test "$(tail -n 1 out)" = "324000  10799.967  AI"
 test "$(tail -n +4 out | wc -l)" -eq 108000
 test $(($(grep -c 'MBP  *P' out) + $(grep -c 'left out' err))) = 108000
 
+# On mixed, that splits every pair, and each closure is still either shown or warned of.
+"$PROGRAM" line --shapes table --fps 10 --on mixed > out 2> err
+test "$(head -n 1 out)" = "108,000 frames at 10 fps, on twos, with 54,000 pairs on ones"
+test "$(tail -n +4 out | wc -l)" -eq 108000
+test $(($(grep -c 'MBP  *P' out) + $(grep -c 'left out' err))) = 108000
+
 # Here every vowel is too brief for a drawing, and is followed by one that takes no time.
 awk 'BEGIN {
   for (ms = 0; ms < 10800000; ms += 100) {
@@ -33,6 +39,17 @@ test "$(grep -c 'run together' err)" = 107999
 test "$(grep -c 'takes no time' err)" = 108000
 test "$(wc -l < err)" -eq 215999
 
+# At 40 fps each closure has four frames, so on mixed every vowel but the last can part two of them.
+"$PROGRAM" shut --shapes table --fps 40 --on mixed > out 2> err
+test "$(head -n 1 out)" = "432,000 frames at 40 fps, on twos, with 107,999 pairs on ones"
+test "$(grep -c 'AA (borrowed from MBP)' out)" = 107999
+test "$(grep -c 'takes no time' err)" = 108000
+test "$(wc -l < err)" -eq 108000
+
 # Finding the warnings doesn't visit every drawing, so a sheet of any length starts at once.
 printf '0 1 P\n9e9 9e9 P\n' > vast
 test "$("$PROGRAM" vast --shapes table --fps 24 | head -n 1)" = "216,000,000,000 frames at 24 fps, on ones"
+
+# Nor does mixed, even to find which of two vast closures has more frames.
+printf '0 4e9 P\n4e9 4000000000.01 AA\n4000000000.01 9e9 P\n' > vast
+test "$("$PROGRAM" vast --shapes table --fps 24 --on mixed | head -n 1)" = "216,000,000,000 frames at 24 fps, on twos, with 1 pair on ones"
