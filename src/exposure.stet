@@ -120,8 +120,8 @@ pub fn Exposure.cue(self, frame: Size) -> read Cue { @sheet.rounding.cues[@cue_a
 // cue that's back in its own drawing has borrowed nothing.
 pub fn Exposure.lender(self, frame: Size) -> Size? {
   drawing = @grid().drawing_of(frame)
-  if @cue_at(frame) == @sheet.rounding.cue_at(drawing) { return none }
-  if @singles.has(frame) { @sheet.cue_at(drawing) } else { @sheet.lender(drawing) }
+  cue = @singles.get(frame) else return @sheet.lender(drawing)
+  if cue == @sheet.rounding.cue_at(drawing) { none } else { @sheet.cue_at(drawing) }
 }
 
 // Whether the closure at this frame cost its lender its place on the sheet.
