@@ -13,6 +13,11 @@ pub type Sheet {
   // Borrowing keeps speech in sync: only a dropped closure borrows, and only where it was spoken.
   claim every drawing, closure in @loans { may_borrow(@rounding, closure, drawing) }
 
+  // The drawings are in spoken order.
+  claim every later in 0..@rounding.grid.drawings() {
+    every earlier in 0..later { @cue_at(earlier) <= @cue_at(later) }
+  }
+
 spec fn may_borrow(plain: Rounding, closure: Int, drawing: Int) -> Bool {
   0 <= closure < plain.cues.size
     and plain.cues[closure].is_closure()
@@ -27,6 +32,13 @@ pub spec fn Sheet.shows(self, cue: Int) -> Bool {
 // Whether the sheet lacks a cue because a closure took its last drawing, which is warned about.
 pub spec fn Sheet.has_replaced(self, cue: Int) -> Bool {
   any drawing in @replaced { @rounding.cue_at(drawing) == cue }
+}
+
+// Whether a drawing's own cue, which isn't a closure, is nowhere on the sheet.
+pub spec fn Sheet.is_gone(self, drawing: Size) -> Bool {
+  drawing < @rounding.grid.drawings()
+    and not @rounding.cues[@rounding.cue_at(drawing)].is_closure()
+    and not @shows(@rounding.cue_at(drawing))
 }
 
 // Whether neither of a dropped closure's neighbors has a drawing to spare.
@@ -63,6 +75,9 @@ pub fn Sheet.new(take rounding: Rounding) -> Sheet {
     not result.shows(closure) and result.is_crowded(closure)
   }
 
+  // A shape is listed as replaced only if it really is gone.
+  claim every drawing in result.replaced { result.is_gone(drawing) }
+
   var sheet = Sheet { rounding }, waiting = List<Size>()
   for closure, cue in rounding.cues {
     invariant sheet.rounding == rounding
@@ -87,7 +102,13 @@ pub fn Sheet.new(take rounding: Rounding) -> Sheet {
       if rounding.drops(index) { not sheet.shows(index) }
     }
 
-    invariant sheet.left_out.is_empty()
+    invariant sheet.left_out.is_empty() and sheet.replaced.is_empty()
+
+    // A closure takes the later drawing only if the earlier can't be spared, so none overtakes it.
+    invariant every drawing, borrower in sheet.loans {
+      borrower < closure
+        and (drawing == 0 or drawing < rounding.edge(borrower) or not sheet.is_spare(drawing - 1))
+    }
 
     if not cue.is_closure() or not rounding.drops(closure) { continue }
     if sheet.spare_drawing(closure) is some(drawing) {
@@ -119,6 +140,8 @@ pub fn Sheet.new(take rounding: Rounding) -> Sheet {
       waiting[..at].has(index) and not sheet.shows(index) and sheet.is_crowded(index)
     }
 
+    invariant every drawing in sheet.replaced { sheet.is_gone(drawing) }
+
     if sheet.replaceable_drawing(closure) is some(drawing) {
       sheet.lend(drawing, closure)
       sheet.replaced.add(drawing)
@@ -133,8 +156,11 @@ pub fn Sheet.new(take rounding: Rounding) -> Sheet {
 fn Sheet.lend(edit self, drawing: Size, closure: Size) {
   proved require drawing < @rounding.grid.drawings() and may_borrow(@rounding, closure, drawing)
   proved require not @shows(closure)
+  proved require drawing == 0 or @cue_at(drawing - 1) <= closure
+  proved require drawing + 1 == @rounding.grid.drawings() or closure <= @cue_at(drawing + 1)
   claim identical(self, Sheet { ..old self, loans: @loans })
   claim @shows(closure)
+  claim if not (old self).is_spare(drawing) { not @shows((old self).cue_at(drawing)) }
   claim every cue in 0..@rounding.cues.size {
     if (old self).shows(cue) {
       @shows(cue) or (cue == (old self).cue_at(drawing) and not (old self).is_spare(drawing))
@@ -219,11 +245,30 @@ fn Sheet.skips_opening(self, drawing: Size) -> Bool {
 // The earlier neighbor goes first. Then the lips open on time for the sound that follows, and the
 // later neighbor keeps its spare drawing for the next closure.
 fn Sheet.spare_drawing(self, closure: Size) -> Size? {
+  proved require closure < @rounding.cues.size
+  claim if result is none { @is_crowded(closure) }
+  claim if result is some(drawing) {
+    edge = @rounding.edge(closure)
+    drawing < @rounding.grid.drawings()
+      and @is_spare(drawing)
+      and (drawing == edge - 1 or (drawing == edge and (edge == 0 or not @is_spare(edge - 1))))
+  }
+
   @drawings_beside(closure).first_where(drawing => @is_spare(drawing))
 }
 
 // A short pause is missed less than a sound is. Otherwise the earlier neighbor goes first.
 fn Sheet.replaceable_drawing(self, closure: Size) -> Size? {
+  proved require closure < @rounding.cues.size
+  claim if result is some(drawing) {
+    drawing < @rounding.grid.drawings()
+      and @rounding.edge(closure) - 1 <= drawing <= @rounding.edge(closure)
+      and not @rounding.cues[@cue_at(drawing)].is_closure()
+      and @cue_at(drawing) == @rounding.cue_at(drawing)
+      and (drawing == 0 or @cue_at(drawing - 1) <= closure)
+      and (drawing + 1 == @rounding.grid.drawings() or closure <= @cue_at(drawing + 1))
+  }
+
   drawings = @drawings_beside(closure).filter(drawing => @is_replaceable(drawing))
   drawings.first_where(drawing => @lips_at(drawing) == :resting) else drawings.first()
 }
