@@ -2,6 +2,7 @@
 // warned of on twos. As with a loan, that changes only the one frame, so nothing else can move.
 import ./dialogue { Cue }
 import ./grid { Grid, Hold }
+import ./rounding { Rounding }
 import ./sheet { Sheet }
 
 // What the animator works on. Mixed starts from the sheet on twos.
@@ -18,17 +19,68 @@ pub type Exposure {
   singles: Map<Size, Size> = Map(),  // The cue that each single frame went to.
   brought_back: Set<Size> = Set(),   // The cues that got such a frame.
 }
+  // The frames are in spoken order.
+  claim every later in 0..@grid().frames {
+    every earlier in 0..later { @cue_at(earlier) <= @cue_at(later) }
+  }
+
+  // Nothing that's on the drawings is lost.
+  claim every drawing in 0..@grid().drawings() { @shows(@sheet.cue_at(drawing)) }
+
+  // Only mixed has single frames. Each goes to a cue that had none, right where it was spoken.
+  claim every frame, cue in @singles {
+    @timing == :mixed
+      and frame < @grid().frames
+      and @brought_back.has(cue)
+      and not @sheet.shows(cue)
+      and is_near(@sheet.rounding, cue, frame / 2)
+  }
+
+  claim every frame, cue in @singles {
+    every other, its_cue in @singles { its_cue != cue or other == frame }
+  }
+
+  claim every cue in @brought_back { @shows(cue) }
+
+pub spec fn Exposure.shows(self, cue: Int) -> Bool {
+  any frame in 0..@grid().frames { @cue_at(frame) == cue }
+}
+
+// Whether a frame is the only one of a cue that has no drawing, and is near where it was spoken.
+pub spec fn Exposure.is_single(self, frame: Size) -> Bool {
+  not @sheet.shows(@cue_at(frame))
+    and is_near(@sheet.rounding, @cue_at(frame), frame / 2)
+    and every other in 0..@grid().frames { other == frame or @cue_at(other) != @cue_at(frame) }
+}
+
+// Whether a drawing is the cue's own, or one of the two whose middles it starts between.
+spec fn is_near(plain: Rounding, cue: Size, drawing: Size) -> Bool {
+  cue < plain.cues.size
+    and (plain.cue_at(drawing) == cue or plain.edge(cue) - 1 <= drawing <= plain.edge(cue))
+}
 
 pub fn Exposure.new(take sheet: Sheet, timing: Timing) -> Exposure {
-  // On twos, each pair of frames shows the same drawing.
-  claim if timing != :mixed {
-    every frame in 0..result.grid().frames {
-      result.cue_at(frame)
-        == result.sheet.cue_at(if result.grid().hold == :twos { frame / 2 } else { frame })
-    }
+  proved require sheet.rounding.grid.hold == timing.hold
+  proved require every drawing in sheet.replaced { sheet.is_gone(drawing) }
+  claim identical(result.sheet, old sheet) and result.timing == timing
+  claim every frame in 0..result.grid().frames {
+    result.cue_at(frame) == result.sheet.cue_at(if timing == :ones { frame } else { frame / 2 })
+      or (timing == :mixed and result.is_single(frame))
+  }
+
+  // A shape stays on the list of those replaced exactly when no frame shows it.
+  claim every drawing in 0..result.grid().drawings() {
+    result.replaced().has(drawing)
+      == (result.sheet.replaced.has(drawing)
+        and not result.shows(result.sheet.rounding.cue_at(drawing)))
   }
 
   var exposure = Exposure { sheet, timing }
+  prove every drawing in 0..exposure.grid().drawings() {
+    frame = if timing == :ones { drawing } else { 2 * drawing }
+    frame < exposure.grid().frames and exposure.cue_at(frame) == exposure.sheet.cue_at(drawing)
+  }
+
   if timing == :mixed {
     exposure.bring_back_closures()
     exposure.bring_back_replaced()
@@ -40,6 +92,9 @@ pub fn Exposure.new(take sheet: Sheet, timing: Timing) -> Exposure {
 
 // A neighbor that isn't a closure gives first, and otherwise the earlier one.
 fn Exposure.bring_back_closures(edit self) {
+  proved require @timing == :mixed
+  claim identical(@sheet, old @sheet) and @timing == :mixed
+
   for closure in copy @sheet.left_out {
     offers = @offers_beside(closure)
     frame = offers.first_where(frame => not @cue(frame).is_closure()) else offers.first()
@@ -50,6 +105,9 @@ fn Exposure.bring_back_closures(edit self) {
 // A closure that replaced a cue has just that drawing, so it makes an offer only if it still has
 // both frames.
 fn Exposure.bring_back_replaced(edit self) {
+  proved require @timing == :mixed
+  claim identical(@sheet, old @sheet) and @timing == :mixed
+
   for drawing in copy @sheet.replaced {
     cue = @sheet.rounding.cue_at(drawing)
     if @offers(cue, drawing, drawing).first() is some(frame) { @give(frame, cue) }
@@ -59,6 +117,9 @@ fn Exposure.bring_back_replaced(edit self) {
 // The closure with more frames gives first, and otherwise the earlier one. It keeps a frame, so the
 // closures that are still to be parted meet where they did.
 fn Exposure.part_closures(edit self) {
+  proved require @timing == :mixed
+  claim identical(@sheet, old @sheet) and @timing == :mixed
+
   for meeting in @run_together().keys().sorted() {
     opening = @sheet.rounding.longest_opening(@cue_at(meeting - 1), @cue_at(meeting))
       else panic("the lips open between closures that run together")
@@ -68,12 +129,31 @@ fn Exposure.part_closures(edit self) {
 }
 
 fn Exposure.give(edit self, frame: Size, cue: Size) {
+  proved require @timing == :mixed and frame < @grid().frames and @can_take(frame, cue)
+  proved require is_near(@sheet.rounding, cue, frame / 2)
+  claim identical(@sheet, old @sheet) and @timing == :mixed
+
+  spec before = self
+  prove not @shows(cue)
+  prove not @sheet.shows(cue)
   @singles[frame] = cue
   @brought_back.add(cue)
+  prove @cue_at(frame) == cue
+  prove every other in 0..@grid().frames {
+    other == frame or @cue_at(other) == before.cue_at(other)
+  }
+
+  prove if frame > 0 { @cue_at(frame - 1) == before.cue_at(frame - 1) }
+  prove if frame + 1 < @grid().frames { @cue_at(frame + 1) == before.cue_at(frame + 1) }
+  prove every other in 0..@grid().frames { @shows(before.cue_at(other)) }
 }
 
 // A dropped cue falls between the middles of two drawings, and has to get its frame in one of them.
 fn Exposure.offers_beside(self, cue: Size) -> List<Size> {
+  claim every frame in result {
+    frame < @grid().frames and @can_take(frame, cue) and is_near(@sheet.rounding, cue, frame / 2)
+  }
+
   edge = @sheet.rounding.edge(cue)
   @offers(cue, edge - 1, edge)
 }
@@ -81,6 +161,10 @@ fn Exposure.offers_beside(self, cue: Size) -> List<Size> {
 // Returns the frames in these drawings that a cue could take, in order. There are at most two: the
 // last of the cue that's shown before it, and the first of the one that's shown after it.
 fn Exposure.offers(self, cue: Size, first_drawing: Int, last_drawing: Size) -> List<Size> {
+  claim every frame in result {
+    frame < @grid().frames and first_drawing <= frame / 2 <= last_drawing and @can_take(frame, cue)
+  }
+
   var frames = List<Size>()
   for frame in max(2 * first_drawing, 0)..min(2 * last_drawing + 2, @grid().frames) {
     if @can_take(frame, cue) { frames.push(frame) }
@@ -140,11 +224,21 @@ fn Exposure.is_replaced(self, drawing: Size) -> Bool {
 
 // Returns the closures that there's still no room for.
 pub fn Exposure.left_out(self) -> List<Size> {
+  claim every closure in result {
+    @sheet.left_out.has(closure) and (@sheet.shows(closure) or not @shows(closure))
+  }
+
+  claim every closure in @sheet.left_out { result.has(closure) or @shows(closure) }
+
   @sheet.left_out.filter(closure => not @brought_back.has(closure))
 }
 
 // Returns the drawings whose two frames show different cues.
 pub fn Exposure.split_pairs(self) -> Set<Size> {
+  claim if @grid().hold == :twos {
+    every drawing: Size { result.has(drawing) == @is_split(drawing) }
+  }
+
   Set.of(@singles.keys().map(frame => Size(frame / 2)).filter(drawing => @is_split(drawing)))
 }
 
@@ -155,18 +249,39 @@ fn Exposure.is_split(self, drawing: Size) -> Bool {
 // Returns the frames at which one closure follows another, though the lips opened between them.
 // Only those beside a single frame can differ from the drawings' own.
 pub fn Exposure.run_together(self) -> Set<Size> {
-  var found = Set<Size>()
-  for drawing in @sheet.run_together() {
-    frame = @grid().first_frame(drawing)
-    if not @singles.has(frame - 1) and not @singles.has(frame) { found.add(frame) }
-  }
+  claim every frame: Size { result.has(frame) == @skips_opening(frame) }
 
+  var found = @run_together_on_drawings()
   for frame, _ in @singles {
+    invariant every other in found { @skips_opening(other) }
+    invariant every other: Size {
+      if @skips_opening(other) { found.has(other) or _rest.has(other - 1) or _rest.has(other) }
+    }
+
     if @skips_opening(frame) { found.add(frame) }
     if @skips_opening(frame + 1) { found.add(frame + 1) }
   }
 
   found
+}
+
+fn Exposure.run_together_on_drawings(self) -> Set<Size> {
+  claim every frame in result { @skips_opening(frame) }
+  claim every frame: Size {
+    if @skips_opening(frame) {
+      result.has(frame) or @singles.has(frame - 1) or @singles.has(frame)
+    }
+  }
+
+  frames = @sheet.run_together().map(drawing => Size(@grid().first_frame(drawing)))
+  prove every frame: Size {
+    if @skips_opening(frame) and not @singles.has(frame - 1) and not @singles.has(frame) {
+      drawing = @grid().drawing_of(frame)
+      @sheet.run_together().has(drawing) and @grid().first_frame(drawing) == frame
+    }
+  }
+
+  Set.of(frames.filter(frame => not @singles.has(frame - 1) and not @singles.has(frame)))
 }
 
 fn Exposure.skips_opening(self, frame: Size) -> Bool {

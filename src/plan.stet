@@ -21,7 +21,57 @@ spec fn moment(time: Int, rate: FrameRate) -> Int { max(time * rate.units - rate
 pub fn exposure_for(sounds: [Sound], table: Table, rate: FrameRate, timing: Timing) -> Exposure {
   proved require dialogue.has_rising_lines(sounds)
 
-  Exposure(sheet_for(sounds, table, rate, timing.hold), timing)
+  // It starts from the drawings, and so has their length. For mixed, they're the ones on twos.
+  spec hold = if timing == :ones { Hold.ones } else { Hold.twos }
+  claim succeeds == (sheet_for(sounds, table, rate, hold) returns _)
+  claim if succeeds {
+    identical(result.sheet, sheet_for(sounds, table, rate, hold)) and result.timing == timing
+  }
+
+  // A frame shows its drawing, unless mixed gave it to a sound that was brought back.
+  claim if succeeds {
+    every frame in 0..result.grid().frames {
+      result.cue_at(frame) == result.sheet.cue_at(if timing == :ones { frame } else { frame / 2 })
+        or (timing == :mixed and is_brought_back(result, frame))
+    }
+  }
+
+  // Every closure is on the frames or on the list of those left out, and never both.
+  claim if succeeds {
+    every sound in sounds {
+      if closes_lips(sound, table) {
+        any cue in 0..result.sheet.rounding.cues.size {
+          voices(result.sheet.rounding.cues, cue, sound, table)
+            and (result.shows(cue) or result.left_out().has(cue))
+        }
+      }
+    }
+  }
+
+  claim if succeeds {
+    every closure in result.left_out() { not result.shows(closure) }
+  }
+
+  // Two closures are found to run together exactly when the lips opened between them in the file.
+  claim if succeeds {
+    every frame in 1..result.grid().frames {
+      if result.run_together() returns found {
+        found.has(frame) == opens_between(result.cue(frame - 1), result.cue(frame), sounds, table)
+      }
+    }
+  }
+
+  planned = Exposure(sheet_for(sounds, table, rate, timing.hold), timing)
+  prove every frame in 0..planned.grid().frames {
+    if timing == :mixed and planned.is_single(frame) { is_brought_back(planned, frame) }
+  }
+
+  prove every frame in 1..planned.grid().frames {
+    planned.sheet.rounding.has_opening_between(planned.cue_at(frame - 1), planned.cue_at(frame))
+      == opens_between(planned.cue(frame - 1), planned.cue(frame), sounds, table)
+  }
+
+  planned
 }
 
 // The whole drawings, before mixed splits any.
@@ -86,17 +136,31 @@ fn sheet_for(sounds: [Sound], table: Table, rate: FrameRate, hold: Hold) -> Shee
     }
   }
 
-  // Two closures are found to run together exactly when the lips opened between them in the file.
+  // The cues have an opening between two closures exactly when the file does.
   claim if succeeds {
-    every drawing in 1..result.rounding.grid.drawings() {
-      cues = result.rounding.cues
-      result.run_together().has(drawing) == opens_between(
-        cues[result.cue_at(drawing - 1)],
-        cues[result.cue_at(drawing)],
-        sounds,
-        table,
-      )
+    every earlier, first in result.rounding.cues {
+      every later, second in result.rounding.cues {
+        result.rounding.has_opening_between(earlier, later)
+          == opens_between(first, second, sounds, table)
+      }
     }
+  }
+
+  // Each cue starts between the middles of the drawings on either side of its edge.
+  claim if succeeds {
+    grid = result.rounding.grid
+    every drawing in 0..grid.drawings() {
+      every index, cue in result.rounding.cues {
+        (index <= result.rounding.cue_at(drawing))
+          == (moment(cue.start.units, rate) <= grid.middle(drawing))
+      }
+    }
+  }
+
+  // The two lists have just what's missing.
+  claim if succeeds {
+    (every closure in result.left_out { not result.shows(closure) })
+      and every drawing in result.replaced { result.is_gone(drawing) }
   }
 
   spoken = Dialogue(sounds, table)
@@ -120,6 +184,19 @@ fn sheet_for(sounds: [Sound], table: Table, rate: FrameRate, hold: Hold) -> Shee
   }
 
   planned
+}
+
+// Whether a frame is the only one of a cue that has no drawing on twos, and is where it was spoken:
+// either the cue covers the middle of the frame's pair, or no other pair's middle lies between
+// them.
+spec fn is_brought_back(mixed: Exposure, frame: Size) -> Bool {
+  (grid, cue, drawing) = (mixed.grid(), mixed.cue_at(frame), frame / 2)
+  start = moment(mixed.cue(frame).start.units, grid.rate)
+  not mixed.sheet.shows(cue)
+    and (every other in 0..grid.frames { other == frame or mixed.cue_at(other) != cue })
+    and (cue == mixed.sheet.rounding.cue_at(drawing)
+      or ((drawing == 0 or grid.middle(drawing - 1) < start)
+        and (drawing + 1 >= grid.drawings() or start <= grid.middle(drawing + 1))))
 }
 
 // Whether both are closures, and the file has an open sound that takes time between them.
