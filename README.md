@@ -26,7 +26,8 @@ Build it with `stet build -o tmp/lipsync`, and then try it on the words "maybe n
        15  0.583  AI
        16  0.625  AI
 
-Without `--on twos` it works on ones. The rate may have decimals, as in `--fps 23.976`.
+Without `--on twos` it works on ones. `--on mixed` stays on twos, and goes to ones only where
+something would be lost. The rate may have decimals, as in `--fps 23.976`.
 
 Warnings go to standard error, and the sheet is still printed, with exit code 0. The code is 1 for a
 mistake in a file, 2 for a wrong option or an unreadable file, and 3 if the sheet or a warning
@@ -57,12 +58,12 @@ one just before it or just after it:
 1. It borrows from a neighbor that has more than one drawing, and tries the earlier neighbor first.
 2. If neither has, there's a warning, and it replaces a neighbor's only drawing: a pause if there is
    one, or else the earlier sound. It never replaces a closure, or the opening beside one.
-3. If it can't do that either, it's left out, with a warning. Working on ones may make room.
+3. If it can't do that either, it's left out, with a warning. Mixed or ones may make room.
 
 ## When the lips never open
-An open sound is one that's neither `(closed)` nor `(rest)`. It never borrows, so a brief one may get
-no drawing. If the sheet then goes straight from one closure to another, a warning names the later
-one and its first frame:
+An open sound is one that's neither `(closed)` nor `(rest)`. On ones and twos it never borrows, so a
+brief one may get no drawing. If the sheet then goes straight from one closure to another, a warning
+names the later one and its first frame:
 
     lipsync: warning: baby.txt:3: no room to open the lips before B at 0.205s, so two closures run together at frame 5
 
@@ -72,6 +73,32 @@ between them.
 An open sound that ends when it starts, as in a track of point labels, gets its own warning:
 
     lipsync: warning: points.txt:2: EY at 0.18s takes no time, so it's left out
+
+## Mixed
+`--on mixed` starts from the sheet on twos, and gives single frames to the sounds whose loss is
+warned of there. Here it opens the lips in "baby":
+
+    12 frames at 24 fps, on twos, with 1 pair on ones
+
+    Frame   Time  Shape  Sounds
+        1  0.000  MBP    B
+        2  0.042  MBP
+        3  0.083  MBP
+        4  0.125  E      EY (borrowed from MBP)
+        5  0.167  MBP    B
+        …
+
+There are three rounds, each in spoken order. A sound that gives up a frame always keeps another.
+
+1. A closure that was left out takes the last frame of the sound before it, or the first of the sound
+   after it. One that isn't a closure gives first, and otherwise the earlier.
+2. A sound or a pause that was replaced shares its drawing with the closure, if that still has both
+   frames.
+3. Where two closures run together, the longest open sound between them, or the earliest on a tie,
+   takes a frame from the one that has more, or from the earlier on a tie.
+
+In rounds 1 and 3, the frame has to be in one of the two drawings whose middles the sound falls
+between. The warnings are about what's still wrong afterward, so they may name an even frame.
 
 ## Limits
 - Closures choose in turn, and none gives up its choice for the next. So a later one may be left
@@ -86,7 +113,8 @@ An open sound that ends when it starts, as in a track of point labels, gets its 
 
 ## What's proved
 These hold for every dialogue, rate and table. They start from the entries in the two files, and end
-just before the text is printed. Times count to the nearest microsecond.
+just before the text is printed. Times count to the nearest microsecond. On mixed, "drawing" means
+one on the sheet on twos that it starts from.
 - Each entry in the dialogue becomes one sound, with its times and its line. Each sound gets the
   shape and the mark of its line in the table, and silence gets the shape that's marked `(rest)`.
 - Once read, a dialogue is refused exactly when a sound is unknown or starts before the one above it
@@ -98,15 +126,21 @@ just before the text is printed. Times count to the nearest microsecond.
 - Every closure in the file is on the sheet or on the list of those left out, and never both. It's
   only left out if neither drawing beside it can be spared once the other closures have borrowed.
   Two closures count as on the sheet even if the lips don't open between them.
-- Borrowing never erases a closure. Any other shape that it erases is on the list of those replaced.
-- Two closures are listed as run together exactly when they're on neighboring drawings, and an open
+- Borrowing never erases a closure. Any other shape that it erases is on the list of those replaced,
+  and no shape on that list is on the sheet.
+- The frames are in spoken order. Each shows its drawing, so on twos, frames 1 and 2 are the same, as
+  are 3 and 4, and so on. The only exception is on mixed, for a sound that has no drawing on twos. It
+  gets at most one frame, in a pair whose middle it covers or in one of the two on either side of its
+  start.
+- Mixed shows every sound that twos shows, in as many frames. Its count of pairs on ones is that of
+  the pairs that show two sounds.
+- Two closures are listed as run together exactly when they're on neighboring frames, and an open
   sound that takes time is on a line after the first and before the second.
 - Each entry on those three lists gets a warning, with the line of the closure's first sound. So
   does each open sound that takes no time, with its own line. The dialogue gets no more warnings
   than that, and they're in the order of its lines.
-- The sheet that's printed has the rate and the hold that were read from the options.
-- One row is made for each frame, in order, from the shape of that frame's drawing. On twos, frames
-  1 and 2 share a drawing, as do 3 and 4, and so on.
+- The sheet that's printed has the rate and the `--on` that were read from the options.
+- One row is made for each frame, in order, with that frame's shape.
 
 The proofs cover runs that finish, and don't rule out a panic.
 
@@ -114,7 +148,8 @@ The proofs cover runs that finish, and don't rule out a panic.
 - Reading: the options, splitting the files into lines and words, comments, turning a word into a
   time, picking out the name, mark and sounds of a table's line, and which tables are refused.
 - Planning: which neighbor gives way, when a shape may be replaced, that a closure takes just one
-  drawing, that closures stay in order, and that the last sound is held to the end of its frame.
+  drawing, and that the last sound is held to the end of its frame.
+- Mixed: which sounds come back and who gives them a frame, and so that any come back at all.
 - Printing: the heading, the text of each row and warning, that the table's warning comes first,
   writing them all out, and the exit codes.
 
@@ -122,3 +157,4 @@ src/model.tests is a plain model of the sheet and its warnings. Generated dialog
 the whole command and compared with it, with shared shapes, short gaps, listed silences and rates
 such as 23.976. Others have times that fall exactly on frames. Ones and twos are tried at every
 whole rate up to 120 fps. The scripts in test/ try three hours of speech, and a full disk.
+Printed mixed sheets and their warnings are also checked against those on twos.

@@ -80,6 +80,7 @@ pub fn warnings(sounds: [Sound], table: Table, planned: Exposure) -> List<Warnin
   cues = sheet.rounding.cues
   var found = planned.left_out().map(closure => no_room(cues[closure], "it's left out"))
   for drawing in planned.replaced() {
+    // On mixed, such a closure can only have given up its last frame, so it starts where it did.
     shape = cues[sheet.rounding.cue_at(drawing)].mouth.shape
     frame = planned.grid().first_frame(drawing) + 1
     found.push(no_room(cues[sheet.cue_at(drawing)], "it replaces {shape} at frame {frame}"))
