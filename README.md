@@ -103,7 +103,7 @@ between. The warnings are about what's still wrong afterward, so they may name a
 ## Limits
 - Closures choose in turn, and none gives up its choice for the next. So a later one may be left
   out, with a warning, where replacing another sound would have kept both. Of three between the same
-  two drawings, one is left out however long the neighbors are.
+  two drawings, one is left out on ones and twos, however long the neighbors are.
 - Any gap is silence, however short. One of 10 ms inside a word shows a whole resting drawing if it
   falls on that drawing's middle.
 - A table that's only probably wrong is accepted. `closed: M B P` is an open shape named "closed",
@@ -127,13 +127,13 @@ one on the sheet on twos that it starts from.
   only left out if neither drawing beside it can be spared once the other closures have borrowed.
   Two closures count as on the sheet even if the lips don't open between them.
 - Borrowing never erases a closure. Any other shape that it erases is on the list of those replaced,
-  and no shape on that list is on the sheet.
+  and no sound on that list is on the sheet.
 - The frames are in spoken order. Each shows its drawing, so on twos, frames 1 and 2 are the same, as
   are 3 and 4, and so on. The only exception is on mixed, for a sound that has no drawing on twos. It
   gets at most one frame, in a pair whose middle it covers or in one of the two on either side of its
   start.
-- Mixed shows every sound that twos shows, in as many frames. Its count of pairs on ones is that of
-  the pairs that show two sounds.
+- Mixed shows every sound that twos shows, on a sheet of the same length. The pairs that it counts
+  as on ones are exactly those that show two sounds.
 - Two closures are listed as run together exactly when they're on neighboring frames, and an open
   sound that takes time is on a line after the first and before the second.
 - Each entry on those three lists gets a warning, with the line of the closure's first sound. So

@@ -236,7 +236,10 @@ pub fn Exposure.left_out(self) -> List<Size> {
 // Returns the drawings whose two frames show different cues.
 pub fn Exposure.split_pairs(self) -> Set<Size> {
   claim if @grid().hold == :twos {
-    every drawing: Size { result.has(drawing) == @is_split(drawing) }
+    every drawing: Size {
+      result.has(drawing)
+        == (2 * drawing + 1 < @grid().frames and @cue_at(2 * drawing) != @cue_at(2 * drawing + 1))
+    }
   }
 
   Set.of(@singles.keys().map(frame => Size(frame / 2)).filter(drawing => @is_split(drawing)))
