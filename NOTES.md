@@ -6,7 +6,8 @@ None.
 ## Rules that must always hold
 1. Every closing of the lips is on my sheet, or I'm warned that it isn't.
 2. Borrowing never pushes speech out of sync. On ones and twos, the only drawings that change are
-   those given to a closure, and each is right where that closure was spoken. For mixed, see rule 10.
+   those given to a closure, and each is right where that closure was spoken. For mixed, see rule
+   10.
 3. The sheet is as long as the dialogue, whatever is borrowed.
 4. Every frame has exactly one shape, and it's the resting mouth during silence, unless a closure
    borrowed that frame. On mixed, the closure may pass it on to a sound that's brought back.
@@ -23,8 +24,8 @@ None.
 
 ## Other rules
 - A line may end with LF, CR LF, CR alone, or a Unicode line end (U+0085, U+2028 or U+2029).
-- Times are compared to the nearest microsecond, and so are the frames' own. So at 24 fps, a dialogue
-  that ends at 0.666667 has 16 frames. A sound that starts at a drawing's middle gets it.
+- Times are compared to the nearest microsecond, and so are the frames' own. So at 24 fps, a
+  dialogue that ends at 0.666667 has 16 frames. A sound that starts at a drawing's middle gets it.
 - The last sound is held to the end of its frame. To end on the resting mouth, list a silence last.
 - Sounds in a row with the same shape count as one, so the M and P of "lamp" are a single closure.
 - A warning about such a closure gives the time and the line of its first sound.
@@ -37,8 +38,8 @@ None.
 - Spare drawings go to closures in the order they're spoken, before anything is replaced.
 - On mixed, only the longest open sound between two closures may part them. If it finds no frame, a
   shorter one isn't tried. Sounds in a row with one shape are measured together.
-- On mixed, a pair counts as on ones if its frames show two sounds, even of one shape. The last frame
-  of an odd sheet is no pair.
+- On mixed, a pair counts as on ones if its frames show two sounds, even of one shape. The last
+  frame of an odd sheet is no pair.
 - A shape may have several lines in the table, and may be `(rest)` on one and `(closed)` on another.
   It can't be `(closed)` on one and unmarked on another, and a sound can't have two shapes.
 - A line is refused if it has `closed` or `rest` beside a round or square bracket, in any case, and

@@ -90,8 +90,8 @@ warned of there. Here it opens the lips in "baby":
 
 There are three rounds, each in spoken order. A sound that gives up a frame always keeps another.
 
-1. A closure that was left out takes the last frame of the sound before it, or the first of the sound
-   after it. One that isn't a closure gives first, and otherwise the earlier.
+1. A closure that was left out takes the last frame of the sound before it, or the first of the
+   sound after it. One that isn't a closure gives first, and otherwise the earlier.
 2. A sound or a pause that was replaced shares its drawing with the closure, if that still has both
    frames.
 3. Where two closures run together, the longest open sound between them, or the earliest on a tie,
@@ -128,10 +128,10 @@ one on the sheet on twos that it starts from.
   Two closures count as on the sheet even if the lips don't open between them.
 - Borrowing never erases a closure. Any other shape that it erases is on the list of those replaced,
   and no sound on that list is on the sheet.
-- The frames are in spoken order. Each shows its drawing, so on twos, frames 1 and 2 are the same, as
-  are 3 and 4, and so on. The only exception is on mixed, for a sound that has no drawing on twos. It
-  gets at most one frame, in a pair whose middle it covers or in one of the two on either side of its
-  start.
+- The frames are in spoken order. Each shows its drawing, so on twos, frames 1 and 2 are the same,
+  as are 3 and 4, and so on. The only exception is on mixed, for a sound that has no drawing on
+  twos. It gets at most one frame, in a pair whose middle it covers or in one of the two on either
+  side of its start.
 - Mixed shows every sound that twos shows, on a sheet of the same length. The pairs that it counts
   as on ones are exactly those that show two sounds.
 - Two closures are listed as run together exactly when they're on neighboring frames, and an open
