@@ -1,9 +1,14 @@
 # Notes
 
 ## Open questions
-None.
+- Do you want a warning for a closure that's over within the lead? The ticket says to "just drop"
+  whatever would come before frame 1, but rule 1 says that no closure goes missing without a
+  warning. So it's dropped, and you're warned. An open sound there that takes no time keeps its
+  warning too, by rule 8. Anything else there is dropped without one.
 
 ## Rules that must always hold
+With `--lead N`, every sound and silence in these rules counts as coming N frames earlier.
+
 1. Every closing of the lips is on my sheet, or I'm warned that it isn't.
 2. Borrowing never pushes speech out of sync. On ones and twos, the only drawings that change are
    those given to a closure, and each is right where that closure was spoken. For mixed, see rule
@@ -21,12 +26,19 @@ None.
     was spoken.
 11. I'm warned wherever the mixed sheet leaves out a closure, replaces a shape or runs closures
     together, and of nothing that it mended.
+12. With no lead, every sheet and warning is exactly as it was before there was a `--lead`.
+13. A sheet is as long with a lead as without.
+14. The mouth is as far ahead at the end of a long take as at its start.
 
 ## Other rules
 - A line may end with LF, CR LF, CR alone, or a Unicode line end (U+0085, U+2028 or U+2029).
 - Times are compared to the nearest microsecond, and so are the frames' own. So at 24 fps, a
   dialogue that ends at 0.666667 has 16 frames. A sound that starts at a drawing's middle gets it.
-- The last sound is held to the end of its frame. To end on the resting mouth, list a silence last.
+- The last sound is held to the end of its frame. With a lead, silence follows it, and is one pause
+  with any silence that's listed last. With none, list a silence last to end on the resting mouth.
+- A closure that's over within the lead never borrows, even on mixed. One that takes no time, just
+  as the lead ends, falls at the start of frame 1, so it still has to appear.
+- If the lead is as long as the sheet, or longer, the sheet is still printed, with silence on it.
 - Sounds in a row with the same shape count as one, so the M and P of "lamp" are a single closure.
 - A warning about such a closure gives the time and the line of its first sound.
 - A closure that takes no time still has to appear. Any other brief sound may be dropped by
