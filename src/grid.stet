@@ -11,7 +11,15 @@ pub table Hold | frames: Int {
   twos         | 2
 }
 
-pub type Grid { pub readonly rate: FrameRate, pub readonly hold: Hold, pub readonly frames: Size }
+// How many frames the mouth moves before the sound is heard.
+pub type Lead = Int where 0 <= it <= 100
+
+pub type Grid {
+  pub readonly rate: FrameRate,
+  pub readonly hold: Hold,
+  pub readonly lead: Lead,
+  pub readonly frames: Size,
+}
   claim @frames >= 1
 
 // Times and rates both count millionths, so their product counts these parts of a frame.
@@ -26,20 +34,21 @@ fn ticks_at(time: Seconds, rate: FrameRate) -> i128 {
 pub fn Grid.ticks(self, time: Seconds) -> i128 { ticks_at(time, @rate) }
 
 // Returns none if there would be no frames, or too many to count.
-pub fn Grid.covering(length: Seconds, rate: FrameRate, hold: Hold) -> Grid? {
+pub fn Grid.covering(length: Seconds, rate: FrameRate, hold: Hold, lead: Lead = 0) -> Grid? {
   claim (result is none) == (length == 0 or ticks_at(length, rate) > (1 << 56) * ticks_per_frame)
 
-  // The dialogue ends during the last frame.
+  // The dialogue ends during the last frame, and the lead has no part in that.
   claim if result is some(grid) {
     grid.rate == rate
       and grid.hold == hold
+      and grid.lead == lead
       and (grid.frames - 1) * ticks_per_frame < ticks_at(length, rate)
       and ticks_at(length, rate) <= grid.frames * ticks_per_frame
   }
 
   frames = try Size.of((ticks_at(length, rate) + ticks_per_frame - 1) / ticks_per_frame)
   if frames == 0 { return none }
-  Grid { rate, hold, frames }
+  Grid { rate, hold, lead, frames }
 }
 
 // On twos, an odd number of frames leaves the last drawing with just one.
@@ -64,19 +73,20 @@ pub fn Grid.start_time(self, frame: Size) -> Microseconds {
   Microseconds.units(Int(i128(frame) * ticks_per_frame / @rate.units))
 }
 
-// The moment, in ticks, that's halfway through a drawing's frames.
+// The moment of the dialogue, in ticks, that a drawing shows. It's halfway through the drawing's
+// frames, and then later by the lead.
 pub spec fn Grid.middle(self, drawing: Int) -> Int {
   first = drawing * @hold.frames
-  (first + min(first + @hold.frames, @frames)) * (ticks_per_frame / 2)
+  (first + min(first + @hold.frames, @frames)) * (ticks_per_frame / 2) + @lead * ticks_per_frame
 }
 
-// Rounds a time to the nearest change of drawing, and returns the drawing that starts there, or
-// `drawings()` for the end of the sheet. A tie goes to the earlier one.
+// Brings a time forward by the lead, and rounds it to the nearest change of drawing. Returns the
+// drawing that starts there, or `drawings()` for the end of the sheet. A tie goes to the earlier.
 pub fn Grid.nearest_edge(self, time: Seconds) -> Size {
   claim result <= @drawings()
   claim every drawing in 0..@drawings() { (drawing < result) == (@middle(drawing) < @ticks(time)) }
 
-  ticks = @ticks(time)
+  ticks = max(@ticks(time) - @lead * ticks_per_frame, 0)
   last_middle = (i128(@first_frame(@drawings() - 1)) + @frames) * (ticks_per_frame / 2)
   if ticks > last_middle { return @drawings() }
 

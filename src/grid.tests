@@ -1,5 +1,5 @@
-fn grid_of(length: Seconds, rate: FrameRate, hold: Hold) -> Grid {
-  Grid.covering(length, rate, hold) else panic("a test's dialogue is short")
+fn grid_of(length: Seconds, rate: FrameRate, hold: Hold, lead: Lead = 0) -> Grid {
+  Grid.covering(length, rate, hold, lead) else panic("a test's dialogue is short")
 }
 
 test "the frames cover the dialogue, on ones and on twos alike" {
@@ -23,6 +23,15 @@ test "a time rounds to the nearest change of drawing" {
   // The third drawing has only the fifth frame.
   expect times.map(time => Int(grid_of(0.5, 10, :twos).nearest_edge(time)))
     == [0, 0, 0, 0, 1, 2, 3, 3]
+}
+
+test "a lead brings each time forward, and leaves the frames where they are" {
+  times: List<Seconds> = [0, 0.1, 0.15, 0.151, 0.2, 0.201, 0.401, 0.5]
+  expect times.map(time => Int(grid_of(0.5, 10, :ones, 1).nearest_edge(time)))
+    == [0, 0, 0, 1, 1, 1, 3, 4]
+  expect times.map(time => Int(grid_of(0.5, 10, :twos, 1).nearest_edge(time)))
+    == [0, 0, 0, 0, 0, 1, 2, 2]
+  expect grid_of(0.5, 10, :twos, each(1, 5, 100)).frames == 5
 }
 
 test "a frame knows when it starts" { expect grid_of(2, 24, :twos).start_time(25) == 1.041666 }
