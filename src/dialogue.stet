@@ -11,13 +11,23 @@ pub type Seconds = Microseconds where it >= 0
 // A stretch of time with one mouth shape, which lasts until the next cue starts. Sounds in a row
 // that share a shape are one cue, so the M and P of "lamp" close the lips once. `line` is where the
 // cue starts in the file.
-pub data Cue { start: Seconds, mouth: Mouth, sounds: List<Text>, line: Int }
+pub data Cue {
+  start: Seconds,
+  mouth: Mouth,
+  sounds: List<Text>,
+  line: Int,
+  is_after_end: Bool = false,  // Whether it's the silence that follows the whole file.
+}
 
 pub fn Cue.is_closure(self) -> Bool { @mouth.lips == :closed }
 
 // The cues cover all the time from 0 to `length`, in order, with the resting mouth in the gaps.
 pub type Dialogue { pub readonly cues: List<Cue>, pub readonly length: Seconds }
   claim is_in_order(@cues) and @cues.size >= 1 and @cues[0].start == 0
+  claim every index, cue in @cues {
+    cue.start <= @length
+      and if cue.is_after_end { 0 < index == @cues.size - 1 and cue.start == @length }
+  }
 
 spec fn is_in_order(cues: [Cue]) -> Bool {
   every later in 0..cues.size {
@@ -106,7 +116,8 @@ pub spec fn begins_with(cue: Cue, sound: Sound, table: Table) -> Bool {
   cue.start == sound.start and cue.line == sound.line and table.mouth_for(sound.name) == cue.mouth
 }
 
-pub fn Dialogue.new(sounds: [Sound], table: Table) -> Dialogue {
+// With `ends_at_rest`, silence follows the last sound, as if it were on the next line.
+pub fn Dialogue.new(sounds: [Sound], table: Table, ends_at_rest: Bool = false) -> Dialogue {
   proved require has_rising_lines(sounds)
   claim succeeds == is_playable(sounds, table)
   claim if succeeds { result.length.units == end_of(sounds, sounds.size) }
@@ -197,6 +208,17 @@ pub fn Dialogue.new(sounds: [Sound], table: Table) -> Dialogue {
 
   if length == 0 {
     fail Mistake { line: none, message: "there's no sound that takes any time" }
+  }
+
+  if ends_at_rest {
+    line = sounds[sounds.size - 1].line + 1
+    append(edit cues, Cue {
+      start: length,
+      mouth: table.rest,
+      sounds: [],
+      line,
+      is_after_end: true,
+    })
   }
 
   Dialogue { cues, length }

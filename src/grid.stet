@@ -1,6 +1,6 @@
 // Divides the dialogue's time into frames, and the frames into drawings. Both are counted from 0
 // here. The arithmetic is exact, so a long take doesn't drift.
-import ./dialogue { Microseconds, Seconds }
+import ./dialogue { Cue, Microseconds, Seconds }
 
 pub type Millionths = Decimal(6)
 pub type FrameRate = Millionths where it > 0, "has to be above 0"
@@ -32,6 +32,15 @@ fn ticks_at(time: Seconds, rate: FrameRate) -> i128 {
 }
 
 pub fn Grid.ticks(self, time: Seconds) -> i128 { ticks_at(time, @rate) }
+
+// When the dialogue's last frame is over, in ticks.
+pub fn Grid.end(self) -> i128 { i128(@frames) * ticks_per_frame }
+
+// When a cue takes over, in ticks. The last sound is held to the end of its frame, so the silence
+// after it waits until then.
+pub fn Grid.onset(self, cue: Cue) -> i128 {
+  if cue.is_after_end { @end() } else { @ticks(cue.start) }
+}
 
 // Returns none if there would be no frames, or too many to count.
 pub fn Grid.covering(length: Seconds, rate: FrameRate, hold: Hold, lead: Lead = 0) -> Grid? {
@@ -80,13 +89,14 @@ pub spec fn Grid.middle(self, drawing: Int) -> Int {
   (first + min(first + @hold.frames, @frames)) * (ticks_per_frame / 2) + @lead * ticks_per_frame
 }
 
-// Brings a time forward by the lead, and rounds it to the nearest change of drawing. Returns the
-// drawing that starts there, or `drawings()` for the end of the sheet. A tie goes to the earlier.
-pub fn Grid.nearest_edge(self, time: Seconds) -> Size {
+// Brings a moment, in ticks, forward by the lead, and rounds it to the nearest change of drawing.
+// Returns the drawing that starts there, or `drawings()` for the end of the sheet. A tie goes to
+// the earlier one.
+pub fn Grid.nearest_edge(self, moment: i128) -> Size {
   claim result <= @drawings()
-  claim every drawing in 0..@drawings() { (drawing < result) == (@middle(drawing) < @ticks(time)) }
+  claim every drawing in 0..@drawings() { (drawing < result) == (@middle(drawing) < moment) }
 
-  ticks = max(@ticks(time) - @lead * ticks_per_frame, 0)
+  ticks = max(moment - @lead * ticks_per_frame, 0)
   last_middle = (i128(@first_frame(@drawings() - 1)) + @frames) * (ticks_per_frame / 2)
   if ticks > last_middle { return @drawings() }
 

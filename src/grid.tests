@@ -2,6 +2,10 @@ fn grid_of(length: Seconds, rate: FrameRate, hold: Hold, lead: Lead = 0) -> Grid
   Grid.covering(length, rate, hold, lead) else panic("a test's dialogue is short")
 }
 
+fn edges(grid: Grid, times: [Seconds]) -> List<Int> {
+  times.map(time => Int(grid.nearest_edge(grid.ticks(time))))
+}
+
 test "the frames cover the dialogue, on ones and on twos alike" {
   hold = each(Hold.all)
   expect grid_of(1, 24, hold).frames == 24
@@ -17,20 +21,16 @@ test "too many frames to count are refused" {
 
 test "a time rounds to the nearest change of drawing" {
   times: List<Seconds> = [0, 0.05, 0.051, 0.1, 0.101, 0.45, 0.451, 0.5]
-  expect times.map(time => Int(grid_of(0.5, 10, :ones).nearest_edge(time)))
-    == [0, 0, 1, 1, 1, 4, 5, 5]
+  expect edges(grid_of(0.5, 10, :ones), times) == [0, 0, 1, 1, 1, 4, 5, 5]
 
   // The third drawing has only the fifth frame.
-  expect times.map(time => Int(grid_of(0.5, 10, :twos).nearest_edge(time)))
-    == [0, 0, 0, 0, 1, 2, 3, 3]
+  expect edges(grid_of(0.5, 10, :twos), times) == [0, 0, 0, 0, 1, 2, 3, 3]
 }
 
 test "a lead brings each time forward, and leaves the frames where they are" {
   times: List<Seconds> = [0, 0.1, 0.15, 0.151, 0.2, 0.201, 0.401, 0.5]
-  expect times.map(time => Int(grid_of(0.5, 10, :ones, 1).nearest_edge(time)))
-    == [0, 0, 0, 1, 1, 1, 3, 4]
-  expect times.map(time => Int(grid_of(0.5, 10, :twos, 1).nearest_edge(time)))
-    == [0, 0, 0, 0, 0, 1, 2, 2]
+  expect edges(grid_of(0.5, 10, :ones, 1), times) == [0, 0, 0, 1, 1, 1, 3, 4]
+  expect edges(grid_of(0.5, 10, :twos, 1), times) == [0, 0, 0, 0, 0, 1, 2, 2]
   expect grid_of(0.5, 10, :twos, each(1, 5, 100)).frames == 5
 }
 

@@ -12,19 +12,20 @@ pub type Rounding { pub readonly cues: List<Cue>, pub readonly grid: Grid, edges
   }
 
 pub fn Rounding.new(dialogue: Dialogue, grid: Grid) -> Rounding {
+  proved require grid.ticks(dialogue.length) <= grid.end()
   claim result.cues == dialogue.cues and result.grid == grid
 
   // Each drawing shows the last cue to have started by the drawing's middle.
   claim every drawing in 0..grid.drawings() {
     every index, cue in dialogue.cues {
-      (index <= result.cue_at(drawing)) == (grid.ticks(cue.start) <= grid.middle(drawing))
+      (index <= result.cue_at(drawing)) == (grid.onset(cue) <= grid.middle(drawing))
     }
   }
 
   Rounding {
     cues: dialogue.cues,
     grid,
-    edges: dialogue.cues.map(cue => grid.nearest_edge(cue.start)),
+    edges: dialogue.cues.map(cue => grid.nearest_edge(grid.onset(cue))),
   }
 }
 
