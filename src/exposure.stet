@@ -55,7 +55,7 @@ pub spec fn Exposure.is_single(self, frame: Size) -> Bool {
 
 // Whether a drawing is the cue's own, or one of the two whose middles it starts between.
 spec fn is_near(plain: Rounding, cue: Size, drawing: Size) -> Bool {
-  cue < plain.cues.size
+  plain.first_cue <= cue < plain.cues.size
     and (plain.cue_at(drawing) == cue or plain.edge(cue) - 1 <= drawing <= plain.edge(cue))
 }
 
@@ -154,6 +154,7 @@ fn Exposure.offers_beside(self, cue: Size) -> List<Size> {
     frame < @grid().frames and @can_take(frame, cue) and is_near(@sheet.rounding, cue, frame / 2)
   }
 
+  if @sheet.rounding.is_too_early(cue) { return [] }
   edge = @sheet.rounding.edge(cue)
   @offers(cue, edge - 1, edge)
 }

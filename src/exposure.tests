@@ -1,9 +1,10 @@
 import ./dialogue
+import ./grid { Lead }
 import ./plan
 import ./shapes
 
 // Makes a mixed sheet at 1 fps from sounds and their lengths in tenths of a frame, as in "a20 m1".
-fn mixed(sounds: Str) -> Exposure {
+fn mixed(sounds: Str, lead: Lead = 0) -> Exposure {
   var text = "", tenths = 0
   for sound in sounds.words() {
     start = tenths
@@ -12,12 +13,12 @@ fn mixed(sounds: Str) -> Exposure {
   }
 
   table = shapes.parse(". (rest): .\nM (closed): m\nF (closed): f\nP (closed): p\nA: a\nE: e\nO: o")
-  plan.exposure_for(dialogue.parse(text), table, 1, :mixed)
+  plan.exposure_for(dialogue.parse(text), table, 1, :mixed, lead)
 }
 
 // Returns a letter for each frame, in lower case if it isn't as on twos.
-fn drawn(sounds: Str) -> Text {
-  exposure = mixed(sounds)
+fn drawn(sounds: Str, lead: Lead = 0) -> Text {
+  exposure = mixed(sounds, lead)
   letters = List.filled_by(exposure.grid().frames, frame => {
     shape = exposure.cue(frame).mouth.shape
     if exposure.singles.has(frame) { shape.lower_ascii() } else { shape }
@@ -80,4 +81,16 @@ test "other sounds that rounding dropped stay off the sheet" {
   expect drawn("a20 e1 o19") == "AAOO"
   expect drawn("m20 a1 o19") == "MMOO"
   expect drawn("m20 .1 f19") == "MMFF"
+}
+
+test "a closure that's over within the lead doesn't come back" {
+  expect drawn("p20 a40", lead: 2) == "AAAA.."
+  expect mixed("p20 a40", lead: 2).left_out() == [0]
+  expect drawn("p21 m39", lead: 2) == "PPMM.."
+  expect drawn("p21 m19", lead: 2) == "pM.."
+}
+
+test "the silence after the last sound comes back like any other pause" {
+  expect drawn("a39 p1", lead: 2) == "AAP."
+  expect mixed("a39 p1", lead: 2).replaced().is_empty()
 }

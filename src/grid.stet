@@ -42,6 +42,14 @@ pub fn Grid.onset(self, cue: Cue) -> i128 {
   if cue.is_after_end { @end() } else { @ticks(cue.start) }
 }
 
+// Whether a cue that lasts until the next one would come wholly before frame 1. One that takes no
+// time, just as the lead ends, doesn't. It's like one at 0 with no lead.
+pub fn Grid.is_over_in_lead(self, cue: Cue, next: Cue) -> Bool {
+  lead = @lead * ticks_per_frame
+  a_microsecond_in = (i128(cue.start.units) + 1) * @rate.units - @rate.units / 2
+  a_microsecond_in <= lead and @onset(next) <= lead
+}
+
 // Returns none if there would be no frames, or too many to count.
 pub fn Grid.covering(length: Seconds, rate: FrameRate, hold: Hold, lead: Lead = 0) -> Grid? {
   claim (result is none) == (length == 0 or ticks_at(length, rate) > (1 << 56) * ticks_per_frame)

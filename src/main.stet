@@ -40,7 +40,7 @@ fn read_and_plan(options: Options) -> (Exposure, List<Text>) {
 
   (planned, about_dialogue) = {
     sounds = dialogue.parse(io.read_text(options.dialogue.path()))
-    finished = plan.exposure_for(sounds, table, options.fps, options.timing)
+    finished = plan.exposure_for(sounds, table, options.fps, options.timing, 0)
     found = report.warnings(sounds, table, finished)
     (finished, found)
   } catch Mistake(mistake) {

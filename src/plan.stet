@@ -4,7 +4,7 @@ import ./dialogue {
   Cue, Dialogue, Sound, begins_with, closes_lips, end_of, opens_lips, spans, voices,
 }
 import ./exposure { Exposure, Timing }
-import ./grid { FrameRate, Grid, Hold }
+import ./grid { FrameRate, Grid, Hold, Lead }
 import ./rounding { Rounding }
 import ./shapes { Mouth, Table }
 import ./sheet { Sheet }
@@ -18,14 +18,20 @@ const frame_parts = 1_000_000_000_000
 // middle counts as on it, since the file can't say it more exactly.
 spec fn moment(time: Int, rate: FrameRate) -> Int { max(time * rate.units - rate.units / 2, 0) }
 
-pub fn exposure_for(sounds: [Sound], table: Table, rate: FrameRate, timing: Timing) -> Exposure {
+pub fn exposure_for(
+  sounds: [Sound],
+  table: Table,
+  rate: FrameRate,
+  timing: Timing,
+  lead: Lead,
+) -> Exposure {
   proved require dialogue.has_rising_lines(sounds)
 
   // It starts from the drawings, and so has their length. For mixed, they're the ones on twos.
   spec hold = if timing == :ones { Hold.ones } else { Hold.twos }
-  claim succeeds == (sheet_for(sounds, table, rate, hold) returns _)
+  claim succeeds == (sheet_for(sounds, table, rate, hold, lead) returns _)
   claim if succeeds {
-    identical(result.sheet, sheet_for(sounds, table, rate, hold)) and result.timing == timing
+    identical(result.sheet, sheet_for(sounds, table, rate, hold, lead)) and result.timing == timing
   }
 
   // A frame shows its drawing, unless mixed gave it to a sound that was brought back.
@@ -61,7 +67,7 @@ pub fn exposure_for(sounds: [Sound], table: Table, rate: FrameRate, timing: Timi
     }
   }
 
-  planned = Exposure(sheet_for(sounds, table, rate, timing.hold), timing)
+  planned = Exposure(sheet_for(sounds, table, rate, timing.hold, lead), timing)
   prove every frame in 0..planned.grid().frames {
     if timing == :mixed and planned.is_single(frame) { is_brought_back(planned, frame) }
   }
@@ -75,7 +81,7 @@ pub fn exposure_for(sounds: [Sound], table: Table, rate: FrameRate, timing: Timi
 }
 
 // The whole drawings, before mixed splits any.
-fn sheet_for(sounds: [Sound], table: Table, rate: FrameRate, hold: Hold) -> Sheet {
+fn sheet_for(sounds: [Sound], table: Table, rate: FrameRate, hold: Hold, lead: Lead) -> Sheet {
   proved require dialogue.has_rising_lines(sounds)
   spec length = moment(end_of(sounds, sounds.size), rate)
   claim succeeds == (dialogue.is_playable(sounds, table) and length <= (1 << 56) * frame_parts)
@@ -85,6 +91,7 @@ fn sheet_for(sounds: [Sound], table: Table, rate: FrameRate, hold: Hold) -> Shee
     grid = result.rounding.grid
     grid.rate == rate
       and grid.hold == hold
+      and grid.lead == lead
       and (grid.frames - 1) * frame_parts < length <= grid.frames * frame_parts
   }
 
@@ -163,8 +170,8 @@ fn sheet_for(sounds: [Sound], table: Table, rate: FrameRate, hold: Hold) -> Shee
       and every drawing in result.replaced { result.is_gone(drawing) }
   }
 
-  spoken = Dialogue(sounds, table)
-  grid = Grid.covering(spoken.length, rate, hold) else fail TooManyFrames {}
+  spoken = Dialogue(sounds, table, ends_at_rest: lead > 0)
+  grid = Grid.covering(spoken.length, rate, hold, lead) else fail TooManyFrames {}
   planned = Sheet(Rounding(spoken, grid))
 
   // Rounding gives a drawing to the one cue that spans its middle, and only a loan changes that.

@@ -4,6 +4,7 @@ import unicode
 import ./dialogue { Cue, Microseconds, Sound, opens_lips }
 import ./exposure { Exposure }
 import ./grid { Grid }
+import ./rounding { Rounding }
 import ./shapes { Table }
 
 // Passes on one row at a time, so that a long sheet is never all in memory.
@@ -78,7 +79,7 @@ pub fn warnings(sounds: [Sound], table: Table, planned: Exposure) -> List<Warnin
 
   sheet = planned.sheet
   cues = sheet.rounding.cues
-  var found = planned.left_out().map(closure => no_room(cues[closure], "it's left out"))
+  var found = planned.left_out().map(closure => left_out(sheet.rounding, closure))
   for drawing in planned.replaced() {
     // On mixed, such a closure can only have given up its last frame, so it starts where it did.
     shape = cues[sheet.rounding.cue_at(drawing)].mouth.shape
@@ -93,6 +94,15 @@ pub fn warnings(sounds: [Sound], table: Table, planned: Exposure) -> List<Warnin
 
   found.sort_by(warning => warning.line)
   found
+}
+
+fn left_out(rounding: Rounding, closure: Size) -> Warning {
+  cue = rounding.cues[closure]
+  if not rounding.is_too_early(closure) { return no_room(cue, "it's left out") }
+  Warning {
+    line: cue.line,
+    message: "no room for {describe(cue)}, which the lead puts before frame 1, so it's left out",
+  }
 }
 
 fn no_room(closure: Cue, outcome: Str) -> Warning {

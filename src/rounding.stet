@@ -4,8 +4,13 @@ import ./grid { Grid }
 
 // `edges` has the drawing at which each cue starts. Nothing is kept for each frame, so a long
 // silence costs no memory.
-pub type Rounding { pub readonly cues: List<Cue>, pub readonly grid: Grid, edges: List<Size> }
-  claim @cues.size >= 1 and @edges.size == @cues.size and @edges[0] == 0
+pub type Rounding {
+  pub readonly cues: List<Cue>,
+  pub readonly grid: Grid,
+  pub readonly first_cue: Size,  // The cues before this one are over within the lead.
+  edges: List<Size>,
+}
+  claim @first_cue < @cues.size and @edges.size == @cues.size and @edges[@first_cue] == 0
   claim every edge in @edges { edge <= @grid.drawings() }
   claim every later in 0..@edges.size {
     every earlier in 0..later { @edges[earlier] <= @edges[later] }
@@ -22,16 +27,18 @@ pub fn Rounding.new(dialogue: Dialogue, grid: Grid) -> Rounding {
     }
   }
 
-  Rounding {
-    cues: dialogue.cues,
-    grid,
-    edges: dialogue.cues.map(cue => grid.nearest_edge(grid.onset(cue))),
+  cues = dialogue.cues
+  var first_cue: Size = 0
+  while first_cue + 1 < cues.size and grid.is_over_in_lead(cues[first_cue], cues[first_cue + 1]) {
+    first_cue += 1
   }
+
+  Rounding { cues, grid, first_cue, edges: cues.map(cue => grid.nearest_edge(grid.onset(cue))) }
 }
 
 // Returns the index of the cue that a drawing shows.
 pub fn Rounding.cue_at(self, drawing: Size) -> Size {
-  claim result < @cues.size
+  claim @first_cue <= result < @cues.size
   claim every cue in 0..@cues.size { (cue <= result) == (@edge(cue) <= drawing) }
 
   @edges.partition_point(edge => edge <= drawing) - 1
@@ -39,6 +46,9 @@ pub fn Rounding.cue_at(self, drawing: Size) -> Size {
 
 // Returns the change of drawing that's nearest to a cue's start.
 pub fn Rounding.edge(self, cue: Size) -> Size { @edges[cue] }
+
+// Whether the lead puts a cue before frame 1, where it can't even borrow.
+pub fn Rounding.is_too_early(self, cue: Size) -> Bool { cue < @first_cue }
 
 pub fn Rounding.drops(self, cue: Size) -> Bool {
   claim result == every drawing in 0..@grid.drawings() { @cue_at(drawing) != cue }

@@ -19,7 +19,7 @@ pub type Sheet {
   }
 
 spec fn may_borrow(plain: Rounding, closure: Int, drawing: Int) -> Bool {
-  0 <= closure < plain.cues.size
+  plain.first_cue <= closure < plain.cues.size
     and plain.cues[closure].is_closure()
     and plain.drops(closure)
     and plain.edge(closure) - 1 <= drawing <= plain.edge(closure)
@@ -41,10 +41,11 @@ pub spec fn Sheet.is_gone(self, drawing: Size) -> Bool {
     and not @shows(@rounding.cue_at(drawing))
 }
 
-// Whether neither of a dropped closure's neighbors has a drawing to spare.
+// Whether neither of a dropped closure's neighbors has a drawing to spare. One that's too early has
+// no neighbors on the sheet.
 spec fn Sheet.is_crowded(self, closure: Size) -> Bool {
   edge = @rounding.edge(closure)
-  every drawing in 0..@rounding.grid.drawings() {
+  @rounding.is_too_early(closure) or every drawing in 0..@rounding.grid.drawings() {
     if edge - 1 <= drawing <= edge { not @is_spare(drawing) }
   }
 }
@@ -250,6 +251,7 @@ fn Sheet.spare_drawing(self, closure: Size) -> Size? {
   claim if result is some(drawing) {
     edge = @rounding.edge(closure)
     drawing < @rounding.grid.drawings()
+      and not @rounding.is_too_early(closure)
       and @is_spare(drawing)
       and (drawing == edge - 1 or (drawing == edge and (edge == 0 or not @is_spare(edge - 1))))
   }
@@ -262,6 +264,7 @@ fn Sheet.replaceable_drawing(self, closure: Size) -> Size? {
   proved require closure < @rounding.cues.size
   claim if result is some(drawing) {
     drawing < @rounding.grid.drawings()
+      and not @rounding.is_too_early(closure)
       and @rounding.edge(closure) - 1 <= drawing <= @rounding.edge(closure)
       and not @rounding.cues[@cue_at(drawing)].is_closure()
       and @cue_at(drawing) == @rounding.cue_at(drawing)
@@ -274,8 +277,9 @@ fn Sheet.replaceable_drawing(self, closure: Size) -> Size? {
 }
 
 // A dropped closure lies between the middles of these two drawings. There's just one at each end of
-// the sheet.
+// the sheet, and none before it.
 fn Sheet.drawings_beside(self, closure: Size) -> List<Size> {
+  if @rounding.is_too_early(closure) { return [] }
   edge = @rounding.edge(closure)
   @on_sheet(edge - 1, edge)
 }

@@ -1,10 +1,10 @@
 import ./dialogue { Dialogue }
-import ./grid { Grid }
+import ./grid { Grid, Lead }
 import ./shapes
 
 // Makes a sheet on ones at 1 fps from sounds and their lengths in tenths of a frame, as in "a20
 // m1". Returns a letter for each drawing, and then the sounds that are warned about.
-fn drawn(sounds: Str) -> Text {
+fn drawn(sounds: Str, lead: Lead = 0) -> Text {
   var text = "", tenths = 0
   for sound in sounds.words() {
     start = tenths
@@ -13,8 +13,9 @@ fn drawn(sounds: Str) -> Text {
   }
 
   table = shapes.parse(". (rest): .\nM (closed): m p\nF (closed): f\nA: a\nE: e\nO: o")
-  spoken = Dialogue(dialogue.parse(text), table)
-  sheet = Sheet(Rounding(spoken, Grid.covering(spoken.length, 1, :ones) else panic("it's short")))
+  spoken = Dialogue(dialogue.parse(text), table, ends_at_rest: lead > 0)
+  grid = Grid.covering(spoken.length, 1, :ones, lead) else panic("it's short")
+  sheet = Sheet(Rounding(spoken, grid))
 
   var summary = ""
   for at in 0..sheet.rounding.grid.drawings() {
@@ -22,7 +23,8 @@ fn drawn(sounds: Str) -> Text {
   }
 
   for at in sheet.replaced {
-    summary += ", replaced {spoken.cues[sheet.rounding.cue_at(at)].sounds[0]}"
+    lost = spoken.cues[sheet.rounding.cue_at(at)]
+    summary += ", replaced {lost.sounds.first() else lost.mouth.shape}"
   }
 
   for closure in sheet.left_out { summary += ", no {spoken.cues[closure].sounds[0]}" }
@@ -78,6 +80,25 @@ test "the only opening between two closures is never replaced" {
   expect drawn("m10 a10 p1 o9 m10") == "MAOM, no p"
   expect drawn("p1 a10 p1 o18") == "AMO, no p"
   expect drawn("m1 a9 m1 a9 m1 a9 m1 a9") == "MAMA, replaced a, replaced a, no m, no m"
+}
+
+test "a closure that's over within the lead is left out, and borrows nothing" {
+  expect drawn("p10 a30", lead: 1) == "AAA., no p"
+  expect drawn("p0 a40", lead: 1) == "AAA., no p"
+  expect drawn("m5 a5 f10 o20", lead: 2) == "OO.., no m, no f"
+  expect drawn("a10 p5", lead: each(2, 3, 100)) == ".., no p"
+}
+
+test "a closure that reaches frame 1 is kept" {
+  expect drawn("p11 a29", lead: 1) == "MAA."
+  expect drawn("m10 p1 a29", lead: 1) == "MAA."
+  expect drawn("o10 p0 a30", lead: 1) == "MAA."
+  expect drawn("a20 p0", lead: 2) == "M."
+}
+
+test "the silence after the last sound gives way like any other pause" {
+  expect drawn("o20 a9 p1", lead: 2) == "AM."
+  expect drawn("o10 a9 p1", lead: 1) == "AM, replaced ."
 }
 
 // The most closures that can be given a spare drawing, found by trying every way. Each of `gaps` is
