@@ -1,10 +1,10 @@
-// lipsync DIALOGUE --shapes TABLE --fps RATE [--on ones|twos|mixed]
+// lipsync DIALOGUE --shapes TABLE --fps RATE [--on ones|twos|mixed] [--lead N]
 import cli
 import io
 import system
 import ./dialogue
 import ./exposure { Exposure, Timing }
-import ./grid { FrameRate }
+import ./grid { FrameRate, Lead }
 import ./plan { TooManyFrames }
 import ./report
 import ./shapes
@@ -17,16 +17,22 @@ data Options {
   fps: FrameRate,      // frames per second, such as 24 or 29.97
   // hold each drawing for one frame, for two, or for two where there's room
   timing: Timing = :ones,
+  lead: Lead = 0,  // move the mouth this many frames before the sound is heard
 }
 
 Options is cli.Cli {
-  dialogue as "DIALOGUE", shapes as "--shapes TABLE", fps as "--fps RATE", timing as "--on"
+  dialogue as "DIALOGUE",
+  shapes as "--shapes TABLE",
+  fps as "--fps RATE",
+  timing as "--on",
+  lead as "--lead N"
 }
 
-// The sheet that's printed has the rate and the timing that were asked for.
+// The sheet that's printed has the rate, the timing and the lead that were asked for.
 claim before report.write_sheet(planned, _) {
   any cli.read<Options>(_, _, _, _, _) returned options {
     planned.grid().rate == options.fps
+      and planned.grid().lead == options.lead
       and planned.timing == options.timing
       and planned.grid().hold == if options.timing == :ones { :ones } else { :twos }
   }
@@ -40,7 +46,7 @@ fn read_and_plan(options: Options) -> (Exposure, List<Text>) {
 
   (planned, about_dialogue) = {
     sounds = dialogue.parse(io.read_text(options.dialogue.path()))
-    finished = plan.exposure_for(sounds, table, options.fps, options.timing, 0)
+    finished = plan.exposure_for(sounds, table, options.fps, options.timing, options.lead)
     found = report.warnings(sounds, table, finished)
     (finished, found)
   } catch Mistake(mistake) {

@@ -40,9 +40,13 @@ pub fn write_sheet<E>(planned: Exposure, write_line: fn(Str) fails E) {
 fn heading(planned: Exposure) -> Text {
   grid = planned.grid()
   rate = grid.rate.text().without_trailing_zeros()
-  text = "{grid.frames.with_noun("frame", "frames")} at {rate} fps, on {grid.hold.name}"
-  if planned.timing != :mixed { return text }
-  "{text}, with {planned.split_pairs().size.with_noun("pair", "pairs")} on ones"
+  var text = "{grid.frames.with_noun("frame", "frames")} at {rate} fps, on {grid.hold.name}"
+  if planned.timing == :mixed {
+    text += ", with {planned.split_pairs().size.with_noun("pair", "pairs")} on ones"
+  }
+
+  if grid.lead > 0 { text += ", {grid.lead.with_noun("frame", "frames")} ahead" }
+  text
 }
 
 fn frame_row(columns: Columns, grid: Grid, frame: Size, shape: Str, sounds: Str) -> Text {
