@@ -1,7 +1,7 @@
 // These tests run the real main on a simulated machine.
 import random
-import server/scenarios { CommandResult, run_command, start_command, write_file }
-import ./model { Phone, Rest, Said, Take }
+import server/scenarios { CommandResult, read_file, run_command, start_command, write_file }
+import ./model { Ahead, Phone, Rest, Said, Take }
 
 const sample_table = "X (rest): sil\nMBP (closed): M B P\nAI: AA\nO: OW\n"
 const fuller_table = "{sample_table}FV (closed): F V\nAI: AH\nE: EY IY\n"
@@ -855,12 +855,16 @@ fn expect_as_modeled(recording: Take) {
 }
 
 test "the sheet and its warnings match a plain model" (recording: Take) with scenarios {
-  with_dialogue("", () => expect_as_modeled(recording))
+  with_dialogue("", () => {
+    expect_as_modeled(Take { ..recording, lead: :no_lead })
+    expect_as_modeled(recording)
+  })
 }
 
 // Generated dialogues are mostly short, and a closure only lacks room in a crowd.
 test "they match it in long, crowded speech too" with scenarios {
   var rng = random.new(each(0..4))
+  has_lead = each(false, true)
   with_dialogue(
     "",
     () => for rest in Rest.all {
@@ -872,7 +876,8 @@ test "they match it in long, crowded speech too" with scenarios {
           follows_comment: rng.below(10) == 0,
         })
 
-        for on in model.On.all { expect_as_modeled(Take { said, rest, rate, on }) }
+        lead = if has_lead { Ahead.all[1 + rng.below(Ahead.all.size - 1)] } else { Ahead.no_lead }
+        for on in model.On.all { expect_as_modeled(Take { said, rest, rate, on, lead }) }
       }
     },
   )
@@ -1005,12 +1010,8 @@ test "any printed sheet keeps the rules" (
     }
 
     for closure in sounds.filter(sound => sound.is_closed) {
-      is_left_out = outcome.stderr.lines().any(warning => {
-        warning.contains("no room for {closure.name} ") and warning.ends_with("left out")
-      })
-
-      expect shown.has(closure.name) != is_left_out
-      if heard.has(closure.name) { expect not is_left_out }
+      expect shown.has(closure.name) != is_left_out(closure, outcome)
+      if heard.has(closure.name) { expect not is_left_out(closure, outcome) }
     }
 
     expect shown.filter_map(shape => sounds.find_where(sound => sound.name == shape)).is_sorted()
@@ -1021,6 +1022,12 @@ test "any printed sheet keeps the rules" (
     }
 
     expect_warned_of_shut_lips(sounds, shown, outcome)
+  })
+}
+
+fn is_left_out(closure: Timed, outcome: CommandResult) -> Bool {
+  outcome.stderr.lines().any(warning => {
+    warning.contains("no room for {closure.name} ") and warning.ends_with("left out")
   })
 }
 
@@ -1105,4 +1112,64 @@ test "it keeps them in long, crowded speech too" with scenarios {
     sounds,
     () => for rate in Rate.all { expect_mixed_to_keep_the_rules(sounds, rate.fps) },
   )
+}
+
+// At 25 fps, a frame is 40 ms.
+fn delayed(sounds: [Timed], frames: Int) -> List<Timed> {
+  sounds.map(sound => Timed {
+    ..sound,
+    start: sound.start + 40 * frames,
+    end: sound.end + 40 * frames,
+  })
+}
+
+// The rows, and the warnings without the times that they quote from the file.
+fn without_times(outcome: CommandResult) -> List<Text> {
+  outcome.stdout.lines()[1..].map(row => Text(row)) + outcome.stderr.lines().map(warning => {
+    warning.words().filter(word => not word.bytes[0].is_digit() or not word.contains("s")).join(" ")
+  })
+}
+
+test "a lead does just what editing every time in the dialogue does" (
+  spoken: List<Spoken>,
+  ending: u8,
+  lead: Ahead,
+  on: model.On,
+) with scenarios {
+  // By hand, the last sound is held to the end of its frame, and a rest with no time ends the gap.
+  sounds = time_sounds(spoken, Int(ending) + 1)
+  var edited = copy sounds
+  end = sounds[sounds.size - 1].end.round_up(40)
+  edited[sounds.size - 1].end = end
+  sheet_end = end + 40 * lead.frames
+  var line = ""
+  for sound in edited { line += "{sound.start}e-3 {sound.end}e-3 {sound.name}\n" }
+
+  with_sounds(delayed(sounds, lead.frames), () => {
+    with_lead = lipsync("--fps 25 --on {on.name} --lead {lead.frames}")
+    write_file("line", "{line}{sheet_end}e-3 {sheet_end}e-3 sil\n")
+    write_file("table", "{read_file("table") else panic("it was written")}rest (rest): sil\n")
+    by_hand = lipsync("--fps 25 --on {on.name}")
+    expect with_lead.exit_code == 0 and by_hand.exit_code == 0
+    expect without_times(with_lead) == without_times(by_hand)
+  })
+}
+
+test "no lead changes the length, or loses a closure without a warning" (
+  spoken: List<Spoken>,
+  rate: Rate,
+  lead: Ahead,
+  on: model.On,
+) with scenarios {
+  sounds = time_sounds(spoken, 50)
+  with_sounds(sounds, () => {
+    outcome = lipsync("--fps {rate.fps} --on {on.name} --lead {lead.frames}")
+    shown = shapes_shown(outcome).words().map(shape => Text(shape))
+    expect shown.size == (sounds[sounds.size - 1].end * rate.fps).ceil_div(1000)
+    for closure in sounds.filter(sound => sound.is_closed) {
+      expect shown.has(closure.name) != is_left_out(closure, outcome)
+    }
+
+    expect_warned_of_shut_lips(sounds, shown, outcome)
+  })
 }

@@ -45,8 +45,17 @@ pub table Rate | text: Str | thousandths: Int {
 
 pub type On = ones | twos | mixed
 
+pub table Ahead | frames: Int {
+  no_lead       | 0
+  one           | 1
+  two           | 2
+  three         | 3
+  eight         | 8
+  most          | 100
+}
+
 pub data Said { phone: Phone, span: Span, pause: Span? = none, follows_comment: Bool = false }
-pub data Take { said: List<Said>, rest: Rest, rate: Rate, on: On }
+pub data Take { said: List<Said>, rest: Rest, rate: Rate, on: On, lead: Ahead }
 
 pub fn Take.table_file(self) -> Text {
   "{@rest.shape} (rest): sil\nMBP (closed): m p\nF (closed): f\nAI: aa ae\nO: ow\n"
@@ -62,7 +71,10 @@ pub fn Take.dialogue_file(self) -> Text {
   text
 }
 
-pub fn Take.options(self) -> Text { "--fps {@rate.text} --on {@on.name}" }
+pub fn Take.options(self) -> Text {
+  lead = if @lead == :no_lead { "" } else { " --lead {@lead.frames}" }
+  "--fps {@rate.text} --on {@on.name}{lead}"
+}
 
 // The sheet has one space between its columns. A warning starts with its line in the dialogue.
 pub data Printed { sheet: List<Text>, warnings: List<Text> }
@@ -72,12 +84,12 @@ pub fn Take.printed(self) -> Printed? {
   length = @sounds().last()?.end else 0
   if length == 0 { return none }
 
-  stretches = @stretches()
   hold = if @on == :ones { 1 } else { 2 }
   var frames = 0
   while @time_of(2 * frames) < length { frames += 1 }
+  (too_early, stretches) = @led_stretches(frames)
   middles = List.filled_by(frames.ceil_div(hold), drawing => {
-    @time_of(drawing * hold + min(drawing * hold + hold, frames))
+    @time_of(drawing * hold + min(drawing * hold + hold, frames) + 2 * @lead.frames)
   })
 
   starts = stretches.map(stretch => stretch.start)
@@ -93,6 +105,10 @@ pub fn Take.printed(self) -> Printed? {
   if @on == :mixed {
     pairs = seen.chunks(2).list().count(pair => pair.size == 2 and pair[0] != pair[1])
     heading += ", with {pairs.with_commas()} {if pairs == 1 { "pair" } else { "pairs" }} on ones"
+  }
+
+  if @lead != :no_lead {
+    heading += ", {@lead.frames} {if @lead == :one { "frame" } else { "frames" }} ahead"
   }
 
   var sheet: List<Text> = [heading, "", "Frame Time Shape Sounds"]
@@ -116,6 +132,12 @@ pub fn Take.printed(self) -> Printed? {
   }
 
   var warnings = List<(Int, Text)>()
+  for stretch in too_early.filter(stretch => stretch.kind == :closed) {
+    closure = "{stretch.names.join(" ")} at {seconds(stretch.start)}s"
+    outcome = "which the lead puts before frame 1, so it's left out"
+    warnings.push((stretch.line, "no room for {closure}, {outcome}"))
+  }
+
   for index, stretch in stretches {
     if stretch.kind != :closed or heard.has(index) { continue }
     no_room = "no room for {stretch.names.join(" ")} at {seconds(stretch.start)}s"
@@ -202,6 +224,25 @@ fn Take.stretches(self) -> List<Stretch> {
     end: run[run.size - 1].end,
     names: run.flat_map(piece => piece.names),
   })
+}
+
+// The stretches that the lead puts before frame 1, and the others, which end with silence.
+fn Take.led_stretches(self, frames: Int) -> (List<Stretch>, List<Stretch>) {
+  var stretches = @stretches()
+  if @lead == :no_lead { return ([], stretches) }
+
+  (start, end) = (@time_of(2 * frames), Int.max_value())
+  last = stretches.size - 1
+  if stretches[last].kind == :silent {
+    stretches[last].end = end
+  } else {
+    stretches[last].end = start
+    stretches.push(Stretch { start, end, line: 0, shape: @rest.shape, kind: :silent, names: [] })
+  }
+
+  frame_one = @time_of(2 * @lead.frames)
+  over = stretches.count(stretch => stretch.start < frame_one and stretch.end <= frame_one)
+  (copy stretches[..over], copy stretches[over..])
 }
 
 // The stretch that each drawing shows, and the drawings that were their stretch's last.

@@ -15,6 +15,23 @@ test "$(grep -c borrowed out)" = 108000
 test "$(sed -n 3p out)" = " Frame       Time  Shape  Sounds"
 test "$(tail -n 1 out)" = "324000  10799.967  AI"
 
+# With a lead, every frame shows what came that much later, to the very end. The first 100 frames
+# have 34 closures, which are left out.
+tail -n +104 out | awk '{ print $3 }' > later
+"$PROGRAM" line --shapes table --fps 30 --lead 100 > out 2> err
+test "$(head -n 1 out)" = "324,000 frames at 30 fps, on ones, 100 frames ahead"
+tail -n +4 out | head -n 323900 | awk '{ print $3 }' | cmp - later
+test "$(tail -n 100 out | grep -c rest)" = 100
+test "$(grep -c 'before frame 1' err)" = 34
+test "$(wc -l < err)" -eq 34
+
+# That's so even if a frame isn't a whole number of microseconds.
+printf '0 10799.9 AA\n10799.9 10800 P\n' > two_sounds
+"$PROGRAM" two_sounds --shapes table --fps 23.976 > plain
+"$PROGRAM" two_sounds --shapes table --fps 23.976 --lead 7 > out
+test "$(awk '$4 == "P" { print $1 - 7 }' plain)" = "$(awk '$4 == "P" { print $1 }' out)"
+test "$(wc -l < plain)" -eq "$(wc -l < out)"
+
 # On twos at 10 fps there's one drawing for every two closures, so most of them can't fit.
 "$PROGRAM" line --shapes table --fps 10 --on twos > out 2> err
 test "$(tail -n +4 out | wc -l)" -eq 108000
@@ -53,3 +70,7 @@ test "$("$PROGRAM" vast --shapes table --fps 24 | head -n 1)" = "216,000,000,000
 # Nor does mixed, even to find which of two vast closures has more frames.
 printf '0 4e9 P\n4e9 4000000000.01 AA\n4000000000.01 9e9 P\n' > vast
 test "$("$PROGRAM" vast --shapes table --fps 24 --on mixed | head -n 1)" = "216,000,000,000 frames at 24 fps, on twos, with 1 pair on ones"
+
+# With a lead, the last frame may end later than any time that a file could give.
+printf '0 9223372036854 P\n' > vast
+test "$("$PROGRAM" vast --shapes table --fps 0.000001 --lead 1 | head -n 1)" = "9,223,373 frames at 0.000001 fps, on ones, 1 frame ahead"
