@@ -93,9 +93,10 @@ pub spec fn is_playable(sounds: [Sound], table: Table) -> Bool {
   }
 }
 
-// Whether a cue lasts for the whole of this time, in microseconds.
+// Whether a cue from the file lasts for the whole of this time, in microseconds.
 pub spec fn spans(cues: [Cue], index: Int, start: Int, end: Int) -> Bool {
   0 <= index < cues.size
+    and not cues[index].is_after_end
     and cues[index].start.units <= start
     and (index + 1 == cues.size or end <= cues[index + 1].start.units)
 }
@@ -163,6 +164,15 @@ pub fn Dialogue.new(sounds: [Sound], table: Table, ends_at_rest: Bool = false) -
   // The cues are in the order of the lines. Only a gap shares its line, with the sound after it.
   claim if succeeds { follows_lines(result.cues) }
 
+  // The silence after the end is there only if it's asked for, and nothing else is past the file.
+  claim if succeeds and ends_at_rest { result.cues[result.cues.size - 1].mouth == table.rest }
+  claim if succeeds {
+    every cue in result.cues {
+      cue.is_after_end == (cue.line > sounds[sounds.size - 1].line)
+        and if cue.is_after_end { ends_at_rest and cue.mouth == table.rest }
+    }
+  }
+
   // Sounds in a row with one shape are never split, so they close the lips once.
   claim if succeeds {
     every index in 1..result.cues.size { result.cues[index - 1].mouth != result.cues[index].mouth }
@@ -178,7 +188,9 @@ pub fn Dialogue.new(sounds: [Sound], table: Table, ends_at_rest: Bool = false) -
         and sounds[at].end <= length
     }
 
-    invariant every cue in cues { done > 0 and cue.line <= sounds[done - 1].line }
+    invariant every cue in cues {
+      done > 0 and cue.line <= sounds[done - 1].line and not cue.is_after_end
+    }
 
     invariant every at in 0..done {
       if end_of(sounds, at) < sounds[at].start.units {

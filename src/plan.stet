@@ -18,6 +18,11 @@ const frame_parts = 1_000_000_000_000
 // middle counts as on it, since the file can't say it more exactly.
 spec fn moment(time: Int, rate: FrameRate) -> Int { max(time * rate.units - rate.units / 2, 0) }
 
+// When a cue takes over, in those parts. The last sound is held to the end of its frame.
+spec fn onset(cue: Cue, grid: Grid) -> Int {
+  if cue.is_after_end { grid.frames * frame_parts } else { moment(cue.start.units, grid.rate) }
+}
+
 pub fn exposure_for(
   sounds: [Sound],
   table: Table,
@@ -58,6 +63,15 @@ pub fn exposure_for(
     every closure in result.left_out() { not result.shows(closure) }
   }
 
+  // What the lead puts before frame 1 never gets a frame. With no lead, there's no such cue.
+  claim if succeeds {
+    every frame in 0..result.grid().frames {
+      not result.sheet.rounding.is_too_early(result.cue_at(frame))
+    }
+  }
+
+  claim if succeeds and lead == 0 { result.sheet.rounding.first_cue == 0 }
+
   // Two closures are found to run together exactly when the lips opened between them in the file.
   claim if succeeds {
     every frame in 1..result.grid().frames {
@@ -86,7 +100,7 @@ fn sheet_for(sounds: [Sound], table: Table, rate: FrameRate, hold: Hold, lead: L
   spec length = moment(end_of(sounds, sounds.size), rate)
   claim succeeds == (dialogue.is_playable(sounds, table) and length <= (1 << 56) * frame_parts)
 
-  // The dialogue ends during the sheet's last frame.
+  // The dialogue ends during the sheet's last frame, whatever the lead.
   claim if succeeds {
     grid = result.rounding.grid
     grid.rate == rate
@@ -107,7 +121,17 @@ fn sheet_for(sounds: [Sound], table: Table, rate: FrameRate, hold: Hold, lead: L
     }
   }
 
-  // Speech stays in sync: a drawing shows the sound at its middle, unless a closure borrowed it.
+  // From the first drawing to the last, the moment that's shown is ahead by just the lead.
+  claim if succeeds {
+    grid = result.rounding.grid
+    every drawing in 0..grid.drawings() {
+      first = drawing * hold.frames
+      end = min(first + hold.frames, grid.frames)
+      2 * grid.middle(drawing) == (first + end + 2 * lead) * frame_parts
+    }
+  }
+
+  // Speech stays in sync: a drawing shows the sound at that moment, unless a closure borrowed it.
   claim if succeeds {
     every drawing in 0..result.rounding.grid.drawings() {
       every sound in sounds {
@@ -127,6 +151,32 @@ fn sheet_for(sounds: [Sound], table: Table, rate: FrameRate, hold: Hold, lead: L
           result.mouth_at(drawing) == table.rest or is_borrowed(result, drawing, sounds, table)
         }
       }
+    }
+  }
+
+  // The last sound is held to the end of its frame, and then the mouth rests.
+  claim if succeeds {
+    (grid, last) = (result.rounding.grid, sounds[sounds.size - 1])
+    every drawing in 0..grid.drawings() {
+      is_borrowed(result, drawing, sounds, table)
+        or if grid.middle(drawing) >= grid.frames * frame_parts {
+          result.mouth_at(drawing) == table.rest
+        } else if last.start < last.end and grid.middle(drawing) >= length {
+          table.mouth_for(last.name) == result.mouth_at(drawing)
+        } else {
+          true
+        }
+    }
+  }
+
+  // A cue is too early exactly when it starts before the lead is over, and doesn't outlast it.
+  claim if succeeds {
+    (grid, cues) = (result.rounding.grid, result.rounding.cues)
+    every index, cue in cues {
+      result.rounding.is_too_early(index)
+        == (index + 1 < cues.size
+          and moment(cue.start.units + 1, rate) <= lead * frame_parts
+          and onset(cues[index + 1], grid) <= lead * frame_parts)
     }
   }
 
@@ -158,8 +208,7 @@ fn sheet_for(sounds: [Sound], table: Table, rate: FrameRate, hold: Hold, lead: L
     grid = result.rounding.grid
     every drawing in 0..grid.drawings() {
       every index, cue in result.rounding.cues {
-        (index <= result.rounding.cue_at(drawing))
-          == (moment(cue.start.units, rate) <= grid.middle(drawing))
+        (index <= result.rounding.cue_at(drawing)) == (onset(cue, grid) <= grid.middle(drawing))
       }
     }
   }
@@ -173,6 +222,10 @@ fn sheet_for(sounds: [Sound], table: Table, rate: FrameRate, hold: Hold, lead: L
   spoken = Dialogue(sounds, table, ends_at_rest: lead > 0)
   grid = Grid.covering(spoken.length, rate, hold, lead) else fail TooManyFrames {}
   planned = Sheet(Rounding(spoken, grid))
+
+  prove every cue in spoken.cues {
+    grid.onset(cue) == onset(cue, grid) and moment(cue.start.units, rate) <= onset(cue, grid)
+  }
 
   // Rounding gives a drawing to the one cue that spans its middle, and only a loan changes that.
   prove every drawing in 0..grid.drawings() {
@@ -198,7 +251,7 @@ fn sheet_for(sounds: [Sound], table: Table, rate: FrameRate, hold: Hold, lead: L
 // them.
 spec fn is_brought_back(mixed: Exposure, frame: Size) -> Bool {
   (grid, cue, drawing) = (mixed.grid(), mixed.cue_at(frame), frame / 2)
-  start = moment(mixed.cue(frame).start.units, grid.rate)
+  start = onset(mixed.cue(frame), grid)
   not mixed.sheet.shows(cue)
     and (every other in 0..grid.frames { other == frame or mixed.cue_at(other) != cue })
     and (cue == mixed.sheet.rounding.cue_at(drawing)

@@ -27,9 +27,18 @@ pub fn Rounding.new(dialogue: Dialogue, grid: Grid) -> Rounding {
     }
   }
 
+  // A cue is too early exactly when it's over within the lead.
+  claim every index in 0..dialogue.cues.size - 1 {
+    result.is_too_early(index)
+      == grid.is_over_in_lead(dialogue.cues[index], dialogue.cues[index + 1])
+  }
+
   cues = dialogue.cues
   var first_cue: Size = 0
   while first_cue + 1 < cues.size and grid.is_over_in_lead(cues[first_cue], cues[first_cue + 1]) {
+    invariant first_cue < cues.size
+    invariant every index in 0..first_cue { grid.is_over_in_lead(cues[index], cues[index + 1]) }
+
     first_cue += 1
   }
 
