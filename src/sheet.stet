@@ -81,7 +81,6 @@ pub fn Sheet.new(take rounding: Rounding) -> Sheet {
 
   var sheet = Sheet { rounding }, waiting = List<Size>()
   for closure, cue in rounding.cues {
-    invariant sheet.rounding == rounding
     invariant every index in 0..rounding.cues.size { rounding.drops(index) or sheet.shows(index) }
     invariant every index in 0..closure {
       if rounding.cues[index].is_closure() { sheet.shows(index) or waiting.has(index) }
@@ -103,8 +102,6 @@ pub fn Sheet.new(take rounding: Rounding) -> Sheet {
       if rounding.drops(index) { not sheet.shows(index) }
     }
 
-    invariant sheet.left_out.is_empty() and sheet.replaced.is_empty()
-
     // A closure takes the later drawing only if the earlier can't be spared, so none overtakes it.
     invariant every drawing, borrower in sheet.loans {
       borrower < closure
@@ -120,7 +117,6 @@ pub fn Sheet.new(take rounding: Rounding) -> Sheet {
   }
 
   for at, closure in waiting {
-    invariant sheet.rounding == rounding
     invariant every index, cue in rounding.cues {
       rounding.drops(index)
         or sheet.shows(index)
