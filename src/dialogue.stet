@@ -236,6 +236,8 @@ pub fn Dialogue.new(sounds: [Sound], table: Table, ends_at_rest: Bool = false) -
   Dialogue { cues, length }
 }
 
+pub fn Dialogue.into_cues(take self) -> List<Cue> { take @cues }
+
 // Writes a time for a message, as in "0.25s".
 pub fn show(time: Seconds) -> Text { "{time.text().without_trailing_zeros()}s" }
 

@@ -221,17 +221,18 @@ fn sheet_for(sounds: [Sound], table: Table, rate: FrameRate, hold: Hold, lead: L
 
   spoken = Dialogue(sounds, table, ends_at_rest: lead > 0)
   grid = Grid.covering(spoken.length, rate, hold, lead) else fail TooManyFrames {}
+  spec cues = spoken.cues
   planned = Sheet(Rounding(spoken, grid))
 
-  prove every cue in spoken.cues {
+  prove every cue in cues {
     grid.onset(cue) == onset(cue, grid) and moment(cue.start.units, rate) <= onset(cue, grid)
   }
 
   // Rounding gives a drawing to the one cue that spans its middle, and only a loan changes that.
   prove every drawing in 0..grid.drawings() {
-    every cue in 0..spoken.cues.size {
+    every cue in 0..cues.size {
       every start: Int, end: Int {
-        if spans(spoken.cues, cue, start, end) and has_middle(grid, drawing, start, end) {
+        if spans(cues, cue, start, end) and has_middle(grid, drawing, start, end) {
           planned.rounding.cue_at(drawing) == cue
         }
       }

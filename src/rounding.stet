@@ -16,24 +16,23 @@ pub type Rounding {
     every earlier in 0..later { @edges[earlier] <= @edges[later] }
   }
 
-pub fn Rounding.new(dialogue: Dialogue, grid: Grid) -> Rounding {
+pub fn Rounding.new(take dialogue: Dialogue, grid: Grid) -> Rounding {
   proved require grid.ticks(dialogue.length) <= grid.end()
-  claim result.cues == dialogue.cues and result.grid == grid
+  claim result.cues == old dialogue.cues and result.grid == grid
 
   // Each drawing shows the last cue to have started by the drawing's middle.
   claim every drawing in 0..grid.drawings() {
-    every index, cue in dialogue.cues {
+    every index, cue in result.cues {
       (index <= result.cue_at(drawing)) == (grid.onset(cue) <= grid.middle(drawing))
     }
   }
 
   // A cue is too early exactly when it's over within the lead.
-  claim every index in 0..dialogue.cues.size - 1 {
-    result.is_too_early(index)
-      == grid.is_over_in_lead(dialogue.cues[index], dialogue.cues[index + 1])
+  claim every index in 0..result.cues.size - 1 {
+    result.is_too_early(index) == grid.is_over_in_lead(result.cues[index], result.cues[index + 1])
   }
 
-  cues = dialogue.cues
+  cues = dialogue.into_cues()
   var first_cue: Size = 0
   while first_cue + 1 < cues.size and grid.is_over_in_lead(cues[first_cue], cues[first_cue + 1]) {
     invariant first_cue < cues.size
@@ -42,7 +41,8 @@ pub fn Rounding.new(dialogue: Dialogue, grid: Grid) -> Rounding {
     first_cue += 1
   }
 
-  Rounding { cues, grid, first_cue, edges: cues.map(cue => grid.nearest_edge(grid.onset(cue))) }
+  edges = cues.map(cue => grid.nearest_edge(grid.onset(cue)))
+  Rounding { cues, grid, first_cue, edges }
 }
 
 // Returns the index of the cue that a drawing shows.
