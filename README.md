@@ -27,7 +27,8 @@ Build it with `stet build -o tmp/lipsync`, and then try it on the words "maybe n
        16  0.625  AI
 
 Without `--on twos` it works on ones. `--on mixed` stays on twos, and goes to ones only where
-something would be lost. The rate may have decimals, as in `--fps 23.976`.
+something would be lost. The rate may have decimals, as in `--fps 23.976`. `--lead 2` moves the
+mouth two frames before the sound is heard.
 
 Warnings go to standard error, and the sheet is still printed, with exit code 0. The code is 1 for a
 mistake in a file, 2 for a wrong option or an unreadable file, and 3 if the sheet or a warning
@@ -100,6 +101,24 @@ There are three rounds, each in spoken order. A sound that gives up a frame alwa
 In rounds 1 and 3, the frame has to be in one of the two drawings whose middles the sound falls
 between. The warnings are about what's still wrong afterward, so they may name an even frame.
 
+## Leading the sound
+`--lead N` plans the sheet as if every sound and silence came N frames earlier. N is a whole number
+from 0 to 100, and 0 by default. Each drawing shows what's spoken N frames after its middle, and
+then borrowing and mixed work as above. The sheet's length, its pairs and the Time column stay as
+they are, and the heading ends with the lead:
+
+    16 frames at 24 fps, on ones, 2 frames ahead
+
+The last sound is still held to the end of its frame. Then silence fills the end of the sheet, and
+gives way like any other pause. A warning gives the line and the time that are in your file, and the
+frame that's on the sheet.
+
+Whatever is over within the first N frames is dropped. If that's a closure, you're warned:
+
+    lipsync: warning: baby.txt:1: no room for B at 0s, which the lead puts before frame 1, so it's left out
+
+To keep it, use a smaller lead, or start the recording with some silence.
+
 ## Limits
 - Closures choose in turn, and none gives up its choice for the next. So a later one may be left
   out, with a warning, where replacing another sound would have kept both. Of three between the same
@@ -112,20 +131,25 @@ between. The warnings are about what's still wrong afterward, so they may name a
 - Only the two plain formats above are read.
 
 ## What's proved
-These hold for every dialogue, rate and table. They start from the entries in the two files, and end
-just before the text is printed. Times count to the nearest microsecond. On mixed, "drawing" means
-one on the sheet on twos that it starts from.
+These hold for every dialogue, rate, lead and table. They start from the entries in the two files,
+and end just before the text is printed. Times count to the nearest microsecond. On mixed, "drawing"
+means one on the sheet on twos that it starts from. With a lead, a "middle" is the moment in the
+dialogue that's exactly that many frames later, from the first drawing to the last.
 - Each entry in the dialogue becomes one sound, with its times and its line. Each sound gets the
   shape and the mark of its line in the table, and silence gets the shape that's marked `(rest)`.
 - Once read, a dialogue is refused exactly when a sound is unknown or starts before the one above it
   ends, or when the whole takes no time or more than 2^56 frames.
-- The dialogue ends during the sheet's last frame, whatever is borrowed.
+- The dialogue ends during the sheet's last frame, whatever is borrowed, and whatever the lead.
 - A drawing whose middle is in a sound shows that sound's shape, and one whose middle is in a gap,
   however short, shows the resting mouth. The only exception is a drawing that went to a closure in
   the file that rounding dropped, and is one of the two on either side of it. So nothing else moves.
+- With that same exception, a last sound that takes time is held to the end of its frame, and a
+  drawing whose middle comes after that shows the resting mouth.
 - Every closure in the file is on the sheet or on the list of those left out, and never both. It's
-  only left out if neither drawing beside it can be spared once the other closures have borrowed.
-  Two closures count as on the sheet even if the lips don't open between them.
+  only left out if it's over within the lead, or if neither drawing beside it can be spared once the
+  other closures have borrowed. Two closures count as on the sheet even if the lips don't open
+  between them.
+- Nothing that's over within the lead gets a frame, and with no lead, nothing counts as that.
 - Borrowing never erases a closure. Any other shape that it erases is on the list of those replaced,
   and no sound on that list is on the sheet.
 - The frames are in spoken order. Each shows its drawing, so on twos, frames 1 and 2 are the same,
@@ -139,7 +163,7 @@ one on the sheet on twos that it starts from.
 - Each entry on those three lists gets a warning, with the line of the closure's first sound. So
   does each open sound that takes no time, with its own line. The dialogue gets no more warnings
   than that, and they're in the order of its lines.
-- The sheet that's printed has the rate and the `--on` that were read from the options.
+- The sheet that's printed has the rate, the `--on` and the lead that were read from the options.
 - One row is made for each frame, in order, with that frame's shape.
 
 The proofs cover runs that finish, and don't rule out a panic.
@@ -148,13 +172,16 @@ The proofs cover runs that finish, and don't rule out a panic.
 - Reading: the options, splitting the files into lines and words, comments, turning a word into a
   time, picking out the name, mark and sounds of a table's line, and which tables are refused.
 - Planning: which neighbor gives way, when a shape may be replaced, that a closure takes just one
-  drawing, and that the last sound is held to the end of its frame.
+  drawing, and that the last shape is held if the last line takes no time.
 - Mixed: which sounds come back and who gives them a frame, and so that any come back at all.
+- Lead: that the silence at the end gives way like any other pause, and that with no lead, sheets
+  and warnings are as they were.
 - Printing: the heading, the text of each row and warning, that the table's warning comes first,
   writing them all out, and the exit codes.
 
 src/model.tests is a plain model of the sheet and its warnings. Generated dialogues are run through
-the whole command and compared with it, with shared shapes, short gaps, listed silences and rates
-such as 23.976. Others have times that fall exactly on frames. Ones and twos are tried at every
-whole rate up to 120 fps. The scripts in test/ try three hours of speech, and a full disk.
-Printed mixed sheets and their warnings are also checked against those on twos.
+the whole command and compared with it, with shared shapes, short gaps, listed silences, leads, and
+rates such as 23.976. Others have times that fall exactly on frames. Ones and twos are tried at
+every whole rate up to 120 fps. The scripts in test/ try three hours of speech, and a full disk.
+Printed mixed sheets and their warnings are also checked against those on twos, and sheets with a
+lead against those for a dialogue whose times were edited by hand.
