@@ -149,7 +149,8 @@ dialogue that's exactly that many frames later, from the first drawing to the la
   only left out if it's over within the lead, or if neither drawing beside it can be spared once the
   other closures have borrowed. Two closures count as on the sheet even if the lips don't open
   between them.
-- Nothing that's over within the lead gets a frame, and with no lead, nothing counts as that.
+- A shape is over within the lead if it starts before the lead ends, and doesn't outlast it. It
+  never gets a frame. With no lead, there's no such shape.
 - Borrowing never erases a closure. Any other shape that it erases is on the list of those replaced,
   and no sound on that list is on the sheet.
 - The frames are in spoken order. Each shows its drawing, so on twos, frames 1 and 2 are the same,
