@@ -131,48 +131,55 @@ To keep it, use a smaller lead, or start the recording with some silence.
 - Only the two plain formats above are read.
 
 ## What's proved
-These hold for every dialogue, rate, lead and table. They start from the entries in the two files,
-and end just before the text is printed. Times count to the nearest microsecond. On mixed, "drawing"
-means one on the sheet on twos that it starts from. With a lead, a "middle" is the moment in the
-dialogue that's exactly that many frames later, from the first drawing to the last.
+These hold for every dialogue, rate, lead and table, in any run that finishes. They don't rule out a
+panic. Times count to the nearest microsecond, and sounds in a row with one shape are planned as
+one. With a lead, a drawing's "middle" is exactly that many frames later in the dialogue, all
+through the take. On mixed, a "drawing" is one on the sheet on twos that it starts from.
+
+**Your files and options**
 - Each entry in the dialogue becomes one sound, with its times and its line. Each sound gets the
   shape and the mark of its line in the table, and silence gets the shape that's marked `(rest)`.
-- Once read, a dialogue is refused exactly when a sound is unknown or starts before the one above it
-  ends, or when the whole takes no time or more than 2^56 frames.
-- The dialogue ends during the sheet's last frame, whatever is borrowed, and whatever the lead.
-- A drawing whose middle is in a sound shows that sound's shape, and one whose middle is in a gap,
-  however short, shows the resting mouth. The only exception is a drawing that went to a closure in
-  the file that rounding dropped, and is one of the two on either side of it. So nothing else moves.
-- With that same exception, a last sound that takes time is held to the end of its frame, and a
-  drawing whose middle comes after that shows the resting mouth.
-- Every closure in the file is on the sheet or on the list of those left out, and never both. It's
-  only left out if it's over within the lead, or if neither drawing beside it can be spared once the
-  other closures have borrowed. Two closures count as on the sheet even if the lips don't open
-  between them.
-- A shape is over within the lead if it starts before the lead ends, and doesn't outlast it. It
-  never gets a frame. With no lead, there's no such shape.
-- Borrowing never erases a closure. Any other shape that it erases is on the list of those replaced,
-  and no sound on that list is on the sheet.
-- The frames are in spoken order. Each shows its drawing, so on twos, frames 1 and 2 are the same,
-  as are 3 and 4, and so on. The only exception is on mixed, for a sound that has no drawing on
-  twos. It gets at most one frame, in a pair whose middle it covers or in one of the two on either
-  side of its start.
-- Mixed shows every sound that twos shows, on a sheet of the same length. The pairs that it counts
-  as on ones are exactly those that show two sounds.
-- Two closures are listed as run together exactly when they're on neighboring frames, and an open
-  sound that takes time is on a line after the first and before the second.
-- Each entry on those three lists gets a warning, with the line of the closure's first sound. So
-  does each open sound that takes no time, with its own line. The dialogue gets no more warnings
-  than that, and they're in the order of its lines.
+- Once its lines are read, a dialogue is refused exactly when a sound is unknown or starts before
+  the one above it ends, or when the whole takes no time or more than 2^56 frames.
 - The sheet that's printed has the rate, the `--on` and the lead that were read from the options.
-- One row is made for each frame, in order, with that frame's shape.
 
-The proofs cover runs that finish, and don't rule out a panic.
+**Length and sync**
+- The dialogue ends during the sheet's last frame, whatever is borrowed, and whatever the lead.
+- One row is made for each frame, in order, with that frame's shape.
+- Unless it's borrowed, a drawing shows what's spoken at its middle, or the resting mouth if that's
+  in a gap, however short. A last sound that takes time is held to the end of its frame, and then
+  the mouth rests.
+- Only a closure that rounding dropped can borrow a drawing, and only the one just before it or
+  just after it. So nothing else moves.
+- The frames are in spoken order. On twos, frames 1 and 2 are the same, as are 3 and 4, and so on.
+- A sound or a pause gets no frame if it starts before the lead ends and doesn't outlast it. With
+  no lead, nothing is dropped that way.
+
+**Closures and warnings**
+- Every closure is on the sheet, or else it's left out with a warning. Two closures count as on the
+  sheet even if the lips don't open between them.
+- A closure is left out only if it's over within the lead, or if neither drawing beside it is spare
+  once the other closures have borrowed. A drawing is spare if its sound or pause has another.
+- Borrowing never erases a closure. If it erases another sound or a pause, there's a warning, and
+  that warning is only given for one that's really gone from the sheet.
+- Two closures get a warning for running together exactly when they're on neighboring frames, and
+  the file has an open sound that takes time between them.
+- Each open sound that takes no time gets a warning.
+- The dialogue gets no other warnings. Each names the line of its closure or open sound, and they
+  come in the order of the lines. What a warning says, including its time and frame, is only tested.
+
+**Mixed**
+- Mixed shows every sound that twos shows, on a sheet of the same length.
+- A frame differs from twos only to bring back a sound or a pause that twos lacks. Each gets at most
+  one frame, in a pair whose middle it covers, or in the pair just before or just after its start.
+- The pairs that are counted as on ones are exactly those that show two sounds.
 
 ## What's only tested
 - Reading: the options, splitting the files into lines and words, comments, turning a word into a
   time, picking out the name, mark and sounds of a table's line, and which tables are refused.
-- Planning: which neighbor gives way, when a shape may be replaced, that a closure takes just one
+- Joining up: that the command plans from just what it read in the two files, and passes on every
+  warning to be printed.
+- Planning: which neighbor gives way, when a shape is replaced, that a closure takes just one
   drawing, and that the last shape is held if the last line takes no time.
 - Mixed: which sounds come back and who gives them a frame, and so that any come back at all.
 - Lead: that the silence at the end gives way like any other pause, and that with no lead, sheets
