@@ -682,6 +682,56 @@ test "the end of the lead is found to the nearest microsecond" with scenarios {
   )
 }
 
+test "a sound that ends a microsecond after the next one starts meets it" with scenarios {
+  stdout = """
+    8 frames at 24 fps, on twos
+
+    Frame   Time  Shape  Sounds
+        1  0.000  AI     AE
+        2  0.042  AI
+        3  0.083  MBP    M
+        4  0.125  MBP
+        5  0.167  E      IY
+        6  0.208  E
+        7  0.250  E
+        8  0.292  E
+
+    """
+  with_dialogue("0 0.1 AE\n0.1 0.18756250000000002 M\n0.1875625 0.3 IY\n", () => {
+    write_file("table", "{fuller_table}AI: AE\n")
+    expect lipsync("--fps 24 --on twos") == CommandResult { stdout }
+  })
+}
+
+test "two closed sounds that are a microsecond apart are one closure" with scenarios {
+  stdout = """
+    8 frames at 24 fps, on twos
+
+    Frame   Time  Shape  Sounds
+        1  0.000  AI     AE
+        2  0.042  AI
+        3  0.083  MBP    M P
+        4  0.125  MBP
+        5  0.167  E      IY
+        6  0.208  E
+        7  0.250  E
+        8  0.292  E
+
+    """
+  with_dialogue("0 0.1 AE\n0.1 0.19393749999999998 M\n0.1939375 0.205 P\n0.205 0.3 IY\n", () => {
+    write_file("table", "{fuller_table}AI: AE\n")
+    expect lipsync("--fps 24 --on twos") == CommandResult { stdout }
+  })
+}
+
+test "two microseconds are an overlap" with scenarios {
+  with_dialogue("0 0.100001 AE\n0.1 0.200002 M\n0.2 0.3 IY\n", () => {
+    write_file("table", "{fuller_table}AI: AE\n")
+    expect lipsync("--fps 24 --on twos")
+      == refusal(1, "line:3: IY starts at 0.2s, but the sound before it lasts until 0.200002s")
+  })
+}
+
 // The shape of each frame.
 fn shapes_shown(outcome: CommandResult) -> Text {
   outcome.stdout.lines()[3..].map(row => row.words().list()[2]).join(" ")
