@@ -56,6 +56,14 @@ pub fn parse(text: Str) -> List<Sound> {
 
   claim if succeeds { has_rising_lines(result) }
 
+  // Rounding never leaves a sliver of a gap or an overlap after a sound that takes time.
+  claim if succeeds {
+    every at in 1..result.size {
+      (sound, next) = (result[at - 1], result[at])
+      if sound.start < sound.end { (sound.end.units - next.start.units).abs() != 1 }
+    }
+  }
+
   source.lines(text).map(line => parse_sound(line))
 }
 

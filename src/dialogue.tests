@@ -37,6 +37,31 @@ test "noise in a float's last digits makes no gap or overlap" {
   expect cues_in("0 {end} AA\n0.3 1 M") == ["0s AI:AA", "0.3s MBP:M"]
 }
 
+type Samples = Int where 1 <= it <= 4000
+
+// Whole samples often fall just halfway between two microseconds, where noise decides the rounding.
+test "sounds meet when a script writes each end as start + duration" (
+  first: u16,
+  durations: List<Samples>,
+) {
+  rate = each(8000.0, 16_000.0, 22_050.0, 44_100.0, 48_000.0, 96_000.0)
+  has_six_places = each(false, true)
+  var text = "", sample = Int(first)
+  for duration in durations {
+    start = F64(sample) / rate
+    for time in [start, start + F64(duration) / rate] {
+      text += if has_six_places { "{time.to_fixed(6)} " } else { "{time} " }
+    }
+
+    text += "AA\n"
+    sample += duration
+  }
+
+  sounds = parse(text)
+  expect sounds.size == durations.size
+  for at in 1..sounds.size { expect sounds[at - 1].end == sounds[at].start }
+}
+
 test "a mistake is reported with its line" {
   expect mistake_in(each("0 1", "0 1 AA M"))
     == `1: expected a start, an end and a sound, as in "0.20 0.23 B"`
