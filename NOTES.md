@@ -29,6 +29,7 @@ With `--lead N`, every sound and silence in these rules counts as coming N frame
 12. With no lead, every sheet and warning is exactly as it was before there was a `--lead`.
 13. A sheet is as long with a lead as without.
 14. The mouth is as far ahead at the end of a long take as at its start.
+15. A sound that takes time and misses the next by a microsecond counts as meeting it.
 
 ## Other rules
 - A line may end with LF, CR LF, CR alone, or a Unicode line end (U+0085, U+2028 or U+2029).

@@ -42,6 +42,9 @@ are in seconds, as in a label track from Audacity. Any gap is silence.
     0.18  0.32  EY
     0.32  0.34  B
 
+Times are rounded to the microsecond. If a sound takes time, and then ends one microsecond before or
+after the next one starts, it ends at that start. So a script may write each end as start + duration.
+
 **The table** has a shape and its sounds on each line. Mark the shapes where the lips close with
 `(closed)`, and the one for silence with `(rest)`. If none is marked so, silence shows as `rest`.
 
@@ -123,8 +126,11 @@ To keep it, use a smaller lead, or start the recording with some silence.
 - Closures choose in turn, and none gives up its choice for the next. So a later one may be left
   out, with a warning, where replacing another sound would have kept both. Of three between the same
   two drawings, one is left out on ones and twos, however long the neighbors are.
-- Any gap is silence, however short. One of 10 ms inside a word shows a whole resting drawing if it
-  falls on that drawing's middle.
+- Two microseconds are a gap or an overlap, and so is one after a sound that takes no time. So write
+  times with six decimals or more. A sound of one microsecond that's cut short to meet the next
+  counts as taking no time.
+- Any gap that's left is silence, however short. One of 10 ms inside a word shows a whole resting
+  drawing if it falls on that drawing's middle.
 - A table that's only probably wrong is accepted. `closed: M B P` is an open shape named "closed",
   and `MBP (closed): M AI: AA` is one shape with three sounds.
 - A sheet is as long on twos as on ones, so an odd one ends with a drawing of one frame.

@@ -51,7 +51,8 @@ pub fn parse(text: Str) -> List<Sound> {
   // Each entry in the file becomes one sound, in the same order.
   claim if succeeds {
     entries = source.lines(text)
-    result.size == entries.size and every at, sound in result { is_read_from(sound, entries[at]) }
+    result.size == entries.size
+      and every at, sound in result { is_read_from(sound, entries[at], result.get(at + 1)) }
   }
 
   claim if succeeds { has_rising_lines(result) }
@@ -64,15 +65,47 @@ pub fn parse(text: Str) -> List<Sound> {
     }
   }
 
-  source.lines(text).map(line => parse_sound(line))
+  var sounds = source.lines(text).map(line => parse_sound(line))
+  prove every at, line in source.lines(text) { is_read_from(sounds[at], line, none) }
+  make_ends_meet(edit sounds)
+  sounds
 }
 
-spec fn is_read_from(sound: Sound, entry: Line) -> Bool {
+spec fn is_read_from(sound: Sound, entry: Line, next: Sound?) -> Bool {
   entry.words.size == 3
     and parse_time(entry.words[0]) == sound.start
-    and parse_time(entry.words[1]) == sound.end
+    and parse_time(entry.words[1]) is some(end)
+    and ends_at(sound, end, next)
     and entry.words[2] == sound.name
     and entry.number == sound.line
+}
+
+// A sound ends when the file says, unless it takes time and that's a microsecond from the next.
+spec fn ends_at(sound: Sound, written: Seconds, next: Sound?) -> Bool {
+  if next is some(after)
+      and sound.start < written
+      and written.units - 1 <= after.start.units <= written.units + 1 {
+    sound.end == after.start
+  } else {
+    sound.end == written
+  }
+}
+
+// An end and a start that differ only by noise may have been rounded different ways.
+fn make_ends_meet(edit sounds: [Sound]) {
+  spec written = old sounds
+  claim every at, sound in sounds {
+    (sound.start, sound.name, sound.line) == (written[at].start, written[at].name, written[at].line)
+      and ends_at(sound, written[at].end, written.get(at + 1))
+  }
+
+  for at in 1..sounds.size {
+    next_start = sounds[at].start
+    edit sound = sounds[at - 1]
+    if sound.start < sound.end and (sound.end.units - next_start.units).abs() == 1 {
+      sound.end = next_start
+    }
+  }
 }
 
 pub spec fn has_rising_lines(sounds: [Sound]) -> Bool {
@@ -258,6 +291,8 @@ fn append(edit cues: List<Cue>, take cue: Cue) {
 }
 
 fn parse_sound(line: Line) -> Sound {
+  claim if succeeds { is_read_from(result, line, none) }
+
   [start_text, end_text, name] =
     line.words else fail line.mistake("expected a start, an end and a sound, as in \"0.20 0.23 B\"")
   start = parse_time(start_text) else fail line.mistake("{start_text} isn't a time in seconds")

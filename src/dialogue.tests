@@ -37,6 +37,19 @@ test "noise in a float's last digits makes no gap or overlap" {
   expect cues_in("0 {end} AA\n0.3 1 M") == ["0s AI:AA", "0.3s MBP:M"]
 }
 
+test "one microsecond is no gap or overlap, but two are" {
+  expect cues_in("0 {each("0.999999", "1.000001")} AA\n1 2 M") == ["0s AI:AA", "1s MBP:M"]
+  expect cues_in("0 0.999998 AA\n1 2 M") == ["0s AI:AA", "0.999998s X:", "1s MBP:M"]
+  expect mistake_in("0 1.000002 AA\n1 2 M")
+    == "2: M starts at 1s, but the sound before it lasts until 1.000002s"
+}
+
+test "a sound that takes no time keeps its end" {
+  expect cues_in("0 0 M\n0.000001 1 AA") == ["0s MBP:M", "0s X:", "0.000001s AI:AA"]
+  expect mistake_in("1.000001 1.000001 M\n1 2 AA")
+    == "2: AA starts at 1s, but the sound before it lasts until 1.000001s"
+}
+
 type Samples = Int where 1 <= it <= 4000
 
 // Whole samples often fall just halfway between two microseconds, where noise decides the rounding.

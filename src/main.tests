@@ -674,7 +674,7 @@ test "the end of the lead is found to the nearest microsecond" with scenarios {
       ("0.041666 0.041666", "AI AI AI X"),
       ("0.041667 0.041667", "MBP AI AI X"),
     ] {
-      write_file("line", "{closure} P\n0.041668 0.166667 AA\n")
+      write_file("line", "{closure} P\n0.04167 0.166667 AA\n")
       outcome = lipsync("--fps 24 --lead 1")
       expect shapes_shown(outcome) == shapes
       expect outcome.stderr.is_empty() == shapes.starts_with("MBP")
@@ -729,6 +729,15 @@ test "two microseconds are an overlap" with scenarios {
     write_file("table", "{fuller_table}AI: AE\n")
     expect lipsync("--fps 24 --on twos")
       == refusal(1, "line:3: IY starts at 0.2s, but the sound before it lasts until 0.200002s")
+  })
+}
+
+test "an open sound that's left with no time once it meets the next is warned of" with scenarios {
+  with_dialogue("0 0.1 AA\n0.1 0.100001 OW\n0.1 0.2 AA\n", () => {
+    outcome = lipsync("--fps 10")
+    expect shapes_shown(outcome) == "AI AI"
+    expect outcome.stderr
+      == "lipsync: warning: line:2: OW at 0.1s takes no time, so it's left out\n"
   })
 }
 

@@ -23,6 +23,7 @@ pub table Rest | shape: Str {
 pub table Span | micros: Int {
   instant      | 0
   sliver       | 1
+  two_slivers  | 2
   brief        | 5000
   short        | 20_000
   film_frame   | 41_667
@@ -63,7 +64,7 @@ pub fn Take.table_file(self) -> Text {
 
 pub fn Take.dialogue_file(self) -> Text {
   var text = ""
-  for index, sound in @sounds() {
+  for index, sound in @written() {
     if @said[index].follows_comment { text += "# a comment\n\n" }
     text += "{seconds(sound.start)} {seconds(sound.end)} {sound.phone.name}\n"
   }
@@ -182,7 +183,18 @@ fn seconds(micros: Int) -> Text { "{F64(micros) / 1e6}" }
 
 data Sound { phone: Phone, start: Int, end: Int, line: Int }
 
+// A sound that takes time, and is written as ending a microsecond from the next, meets it.
 fn Take.sounds(self) -> List<Sound> {
+  written = @written()
+  List.filled_by(written.size, at => {
+    sound = written[at]
+    next = written.get(at + 1)?.start else sound.end
+    meets = sound.start < sound.end and sound.end - 1 <= next <= sound.end + 1
+    Sound { ..sound, end: if meets { next } else { sound.end } }
+  })
+}
+
+fn Take.written(self) -> List<Sound> {
   var sounds = List<Sound>(), now = 0, line = 0
   for said in @said {
     start = now + (said.pause?.micros else 0)
