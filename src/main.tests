@@ -741,6 +741,59 @@ test "an open sound that's left with no time once it meets the next is warned of
   })
 }
 
+test "a word that's lost between two pauses gets a warning" with scenarios {
+  rows = """
+    Frame   Time  Shape  Sounds
+        1  0.000  X
+        2  0.042  X
+        3  0.083  X
+        4  0.125  X
+        5  0.167  X      sil
+        6  0.208  X
+        7  0.250  X
+        8  0.292  X
+
+    """
+  stderr = """
+    lipsync: warning: line:1: no room for OW at 0.13s, so the lips don't open before frame 5
+
+    """
+  (on, heading) = each(("twos", "on twos"), ("mixed", "on twos, with 0 pairs on ones"))
+  stdout = "8 frames at 24 fps, {heading}\n\n{rows}"
+  with_dialogue("0.13 0.205 OW\n0.205 0.33 sil\n", () => {
+    expect lipsync("--fps 24 --on {on}") == CommandResult { stdout, stderr }
+  })
+}
+
+const shared_rest_table = "MBP (rest): sil\nMBP (closed): M B P\nAI: AA\nE: EY\n"
+
+test "so does a vowel between a pause and a closure with the resting shape" with scenarios {
+  stdout = """
+    10 frames at 24 fps, on twos
+
+    Frame   Time  Shape  Sounds
+        1  0.000  MBP    M
+        2  0.042  MBP
+        3  0.083  MBP
+        4  0.125  MBP
+        5  0.167  MBP
+        6  0.208  MBP
+        7  0.250  MBP    B
+        8  0.292  MBP
+        9  0.333  E      EY
+       10  0.375  E
+
+    """
+  stderr = """
+    lipsync: warning: line:2: no room for AA at 0.13s, so the lips don't open before frame 5
+
+    """
+  with_dialogue("0 0.13 M\n0.13 0.2 AA\n0.22 0.3 B\n0.3 0.4 EY\n", () => {
+    write_file("table", shared_rest_table)
+    expect lipsync("--fps 24 --on twos") == CommandResult { stdout, stderr }
+  })
+}
+
 // The shape of each frame.
 fn shapes_shown(outcome: CommandResult) -> Text {
   outcome.stdout.lines()[3..].map(row => row.words().list()[2]).join(" ")
