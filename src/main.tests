@@ -1134,6 +1134,7 @@ test "any printed sheet keeps the rules" (
     }
 
     expect_warned_of_shut_lips(sounds, shown, outcome)
+    expect_warned_of_lost_words(sounds, shown, outcome, fps, hold)
   })
 }
 
@@ -1155,11 +1156,49 @@ fn expect_warned_of_shut_lips(sounds: [Timed], shown: [Text], outcome: CommandRe
     }
   }
 
-  expect run_together
-    == outcome.stderr.lines().filter(warning => warning.contains("together")).map(warning => {
-      words = warning.words().list()
-      "{words[2]} {words[words.size - 1]}"
+  expect run_together == places_warned_of(outcome, "together")
+}
+
+// There's a warning wherever the mouth rests from one frame to the next though an open sound was
+// spoken between the moments that they show, and nowhere else.
+fn expect_warned_of_lost_words(
+  sounds: [Timed],
+  shown: [Text],
+  outcome: CommandResult,
+  fps: Int,
+  hold: Int,
+  lead: Int = 0,
+) {
+  moments = List.filled_by(shown.size, frame => {
+    first = frame - frame % hold
+    (first + min(first + hold, shown.size) + 2 * lead) * 500
+  })
+
+  var lost = List<Text>()
+  for frame in 1..shown.size {
+    if shown[frame - 1] != "rest" or shown[frame] != "rest" { continue }
+    word = sounds.find_where(sound => {
+      not sound.is_closed
+        and sound.start < sound.end
+        and moments[frame - 1] < sound.start * fps <= moments[frame]
     })
+
+    if word is some(at) { lost.push("line:{at + 1}: {frame + 1}") }
+  }
+
+  expect lost == places_warned_of(outcome, "don't open")
+}
+
+// The line and the frame of each warning that has this phrase.
+fn places_warned_of(outcome: CommandResult, phrase: Str) -> List<Text> {
+  outcome.stderr.lines().filter(warning => warning.contains(phrase)).map(warning => {
+    words = warning.words().list()
+    "{words[2]} {words[words.size - 1]}"
+  })
+}
+
+fn is_about_shut_lips(warning: Str) -> Bool {
+  warning.contains("together") or warning.contains("don't open")
 }
 
 fn expect_mixed_to_keep_the_rules(sounds: [Timed], fps: Int) {
@@ -1191,18 +1230,19 @@ fn expect_mixed_to_keep_the_rules(sounds: [Timed], fps: Int) {
 
   // The other warnings are those on twos, less the ones that were mended.
   remaining = twos.stderr.lines().filter(warning => {
+    if is_about_shut_lips(warning) { return false }
     words = warning.words().list()
     if warning.contains("it replaces") {
       first = (words[words.size - 1].to_int() else panic("it ends with a frame")) - 1
       return not shown[first..min(first + 2, shown.size)].has(words[words.size - 4])
     }
 
-    if warning.contains("no room for") { return not shown.has(words[6]) }
-    not warning.contains("together")
+    not warning.contains("no room for") or not shown.has(words[6])
   })
 
-  expect mixed.stderr.lines().filter(warning => not warning.contains("together")) == remaining
+  expect mixed.stderr.lines().filter(warning => not is_about_shut_lips(warning)) == remaining
   expect_warned_of_shut_lips(sounds, shown, mixed)
+  expect_warned_of_lost_words(sounds, shown, mixed, fps, 2)
 }
 
 test "any mixed sheet keeps the rules" (spoken: List<Spoken>, ending: u8, rate: Rate)
@@ -1283,5 +1323,7 @@ test "no lead changes the length, or loses a closure without a warning" (
     }
 
     expect_warned_of_shut_lips(sounds, shown, outcome)
+    hold = if on == :ones { 1 } else { 2 }
+    expect_warned_of_lost_words(sounds, shown, outcome, rate.fps, hold, lead.frames)
   })
 }

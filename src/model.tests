@@ -167,6 +167,16 @@ pub fn Take.printed(self) -> Printed? {
     }
   }
 
+  for frame in 1..frames {
+    sides = [stretches[seen[frame - 1]], stretches[seen[frame]]]
+    if not sides.any(side => side.kind == :silent) { continue }
+    if not sides.all(side => side.kind != :open and side.shape == @rest.shape) { continue }
+    lost = stretches[seen[frame - 1]..seen[frame]].first_where(stretch => stretch.kind == :open)
+      else continue
+    no_room = "no room for {lost.names.join(" ")} at {seconds(lost.start)}s"
+    warnings.push((lost.line, "{no_room}, so the lips don't open before frame {frame + 1}"))
+  }
+
   for Sound { phone, start, end, line } in @sounds() {
     if phone.kind == :open and start == end {
       warnings.push((line, "{phone.name} at {seconds(start)}s takes no time, so it's left out"))
