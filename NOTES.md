@@ -1,10 +1,10 @@
 # Notes
 
 ## Open questions
-- Do you want a warning for a closure that's over within the lead? The ticket says to "just drop"
-  whatever would come before frame 1, but rule 1 says that no closure goes missing without a
-  warning. So it's dropped, and you're warned. An open sound there that takes no time keeps its
-  warning too, by rule 8. Anything else there is dropped without one.
+- Do you want a warning for an open sound that's lost at the very start or end of the sheet, beside
+  a pause? At 24 fps, `0 0.03 AA` and then `0.03 0.3 sil` rest on every frame on twos. Rule 16 could
+  be read as asking for one, but you defined the warning by the two frames on either side of the
+  sound, and here there's only one. So there's none.
 
 ## Rules that must always hold
 With `--lead N`, every sound and silence in these rules counts as coming N frames earlier.
@@ -30,6 +30,8 @@ With `--lead N`, every sound and silence in these rules counts as coming N frame
 13. A sheet is as long with a lead as without.
 14. The mouth is as far ahead at the end of a long take as at its start.
 15. A sound that takes time and misses the next by a microsecond counts as meeting it.
+16. If the resting shape stays on my sheet right through an open sound, beside a pause, I'm warned,
+    and I never get that warning otherwise.
 
 ## Other rules
 - A line may end with LF, CR LF, CR alone, or a Unicode line end (U+0085, U+2028 or U+2029).
@@ -39,14 +41,15 @@ With `--lead N`, every sound and silence in these rules counts as coming N frame
   with any silence that's listed last. With none, list a silence last to end on the resting mouth.
 - A closure that's over within the lead never borrows, even on mixed. One that takes no time, just
   as the lead ends, falls at the start of frame 1, so it still has to appear.
+- An open sound that takes no time gets its warning even within the lead.
 - If the lead is as long as the sheet, or longer, the sheet is still printed, with silence on it.
 - Sounds in a row with the same shape count as one, so the M and P of "lamp" are a single closure.
 - A warning about such a closure gives the time and the line of its first sound.
 - A closure that takes no time still has to appear. Any other brief sound may be dropped by
-  rounding, with no warning but those of rules 7 and 8. Mixed brings it back only to part two
+  rounding, with no warning but those of rules 7, 8 and 16. Mixed brings it back only to part two
   closures.
 - A resting drawing between two closures keeps them from running together, even if it has the same
-  shape as they do.
+  shape as they do. An open sound that's lost beside it then gets the warning of rule 16.
 - A dropped closure gets one drawing, and only one that's right beside it.
 - Spare drawings go to closures in the order they're spoken, before anything is replaced.
 - On mixed, only the longest open sound between two closures may part them. If it finds no frame, a

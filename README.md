@@ -27,7 +27,7 @@ Build it with `stet build -o tmp/lipsync`, and then try it on the words "maybe n
        16  0.625  AI
 
 Without `--on twos` it works on ones. `--on mixed` stays on twos, and goes to ones only where
-something would be lost. The rate may have decimals, as in `--fps 23.976`. `--lead 2` moves the
+a closure needs the room. The rate may have decimals, as in `--fps 23.976`. `--lead 2` moves the
 mouth two frames before the sound is heard.
 
 Warnings go to standard error, and the sheet is still printed, with exit code 0. The code is 1 for a
@@ -74,13 +74,22 @@ names the later one and its first frame:
 The two may have different shapes. There's no such warning unless an open sound that takes time lies
 between them.
 
+There's another warning where one frame shows a pause, the frame beside it shows another pause or a
+closure with the resting shape, and an open sound that takes time was spoken between the two. It
+names the first such sound and the later frame:
+
+    lipsync: warning: oh.txt:1: no room for OW at 0.13s, so the lips don't open before frame 5
+
+Each such place gets one, whatever other warnings it has. Any silence is a pause, including the one
+that a lead puts at the end. No frame changes for this, even on mixed, but ones may show the sound.
+
 An open sound that ends when it starts, as in a track of point labels, gets its own warning:
 
     lipsync: warning: points.txt:2: EY at 0.18s takes no time, so it's left out
 
 ## Mixed
-`--on mixed` starts from the sheet on twos, and gives single frames to the sounds whose loss is
-warned of there. Here it opens the lips in "baby":
+`--on mixed` starts from the sheet on twos, and gives single frames to the sounds that are left out
+or replaced there, or that would part two closures. Here it opens the lips in "baby":
 
     12 frames at 24 fps, on twos, with 1 pair on ones
 
@@ -131,6 +140,9 @@ To keep it, use a smaller lead, or start the recording with some silence.
   counts as taking no time.
 - Any gap that's left is silence, however short. One of 10 ms inside a word shows a whole resting
   drawing if it falls on that drawing's middle.
+- An open sound that rounding drops gets no warning if a frame beside it shows an open sound, or if
+  it lies between a pause and a closure of another shape. Nor does one that comes before all that
+  the sheet shows, or after it, since there's no frame on one side.
 - A table that's only probably wrong is accepted. `closed: M B P` is an open shape named "closed",
   and `MBP (closed): M AI: AA` is one shape with three sounds.
 - A sheet is as long on twos as on ones, so an odd one ends with a drawing of one frame.

@@ -21,6 +21,8 @@ pub data Cue {
 
 pub fn Cue.is_closure(self) -> Bool { @mouth.lips == :closed }
 
+pub fn Cue.is_open(self) -> Bool { @mouth.lips == :open }
+
 // The cues cover all the time from 0 to `length`, in order, with the resting mouth in the gaps.
 pub type Dialogue { pub readonly cues: List<Cue>, pub readonly length: Seconds }
   claim is_in_order(@cues) and @cues.size >= 1 and @cues[0].start == 0

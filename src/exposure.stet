@@ -1,5 +1,6 @@
-// The finished sheet, frame by frame. On mixed, single frames go to the sounds whose loss would be
-// warned of on twos. As with a loan, that changes only the one frame, so nothing else can move.
+// The finished sheet, frame by frame. On mixed, single frames go to the sounds that twos left out
+// or replaced, or that part two closures. As with a loan, that changes only the one frame, so
+// nothing else can move.
 import ./dialogue { Cue }
 import ./grid { Grid, Hold }
 import ./rounding { Rounding }
@@ -251,11 +252,23 @@ fn Exposure.is_split(self, drawing: Size) -> Bool {
 }
 
 // Returns the frames at which one closure follows another, though the lips opened between them.
-// Only those beside a single frame can differ from the drawings' own.
 pub fn Exposure.run_together(self) -> Set<Size> {
+  @skipped_openings().filter(frame => @cue(frame - 1).is_closure() and @cue(frame).is_closure())
+}
+
+// Returns the frames at which the resting shape stays, beside a pause, though the lips opened.
+pub fn Exposure.stays_at_rest(self) -> Set<Size> {
+  @skipped_openings().filter(frame => {
+    (earlier, later) = (@cue(frame - 1).mouth, @cue(frame).mouth)
+    earlier.shape == later.shape and (earlier.lips == :resting or later.lips == :resting)
+  })
+}
+
+// Only the frames beside a single one can differ from the drawings' own.
+fn Exposure.skipped_openings(self) -> Set<Size> {
   claim every frame: Size { result.has(frame) == @skips_opening(frame) }
 
-  var found = @run_together_on_drawings()
+  var found = @skipped_on_drawings()
   for frame, _ in @singles {
     invariant every other in found { @skips_opening(other) }
     invariant every other: Size {
@@ -269,7 +282,7 @@ pub fn Exposure.run_together(self) -> Set<Size> {
   found
 }
 
-fn Exposure.run_together_on_drawings(self) -> Set<Size> {
+fn Exposure.skipped_on_drawings(self) -> Set<Size> {
   claim every frame in result { @skips_opening(frame) }
   claim every frame: Size {
     if @skips_opening(frame) {
@@ -277,11 +290,11 @@ fn Exposure.run_together_on_drawings(self) -> Set<Size> {
     }
   }
 
-  frames = @sheet.run_together().map(drawing => Size(@grid().first_frame(drawing)))
+  frames = @sheet.skipped_openings().map(drawing => Size(@grid().first_frame(drawing)))
   prove every frame: Size {
     if @skips_opening(frame) and not @singles.has(frame - 1) and not @singles.has(frame) {
       drawing = @grid().drawing_of(frame)
-      @sheet.run_together().has(drawing) and @grid().first_frame(drawing) == frame
+      @sheet.skipped_openings().has(drawing) and @grid().first_frame(drawing) == frame
     }
   }
 

@@ -794,6 +794,49 @@ test "so does a vowel between a pause and a closure with the resting shape" with
   })
 }
 
+// The warnings for a dialogue at 10 fps, without what they all begin with.
+fn warnings_for(line: Str, options: Str = "") -> List<Text> {
+  write_file("line", line)
+  lipsync("--fps 10 {options}").stderr
+    .lines()
+    .map(row => Text(row.trim_prefix("lipsync: warning: ")))
+}
+
+test "only the first lost sound is named, and sounds with one shape count as one" with scenarios {
+  with_dialogue("", () => {
+    write_file("table", fuller_table)
+    expect warnings_for("0.16 0.17 AA\n0.17 0.18 AH\n0.19 0.24 OW\n0.24 0.4 sil\n")
+      == ["line:1: no room for AA AH at 0.16s, so the lips don't open before frame 3"]
+  })
+}
+
+test "the silence that a lead puts at the end is a pause too" with scenarios {
+  with_dialogue("", () => {
+    expect warnings_for("0.36 0.4 OW\n", "--lead 1")
+      == ["line:1: no room for OW at 0.36s, so the lips don't open before frame 4"]
+  })
+}
+
+test "a sound that a closure replaces can get both warnings" with scenarios {
+  with_dialogue("", () => {
+    write_file("table", shared_rest_table)
+    expect warnings_for("0.1 0.19 AA\n0.19 0.2 B\n") == [
+      "line:1: no room for AA at 0.1s, so the lips don't open before frame 2",
+      "line:2: no room for B at 0.19s, so it replaces AI at frame 2",
+    ]
+  })
+}
+
+test "there's no such warning if the shape changes, or with no frame on one side" with scenarios {
+  line = each(
+    "0 0.2 M\n0.2 0.22 AA\n0.22 0.4 sil\n",
+    "0.2 0.22 AA\n0.22 0.4 OW\n",
+    "0 0.02 AA\n0.02 0.4 sil\n",
+    "0.38 0.4 AA\n",
+  )
+  with_dialogue("", () => { expect warnings_for(line).is_empty() })
+}
+
 // The shape of each frame.
 fn shapes_shown(outcome: CommandResult) -> Text {
   outcome.stdout.lines()[3..].map(row => row.words().list()[2]).join(" ")

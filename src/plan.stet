@@ -76,7 +76,11 @@ pub fn exposure_for(
   claim if succeeds {
     every frame in 1..result.grid().frames {
       if result.run_together() returns found {
-        found.has(frame) == opens_between(result.cue(frame - 1), result.cue(frame), sounds, table)
+        (earlier, later) = (result.cue(frame - 1), result.cue(frame))
+        found.has(frame)
+          == (earlier.is_closure()
+            and later.is_closure()
+            and opens_between(earlier, later, sounds, table))
       }
     }
   }
@@ -193,7 +197,7 @@ fn sheet_for(sounds: [Sound], table: Table, rate: FrameRate, hold: Hold, lead: L
     }
   }
 
-  // The cues have an opening between two closures exactly when the file does.
+  // The cues have an opening between two closures or pauses exactly when the file does.
   claim if succeeds {
     every earlier, first in result.rounding.cues {
       every later, second in result.rounding.cues {
@@ -260,10 +264,11 @@ spec fn is_brought_back(mixed: Exposure, frame: Size) -> Bool {
         and (drawing + 1 >= grid.drawings() or start <= grid.middle(drawing + 1))))
 }
 
-// Whether both are closures, and the file has an open sound that takes time between them.
+// Whether each is a closure or a pause, and the file has an open sound that takes time between
+// them. A gap has the line of the sound after it.
 spec fn opens_between(earlier: Cue, later: Cue, sounds: [Sound], table: Table) -> Bool {
-  earlier.is_closure() and later.is_closure() and any sound in sounds {
-    opens_lips(sound, table) and sound.start < sound.end and earlier.line < sound.line < later.line
+  earlier.mouth.lips != :open and later.mouth.lips != :open and any sound in sounds {
+    opens_lips(sound, table) and sound.start < sound.end and earlier.line <= sound.line < later.line
   }
 }
 

@@ -58,11 +58,13 @@ pub data Warning { line: Int, message: Text }
 
 pub fn warnings(sounds: [Sound], table: Table, planned: Exposure) -> List<Warning> {
   // There's a warning at the line of each closure that was left out, replaced a shape or runs
-  // together with the one before it, and of each open sound that takes no time, and no other.
+  // together with the one before it, of the first open sound wherever the mouth stays at rest, and
+  // of each open sound that takes no time, and no other.
   claim result.size
     == planned.left_out().size
       + planned.replaced().size
       + planned.run_together().size
+      + planned.stays_at_rest().size
       + sounds.count(sound => opens_lips(sound, table) and sound.start == sound.end)
   claim every closure in planned.left_out() {
     any warning in result { warning.line == planned.sheet.rounding.cues[closure].line }
@@ -75,6 +77,7 @@ pub fn warnings(sounds: [Sound], table: Table, planned: Exposure) -> List<Warnin
   }
 
   claim every frame in planned.run_together() { result.has(no_opening(planned, frame)) }
+  claim every frame in planned.stays_at_rest() { result.has(lost_at_rest(planned, frame)) }
   claim every sound in sounds {
     if opens_lips(sound, table) and sound.start == sound.end { result.has(no_time(sound)) }
   }
@@ -92,6 +95,7 @@ pub fn warnings(sounds: [Sound], table: Table, planned: Exposure) -> List<Warnin
   }
 
   found.append(planned.run_together().map(frame => no_opening(planned, frame)))
+  found.append(planned.stays_at_rest().map(frame => lost_at_rest(planned, frame)))
   unseen =
     sounds.filter(sound => sound.start == sound.end and table.mouth_for(sound.name)?.lips == :open)
   found.append(unseen.map(sound => no_time(sound)))
@@ -109,8 +113,8 @@ fn left_out(rounding: Rounding, closure: Size) -> Warning {
   }
 }
 
-fn no_room(closure: Cue, outcome: Str) -> Warning {
-  Warning { line: closure.line, message: "no room for {describe(closure)}, so {outcome}" }
+fn no_room(cue: Cue, outcome: Str) -> Warning {
+  Warning { line: cue.line, message: "no room for {describe(cue)}, so {outcome}" }
 }
 
 fn no_opening(planned: Exposure, frame: Size) -> Warning {
@@ -124,6 +128,12 @@ fn no_opening(planned: Exposure, frame: Size) -> Warning {
   }
 }
 
+fn lost_at_rest(planned: Exposure, frame: Size) -> Warning {
+  skipped = planned.sheet.rounding.cues[planned.cue_at(frame - 1)..planned.cue_at(frame)]
+  opening = skipped.first_where(cue => cue.is_open()) else panic("the lips open before this frame")
+  no_room(opening, "the lips don't open before frame {frame + 1}")
+}
+
 fn no_time(sound: Sound) -> Warning {
   claim result.line == sound.line
 
@@ -133,9 +143,7 @@ fn no_time(sound: Sound) -> Warning {
   }
 }
 
-fn describe(closure: Cue) -> Text {
-  "{closure.sounds.join(" ")} at {dialogue.show(closure.start)}"
-}
+fn describe(cue: Cue) -> Text { "{cue.sounds.join(" ")} at {dialogue.show(cue.start)}" }
 
 // What's written beside the first frame of a cue.
 fn caption(planned: Exposure, frame: Size) -> Text {

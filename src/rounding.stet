@@ -66,19 +66,20 @@ pub fn Rounding.drops(self, cue: Size) -> Bool {
   @edge(cue) == end
 }
 
-// Whether both cues are closures, and the lips open after the first and before the second.
+// Whether each cue is a closure or a pause, and the lips open after the first and before the
+// second.
 pub fn Rounding.has_opening_between(self, earlier: Size, later: Size) -> Bool {
   earlier < later
-    and @cues[earlier].is_closure()
-    and @cues[later].is_closure()
-    and @cues[earlier..later].any(cue => cue.mouth.lips == :open)
+    and not @cues[earlier].is_open()
+    and not @cues[later].is_open()
+    and @cues[earlier..later].any(cue => cue.is_open())
 }
 
 // Returns the longest open cue between two others, or the earliest on a tie.
 pub fn Rounding.longest_opening(self, earlier: Size, later: Size) -> Size? {
   var openings = List<Size>()
   for cue in earlier + 1..later {
-    if @cues[cue].mouth.lips == :open { openings.push(cue) }
+    if @cues[cue].is_open() { openings.push(cue) }
   }
 
   openings.max_by(cue => @cues[cue + 1].start.units - @cues[cue].start.units)

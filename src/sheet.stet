@@ -192,30 +192,31 @@ pub fn Sheet.lender(self, drawing: Size) -> Size? {
   if @loans.has(drawing) { @rounding.cue_at(drawing) } else { none }
 }
 
-// Returns the drawings at which one closure follows another, though the lips opened between them.
-// It goes through the closures and not the drawings, so that a long silence costs no time.
-pub fn Sheet.run_together(self) -> Set<Size> {
+// Returns the drawings at which one closure or pause follows another, though the lips opened
+// between them. It goes through the cues and not the drawings, so that a long silence costs no
+// time.
+pub fn Sheet.skipped_openings(self) -> Set<Size> {
   claim every drawing in result { drawing < @rounding.grid.drawings() }
   claim every drawing in 0..@rounding.grid.drawings() {
     result.has(drawing) == @skips_opening(drawing)
   }
 
   var found = Set<Size>()
-  for closure, cue in @rounding.cues {
+  for index, cue in @rounding.cues {
     invariant every drawing in found {
       drawing < @rounding.grid.drawings() and @skips_opening(drawing)
     }
 
     invariant every drawing in 0..@rounding.grid.drawings() {
-      if @cue_at(drawing) < closure and @skips_opening(drawing) { found.has(drawing) }
+      if @cue_at(drawing) < index and @skips_opening(drawing) { found.has(drawing) }
     }
 
-    if not cue.is_closure() { continue }
+    if cue.is_open() { continue }
 
-    // A closure starts at its edge, or one drawing off if it borrowed or lent there.
-    edge = @rounding.edge(closure)
+    // A cue starts at its edge, or one drawing off if it borrowed or lent there.
+    edge = @rounding.edge(index)
     prove every drawing in 1..@rounding.grid.drawings() {
-      if @cue_at(drawing - 1) < closure and @cue_at(drawing) == closure {
+      if @cue_at(drawing - 1) < index and @cue_at(drawing) == index {
         edge - 1 <= drawing <= edge + 1
       }
     }
@@ -223,12 +224,12 @@ pub fn Sheet.run_together(self) -> Set<Size> {
     for drawing in max(edge - 1, 0)..min(edge + 2, @rounding.grid.drawings()) {
       invariant every other in 0..@rounding.grid.drawings() {
         if @skips_opening(other)
-            and (@cue_at(other) < closure or (@cue_at(other) == closure and other < drawing)) {
+            and (@cue_at(other) < index or (@cue_at(other) == index and other < drawing)) {
           found.has(other)
         }
       }
 
-      if @cue_at(drawing) == closure and @skips_opening(drawing) { found.add(drawing) }
+      if @cue_at(drawing) == index and @skips_opening(drawing) { found.add(drawing) }
     }
   }
 

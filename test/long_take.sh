@@ -63,6 +63,16 @@ test "$(grep -c 'AA (borrowed from MBP)' out)" = 107999
 test "$(grep -c 'takes no time' err)" = 108000
 test "$(wc -l < err)" -eq 108000
 
+# Here each word is a brief vowel between two pauses, and every one is lost with a warning.
+awk 'BEGIN {
+  for (ms = 0; ms < 10800000; ms += 100) printf "%.3f %.3f AA\n", (ms + 95) / 1000, (ms + 100) / 1000
+  print "10800.1 10801 P"
+}' > words
+
+"$PROGRAM" words --shapes table --fps 40 --on mixed > out 2> err
+test "$(grep -c "don't open" err)" = 108000
+test "$(wc -l < err)" -eq 108000
+
 # Finding the warnings doesn't visit every drawing, so a sheet of any length starts at once.
 printf '0 1 P\n9e9 9e9 P\n' > vast
 test "$("$PROGRAM" vast --shapes table --fps 24 | head -n 1)" = "216,000,000,000 frames at 24 fps, on ones"
