@@ -956,6 +956,28 @@ test "a table with no closed shape gets a warning" with scenarios {
   })
 }
 
+test "a mark with no brackets gets a warning" with scenarios {
+  stdout = """
+    5 frames at 24 fps, on ones
+
+    Frame   Time  Shape       Sounds
+        1  0.000  AI          AA
+        2  0.042  AI
+        3  0.083  AI
+        4  0.125  AI          AA
+        5  0.167  AI
+
+    """
+  stderr = """
+    lipsync: warning: table:1: MBP closed isn't marked (closed), so its brief sounds won't be kept
+
+    """
+  with_dialogue("0 0.11 AA\n0.11 0.12 M\n0.12 0.2 AA\n", () => {
+    write_file("table", "MBP closed: M B P\nFV (closed): F V\nAI: AA\n")
+    expect lipsync("--fps 24 --on ones") == CommandResult { stdout, stderr }
+  })
+}
+
 test "a table with a miswritten mark prints no sheet" with scenarios {
   line = each("MBP: M B P (Closed)", "MBP [closed]: M B P", "MBP (closed): P\nX: sil (rest)")
   with_dialogue("0 0.2 AA\n0.2 0.21 P\n0.21 0.4 AA\n0.6 0.7 AA\n", () => {
