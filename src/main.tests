@@ -978,6 +978,45 @@ test "a mark with no brackets gets a warning" with scenarios {
   })
 }
 
+table NameWord | text: Str      | says_closed: Bool {
+  plain        | "MBP"          | false
+  lower        | "closed"       | true
+  title        | "Closed"       | true
+  upper        | "CLOSED"       | true
+  hyphenated   | "teeth-closed" | false
+  longer       | "enclosed"     | false
+}
+
+data TableLine { first: NameWord, others: List<NameWord>, is_marked: Bool, follows_comment: Bool }
+
+test "a line that says closed in its name is marked so, or is warned of first" (
+  lines: List<TableLine>,
+) with scenarios {
+  var table = "AI: AA\n", number = 1, expected = List<Text>()
+  for index, line in lines {
+    words = [line.first] + line.others
+    name = "{words.map(word => word.text).join(" ")} {index}"
+    if line.follows_comment { table += "# closed\n" }
+    number += if line.follows_comment { 2 } else { 1 }
+    table += "{name} {if line.is_marked { "(closed)" } else { "" }}: s{index} # closed\n"
+    if not line.is_marked and words.any(word => word.says_closed) {
+      expected.push(
+        "table:{number}: {name} isn't marked (closed), so its brief sounds won't be kept"
+      )
+    }
+  }
+
+  if not lines.any(line => line.is_marked) {
+    expected.push("table: no shape is marked (closed), so brief closures won't be kept")
+  }
+
+  expected.push("line:1: AA at 0s takes no time, so it's left out")
+  with_dialogue("", () => {
+    write_file("table", table)
+    expect warnings_for("0 0 AA\n0 0.2 AA\n") == expected
+  })
+}
+
 test "a table with a miswritten mark prints no sheet" with scenarios {
   line = each("MBP: M B P (Closed)", "MBP [closed]: M B P", "MBP (closed): P\nX: sil (rest)")
   with_dialogue("0 0.2 AA\n0.2 0.21 P\n0.21 0.4 AA\n0.6 0.7 AA\n", () => {
