@@ -55,6 +55,11 @@ after the next one starts, it ends at that start. So a script may write each end
 Every sound in the dialogue has to be in the table, in the same case. In both files, a word that
 begins with `#` starts a comment.
 
+A line that has no mark, but has the word `closed` in its shape's name, in any case, gets a warning.
+These come in the order of their lines, before all others:
+
+    lipsync: warning: shapes.txt:1: MBP closed isn't marked (closed), so its brief sounds won't be kept
+
 ## Who gives way
 Each drawing shows what's spoken at its middle. A closure that gets no drawing that way takes the
 one just before it or just after it:
@@ -143,8 +148,10 @@ To keep it, use a smaller lead, or start the recording with some silence.
 - An open sound that rounding drops gets no warning if a frame beside it shows an open sound, or if
   it lies between a pause and a closure of another shape. Nor does one that comes before all that
   the sheet shows, or after it, since there's no frame on one side.
-- A table that's only probably wrong is accepted. `closed: M B P` is an open shape named "closed",
-  and `MBP (closed): M AI: AA` is one shape with three sounds.
+- A table that's only probably wrong is accepted. `MBP closed: M B P` is still an open shape, though
+  it gets a warning. Words are parted by spaces, so `teeth-closed` gets none, and nor does `closed`
+  after the colon, or a `rest` with no brackets. `MBP (closed): M AI: AA` is one shape with three
+  sounds.
 - A sheet is as long on twos as on ones, so an odd one ends with a drawing of one frame.
 - Only the two plain formats above are read.
 

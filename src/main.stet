@@ -7,7 +7,7 @@ import ./exposure { Exposure, Timing }
 import ./grid { FrameRate, Lead }
 import ./plan { TooManyFrames }
 import ./report
-import ./shapes
+import ./shapes { Unmarked }
 import ./source { Mistake }
 
 // Prints an exposure sheet of mouth shapes for a line of dialogue.
@@ -54,6 +54,11 @@ fn read_and_plan(options: Options) -> (Exposure, List<Text>) {
   }
 
   var warnings = List<Text>()
+  for Unmarked { line, shape } in table.unmarked {
+    message = "{shape} isn't marked (closed), so its brief sounds won't be kept"
+    warnings.push("{options.shapes.text()}:{line}: {message}")
+  }
+
   if not table.has_closed_shape() {
     warnings.push(
       "{options.shapes.text()}: no shape is marked (closed), so brief closures won't be kept"

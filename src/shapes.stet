@@ -9,7 +9,14 @@ import ./source { Line, Mistake }
 pub type Lips = open | closed | resting
 pub data Mouth { shape: Text, lips: Lips }
 
-pub type Table { mouths: Map<Text, Mouth>, pub readonly rest: Mouth }
+// A line that has no mark, though its shape's name has the word "closed".
+pub data Unmarked { line: Int, shape: Text }
+
+pub type Table {
+  mouths: Map<Text, Mouth>,
+  pub readonly rest: Mouth,
+  pub readonly unmarked: List<Unmarked>,
+}
   claim @rest.lips == :resting
 
 // What silence shows if the table marks no shape as the resting one.
@@ -38,6 +45,7 @@ pub fn parse(text: Str) -> Table {
   }
 
   var mouths = Map<Text, Mouth>(), speaking_lips = Map<Text, Lips>(), rest: Text? = none
+  var unmarked = List<Unmarked>()
   lines = source.lines(text)
   for done, line in lines {
     invariant every at in 0..done {
@@ -47,6 +55,9 @@ pub fn parse(text: Str) -> Table {
     }
 
     Entry { mouth, sounds } = parse_entry(line)
+    if mouth.lips == :open and says_closed(mouth.shape) {
+      unmarked.push(Unmarked { line: line.number, shape: mouth.shape })
+    }
 
     // One drawing may serve both for rest and for speech, so those marks are checked separately.
     if mouth.lips == :resting {
@@ -72,7 +83,7 @@ pub fn parse(text: Str) -> Table {
     }
   }
 
-  Table { mouths, rest: Mouth { shape: rest else default_rest, lips: :resting } }
+  Table { mouths, rest: Mouth { shape: rest else default_rest, lips: :resting }, unmarked }
 }
 
 data Entry { mouth: Mouth, sounds: List<Text> }
@@ -110,4 +121,8 @@ fn parse_entry(line: Line) -> Entry {
 fn seems_marked(text: Str, word: Str) -> Bool {
   squeezed = unicode.words(unicode.lower(unicode.nfkc(text))).join("")
   ["({word}", "{word})", "[{word}", "{word}]"].any(mark => squeezed.contains(mark))
+}
+
+fn says_closed(name: Str) -> Bool {
+  unicode.words(name).any(word => word.equals_no_case_ascii("closed"))
 }

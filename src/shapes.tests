@@ -78,3 +78,9 @@ test "a shape or a sound may be named like a mark" {
   expect shapes.mouth_for("closed") == Mouth { shape: "rest", lips: :closed }
   expect shapes.mouth_for("(noise)") == Mouth { shape: "teeth closed", lips: :open }
 }
+
+test "each line with no mark is noted if its name has the word closed" {
+  shapes = parse("A closed: a\nclosed (rest):\nS: closed\nA\tclosed: b\nB\u{a0}Closed:\nclosed:")
+  expect shapes.unmarked.map(found => "{found.line} {found.shape}")
+    == ["1 A closed", "4 A closed", "5 B\u{a0}Closed", "6 closed"]
+}
