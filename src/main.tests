@@ -1017,6 +1017,40 @@ test "a line that says closed in its name is marked so, or is warned of first" (
   })
 }
 
+test "a colon in a shape's name is refused" with scenarios {
+  message = "a shape's name can't have a colon; if this colon ends the name, put a space after it"
+  with_dialogue("0 0.1 AA\n0.1 0.2 OW\n", () => {
+    write_file("table", "MBP (closed): M\nmouth:AI: AA\nmouth:O: OW\n")
+    expect lipsync("--fps 24 --on ones") == refusal(1, "table:2: {message}")
+  })
+}
+
+test "a colon in a sound or a comment is accepted" with scenarios {
+  stdout = """
+    12 frames at 24 fps, on twos
+
+    Frame   Time  Shape         Sounds
+        1  0.000  MBP           M
+        2  0.042  MBP
+        3  0.083  MBP
+        4  0.125  MBP
+        5  0.167  X
+        6  0.208  X
+        7  0.250  AI            a:
+        8  0.292  AI
+        9  0.333  AI
+       10  0.375  AI
+       11  0.417  teeth-closed  S
+       12  0.458  teeth-closed
+
+    """
+  table = "X (rest): sil\nMBP (closed): M\nAI: a: A:\nO:OW # round: as in go\nteeth-closed: S\n"
+  with_dialogue("0 0.13 M\n0.13 0.2 OW\n0.26 0.4 a:\n0.4 0.5 S\n", () => {
+    write_file("table", table)
+    expect lipsync("--fps 24 --on twos") == CommandResult { stdout }
+  })
+}
+
 test "a table with a miswritten mark prints no sheet" with scenarios {
   line = each("MBP: M B P (Closed)", "MBP [closed]: M B P", "MBP (closed): P\nX: sil (rest)")
   with_dialogue("0 0.2 AA\n0.2 0.21 P\n0.21 0.4 AA\n0.6 0.7 AA\n", () => {
