@@ -84,3 +84,23 @@ test "each line with no mark is noted if its name has the word closed" {
   expect shapes.unmarked.map(found => "{found.line} {found.shape}")
     == ["1 A closed", "4 A closed", "5 B\u{a0}Closed", "6 closed"]
 }
+
+table NamePart | text: Str {
+  word         | "mouth"
+  other_word   | "AI"
+  two_words    | "wide open"
+  colon        | ":x"
+  two_colons   | "::x"
+  spaced_colon | " :x"
+}
+
+test "a shape keeps its whole name, or its line is refused" (parts: List<NamePart>) {
+  name = "S{parts.map(part => part.text).join("")}"
+  line = "{name}{each("", " (closed)", " (rest)")}:{each(" a", " a: b:", "\ta:", "a", "a # b: c")}"
+  shapes = parse(line) catch _ {
+    expect name.has(':')
+    return
+  }
+
+  expect shapes.mouths.size > 0 and shapes.mouths.all((_, mouth) => mouth.shape == name)
+}
