@@ -55,6 +55,9 @@ after the next one starts, it ends at that start. So a script may write each end
 Every sound in the dialogue has to be in the table, in the same case. In both files, a word that
 begins with `#` starts a comment.
 
+A sound may have a colon, as in `AI: a: A:`, but a shape's name may not. So a line is refused if it
+has a second colon, outside any comment, and no space after its first, as in `mouth:AI: AA`.
+
 A line that has no mark, but has the word `closed` in its shape's name, in any case, gets a warning.
 These come in the order of their lines, before all others:
 
@@ -152,6 +155,8 @@ To keep it, use a smaller lead, or start the recording with some silence.
   it gets a warning. Words are parted by spaces, so `teeth-closed` gets none, and nor does `closed`
   after the colon, or a `rest` with no brackets. `MBP (closed): M AI: AA` is one shape with three
   sounds.
+- A colon in a name isn't noticed if a space follows it, so `mouth: AI: AA` is a shape named "mouth"
+  with two sounds. Nor is one if it's the only colon on its line, as in `mouth:AI AA`.
 - A sheet is as long on twos as on ones, so an odd one ends with a drawing of one frame.
 - Only the two plain formats above are read.
 

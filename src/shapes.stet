@@ -92,6 +92,14 @@ fn parse_entry(line: Line) -> Entry {
   text = line.words.join(" ")
   (heading, some(sounds)) = text.cut(':')
     else fail line.mistake("expected a shape, a colon and its sounds, as in \"AI: AA AE\"")
+
+  // A sound may have a colon, as in X-SAMPA, so only the space shows that the name is over.
+  if sounds.has(':') and not sounds.starts_with(" ") {
+    fail line.mistake(
+      "a shape's name can't have a colon; if this colon ends the name, put a space after it"
+    )
+  }
+
   (name, mark) = heading.trim().cut('(')
   if name.is_blank() { fail line.mistake("the shape has no name") }
 

@@ -85,6 +85,12 @@ test "each line with no mark is noted if its name has the word closed" {
     == ["1 A closed", "4 A closed", "5 B\u{a0}Closed", "6 closed"]
 }
 
+test "a second colon with no space after the first is a line's first mistake" {
+  line = each("O:o:", "O::", ":a: b", "A (shut):a: b", "m:MBP (closed): M", "O:AA a:", "O:o#:")
+  expect mistake_in("AI: AA\n{line}")
+    == "2: a shape's name can't have a colon; if this colon ends the name, put a space after it"
+}
+
 table NamePart | text: Str {
   word         | "mouth"
   other_word   | "AI"
