@@ -253,15 +253,27 @@ fn Exposure.is_split(self, drawing: Size) -> Bool {
 
 // Returns the frames at which one closure follows another, though the lips opened between them.
 pub fn Exposure.run_together(self) -> Set<Size> {
+  claim every frame: Size {
+    result.has(frame)
+      == (@skips_opening(frame) and @cue(frame - 1).is_closure() and @cue(frame).is_closure())
+  }
+
   @skipped_openings().filter(frame => @cue(frame - 1).is_closure() and @cue(frame).is_closure())
 }
 
 // Returns the frames at which the resting shape stays, beside a pause, though the lips opened.
 pub fn Exposure.stays_at_rest(self) -> Set<Size> {
-  @skipped_openings().filter(frame => {
-    (earlier, later) = (@cue(frame - 1).mouth, @cue(frame).mouth)
-    earlier.shape == later.shape and (earlier.lips == :resting or later.lips == :resting)
-  })
+  claim every frame: Size {
+    result.has(frame) == (@skips_opening(frame) and @keeps_rest(frame))
+  }
+
+  @skipped_openings().filter(frame => @keeps_rest(frame))
+}
+
+// Whether this frame and the one before it have the same shape, and at least one is a pause.
+fn Exposure.keeps_rest(self, frame: Size) -> Bool {
+  (earlier, later) = (@cue(frame - 1).mouth, @cue(frame).mouth)
+  earlier.shape == later.shape and (earlier.lips == :resting or later.lips == :resting)
 }
 
 // Only the frames beside a single one can differ from the drawings' own.

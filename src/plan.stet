@@ -85,6 +85,20 @@ pub fn exposure_for(
     }
   }
 
+  // The mouth is found to stay at rest exactly when it has the resting shape on two frames, at
+  // least one is a pause, and the lips opened between them in the file.
+  claim if succeeds {
+    every frame in 1..result.grid().frames {
+      if result.stays_at_rest() returns found {
+        (earlier, later) = (result.cue(frame - 1), result.cue(frame))
+        found.has(frame)
+          == (earlier.mouth.shape == later.mouth.shape
+            and (earlier.mouth.lips == :resting or later.mouth.lips == :resting)
+            and opens_between(earlier, later, sounds, table))
+      }
+    }
+  }
+
   planned = Exposure(sheet_for(sounds, table, rate, timing.hold, lead), timing)
   prove every frame in 0..planned.grid().frames {
     if timing == :mixed and planned.is_single(frame) { is_brought_back(planned, frame) }

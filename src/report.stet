@@ -129,6 +129,14 @@ fn no_opening(planned: Exposure, frame: Size) -> Warning {
 }
 
 fn lost_at_rest(planned: Exposure, frame: Size) -> Warning {
+  // It names the first open cue after the one that's on the frame before.
+  spec cues = planned.sheet.rounding.cues
+  claim any index in planned.cue_at(frame - 1)..planned.cue_at(frame) {
+    cues[index].mouth.lips == :open
+      and result.line == cues[index].line
+      and every earlier in planned.cue_at(frame - 1)..index { cues[earlier].mouth.lips != :open }
+  }
+
   skipped = planned.sheet.rounding.cues[planned.cue_at(frame - 1)..planned.cue_at(frame)]
   opening = skipped.first_where(cue => cue.is_open()) else panic("the lips open before this frame")
   no_room(opening, "the lips don't open before frame {frame + 1}")
