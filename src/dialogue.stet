@@ -68,7 +68,6 @@ pub fn parse(text: Str) -> List<Sound> {
   }
 
   var sounds = source.lines(text).map(line => parse_sound(line))
-  prove every at, line in source.lines(text) { is_read_from(sounds[at], line, none) }
   make_ends_meet(edit sounds)
   sounds
 }

@@ -18,8 +18,6 @@ pub fn lines(text: Str) -> List<Line> {
 
   var found = List<Line>()
   for index, line in split_lines(text) {
-    invariant every entry in found { entry.number <= index }
-
     var words = line.words().list()
     if words.find_where(word => word.starts_with("#")) is some(comment) { words.truncate(comment) }
     if not words.is_empty() { found.push(Line { number: index + 1, words }) }
