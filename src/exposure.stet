@@ -121,7 +121,7 @@ fn Exposure.part_closures(edit self) {
   proved require @timing == :mixed
   claim identical(@sheet, old @sheet) and @timing == :mixed
 
-  for meeting in @run_together().keys().sorted() {
+  for meeting in @shut_lips().run_together.keys().sorted() {
     opening = @sheet.rounding.longest_opening(@cue_at(meeting - 1), @cue_at(meeting))
       else panic("the lips open between closures that run together")
     frame = @offers_beside(opening).max_by(frame => @frames_of(@cue_at(frame)))
@@ -251,23 +251,30 @@ fn Exposure.is_split(self, drawing: Size) -> Bool {
   2 * drawing + 1 < @grid().frames and @cue_at(2 * drawing) != @cue_at(2 * drawing + 1)
 }
 
-// Returns the frames at which one closure follows another, though the lips opened between them.
-pub fn Exposure.run_together(self) -> Set<Size> {
-  claim every frame: Size {
-    result.has(frame)
-      == (@skips_opening(frame) and @cue(frame - 1).is_closure() and @cue(frame).is_closure())
-  }
-
-  @skipped_openings().filter(frame => @cue(frame - 1).is_closure() and @cue(frame).is_closure())
+// The frames before which the lips opened in the dialogue, but don't on the sheet.
+pub data ShutLips {
+  run_together: Set<Size>,  // One closure follows another.
+  at_rest: Set<Size>,       // The resting shape stays, beside a pause.
 }
 
-// Returns the frames at which the resting shape stays, beside a pause, though the lips opened.
-pub fn Exposure.stays_at_rest(self) -> Set<Size> {
+pub fn Exposure.shut_lips(self) -> ShutLips {
   claim every frame: Size {
-    result.has(frame) == (@skips_opening(frame) and @keeps_rest(frame))
+    result.run_together.has(frame) == (@skips_opening(frame) and @joins_closures(frame))
   }
 
-  @skipped_openings().filter(frame => @keeps_rest(frame))
+  claim every frame: Size {
+    result.at_rest.has(frame) == (@skips_opening(frame) and @keeps_rest(frame))
+  }
+
+  frames = @skipped_openings()
+  ShutLips {
+    run_together: frames.filter(frame => @joins_closures(frame)),
+    at_rest: frames.filter(frame => @keeps_rest(frame)),
+  }
+}
+
+fn Exposure.joins_closures(self, frame: Size) -> Bool {
+  @cue(frame - 1).is_closure() and @cue(frame).is_closure()
 }
 
 // Whether this frame and the one before it have the same shape, and at least one is a pause.

@@ -75,9 +75,9 @@ pub fn exposure_for(
   // Two closures are found to run together exactly when the lips opened between them in the file.
   claim if succeeds {
     every frame in 1..result.grid().frames {
-      if result.run_together() returns found {
+      if result.shut_lips() returns found {
         (earlier, later) = (result.cue(frame - 1), result.cue(frame))
-        found.has(frame)
+        found.run_together.has(frame)
           == (earlier.is_closure()
             and later.is_closure()
             and opens_between(earlier, later, sounds, table))
@@ -89,9 +89,9 @@ pub fn exposure_for(
   // least one is a pause, and the lips opened between them in the file.
   claim if succeeds {
     every frame in 1..result.grid().frames {
-      if result.stays_at_rest() returns found {
+      if result.shut_lips() returns found {
         (earlier, later) = (result.cue(frame - 1), result.cue(frame))
-        found.has(frame)
+        found.at_rest.has(frame)
           == (earlier.mouth.shape == later.mouth.shape
             and (earlier.mouth.lips == :resting or later.mouth.lips == :resting)
             and opens_between(earlier, later, sounds, table))

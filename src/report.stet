@@ -63,8 +63,8 @@ pub fn warnings(sounds: [Sound], table: Table, planned: Exposure) -> List<Warnin
   claim result.size
     == planned.left_out().size
       + planned.replaced().size
-      + planned.run_together().size
-      + planned.stays_at_rest().size
+      + planned.shut_lips().run_together.size
+      + planned.shut_lips().at_rest.size
       + sounds.count(sound => opens_lips(sound, table) and sound.start == sound.end)
   claim every closure in planned.left_out() {
     any warning in result { warning.line == planned.sheet.rounding.cues[closure].line }
@@ -76,8 +76,8 @@ pub fn warnings(sounds: [Sound], table: Table, planned: Exposure) -> List<Warnin
     }
   }
 
-  claim every frame in planned.run_together() { result.has(no_opening(planned, frame)) }
-  claim every frame in planned.stays_at_rest() { result.has(lost_at_rest(planned, frame)) }
+  claim every frame in planned.shut_lips().run_together { result.has(no_opening(planned, frame)) }
+  claim every frame in planned.shut_lips().at_rest { result.has(lost_at_rest(planned, frame)) }
   claim every sound in sounds {
     if opens_lips(sound, table) and sound.start == sound.end { result.has(no_time(sound)) }
   }
@@ -94,8 +94,9 @@ pub fn warnings(sounds: [Sound], table: Table, planned: Exposure) -> List<Warnin
     found.push(no_room(cues[sheet.cue_at(drawing)], "it replaces {shape} at frame {frame}"))
   }
 
-  found.append(planned.run_together().map(frame => no_opening(planned, frame)))
-  found.append(planned.stays_at_rest().map(frame => lost_at_rest(planned, frame)))
+  shut = planned.shut_lips()
+  found.append(shut.run_together.map(frame => no_opening(planned, frame)))
+  found.append(shut.at_rest.map(frame => lost_at_rest(planned, frame)))
   unseen =
     sounds.filter(sound => sound.start == sound.end and table.mouth_for(sound.name)?.lips == :open)
   found.append(unseen.map(sound => no_time(sound)))
