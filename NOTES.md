@@ -26,7 +26,7 @@ With `--lead N`, every sound and silence in these rules counts as coming N frame
     was spoken.
 11. I'm warned wherever the mixed sheet leaves out a closure, replaces a shape or runs closures
     together, and of nothing that it mended.
-12. With no lead, every sheet and warning is exactly as it was before there was a `--lead`.
+12. With no lead, every sheet and warning is exactly as it would be if there were no `--lead`.
 13. A sheet is as long with a lead as without.
 14. The mouth is as far ahead at the end of a long take as at its start.
 15. A sound that takes time and misses the next by a microsecond counts as meeting it.
@@ -60,4 +60,6 @@ With `--lead N`, every sound and silence in these rules counts as coming N frame
   It can't be `(closed)` on one and unmarked on another, and a sound can't have two shapes.
 - A line is refused if it has `closed` or `rest` beside a round or square bracket, in any case, and
   isn't marked so before its colon. Otherwise the mark would be ignored.
+- A tab counts as a space after a line's first colon, but a no-break space doesn't. Either one parts
+  `closed` from the other words of a name.
 - A table with no `(closed)` shape gets a warning. A dialogue that takes no time is refused.

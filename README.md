@@ -43,7 +43,8 @@ are in seconds, as in a label track from Audacity. Any gap is silence.
     0.32  0.34  B
 
 Times are rounded to the microsecond. If a sound takes time, and then ends one microsecond before or
-after the next one starts, it ends at that start. So a script may write each end as start + duration.
+after the next one starts, it ends at that start. So a script may write each end as its start plus
+its duration.
 
 **The table** has a shape and its sounds on each line. Mark the shapes where the lips close with
 `(closed)`, and the one for silence with `(rest)`. If none is marked so, silence shows as `rest`.
@@ -167,8 +168,11 @@ one. With a lead, a drawing's "middle" is exactly that many frames later in the 
 through the take. On mixed, a "drawing" is one on the sheet on twos that it starts from.
 
 **Your files and options**
-- Each entry in the dialogue becomes one sound, with its times and its line. Each sound gets the
-  shape and the mark of its line in the table, and silence gets the shape that's marked `(rest)`.
+- Each entry in the dialogue becomes one sound, with its times and its line. Its end moves exactly
+  when it takes time and misses the next start by a microsecond, and then it ends at that start. All
+  that follows goes by those ends.
+- Each sound gets the shape and the mark of its line in the table, and silence gets the shape that's
+  marked `(rest)`.
 - Once its lines are read, a dialogue is refused exactly when a sound is unknown or starts before
   the one above it ends, or when the whole takes no time or more than 2^56 frames.
 - The sheet that's printed has the rate, the `--on` and the lead that were read from the options.
@@ -194,6 +198,9 @@ through the take. On mixed, a "drawing" is one on the sheet on twos that it star
   that warning is only given for one that's really gone from the sheet.
 - Two closures get a warning for running together exactly when they're on neighboring frames, and
   the file has an open sound that takes time between them.
+- There's a warning that the lips don't open exactly where a pause is on the frame beside another
+  pause or a closure with its shape, and the file has an open sound that takes time between them. It
+  has the line of the first such sound.
 - Each open sound that takes no time gets a warning.
 - The dialogue gets no other warnings. Each names the line of its closure or open sound, and they
   come in the order of the lines. What a warning says, including its time and frame, is only tested.
@@ -206,15 +213,16 @@ through the take. On mixed, a "drawing" is one on the sheet on twos that it star
 
 ## What's only tested
 - Reading: the options, splitting the files into lines and words, comments, turning a word into a
-  time, picking out the name, mark and sounds of a table's line, and which tables are refused.
+  time, picking out the name, mark and sounds of a table's line, which tables are refused, as for a
+  colon in a name, and which get a warning.
 - Joining up: that the command plans from just what it read in the two files, and passes on every
   warning to be printed.
 - Planning: which neighbor gives way, when a shape is replaced, that a closure takes just one
   drawing, and that the last shape is held if the last line takes no time.
 - Mixed: which sounds come back and who gives them a frame, and so that any come back at all.
-- Lead: that the silence at the end gives way like any other pause, and that with no lead, sheets
-  and warnings are as they were.
-- Printing: the heading, the text of each row and warning, that the table's warning comes first,
+- Lead: that the silence at the end gives way like any other pause, and that with no lead, it
+  changes no sheet or warning.
+- Printing: the heading, the text of each row and warning, that the table's warnings come first,
   writing them all out, and the exit codes.
 
 src/model.tests is a plain model of the sheet and its warnings. Generated dialogues are run through
@@ -222,4 +230,5 @@ the whole command and compared with it, with shared shapes, short gaps, listed s
 rates such as 23.976. Others have times that fall exactly on frames. Ones and twos are tried at
 every whole rate up to 120 fps. The scripts in test/ try three hours of speech, and a full disk.
 Printed mixed sheets and their warnings are also checked against those on twos, and sheets with a
-lead against those for a dialogue whose times were edited by hand.
+lead against those for a dialogue whose times were edited by hand. Ends are also written as start +
+duration at six sample rates, and shapes are given generated names, with `closed` or colons in them.

@@ -95,3 +95,7 @@ These go on from the six above, which still stand.
 10. **A silence listed last doesn't always end the sheet at rest,** as NOTES.md advises that it
     will. `0 0.3 AA / 0.3 0.333 sil` on twos ends with the mouth open and no warning, since rounding
     drops the brief silence. Should a last silence always get a drawing?
+
+## Since these reviews
+The owner has answered all ten questions. The bug is fixed, 2, 7 and the missing brackets in 1 now
+get a warning, and 8 is refused. The rest stay as they are.
