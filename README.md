@@ -149,9 +149,9 @@ To keep it, use a smaller lead, or start the recording with some silence.
   counts as taking no time.
 - Any gap that's left is silence, however short. One of 10 ms inside a word shows a whole resting
   drawing if it falls on that drawing's middle.
-- An open sound that rounding drops gets no warning if a frame beside it shows an open sound, or if
-  it lies between a pause and a closure of another shape. Nor does one that comes before all that
-  the sheet shows, or after it, since there's no frame on one side.
+- An open sound that takes time, and that rounding drops, gets no warning if a frame beside it shows
+  an open sound, or if it lies between a pause and a closure of another shape. Nor does one that
+  comes before all that the sheet shows, or after it, since there's no frame on one side.
 - A table that's only probably wrong is accepted. `MBP closed: M B P` is still an open shape, though
   it gets a warning. Words are parted by spaces, so `teeth-closed` gets none, and nor does `closed`
   after the colon, or a `rest` with no brackets. `MBP (closed): M AI: AA` is one shape with three
