@@ -1,44 +1,35 @@
 # Notes
 
-## Open questions
-- Do you want a warning for an open sound that's lost at the very start or end of the sheet, beside
-  a pause? At 24 fps, `0 0.03 AA` and then `0.03 0.3 sil` rest on every frame on twos. Rule 16 could
-  be read as asking for one, but you defined the warning by the two frames on either side of the
-  sound, and here there's only one. So there's none.
-
 ## Rules that must always hold
-With `--lead N`, every sound and silence in these rules counts as coming N frames earlier.
+These are in the animator's words, and hold on ones, twos and mixed unless they name one. With
+`--lead N`, every sound and silence in them counts as coming N frames earlier.
 
 1. Every closing of the lips is on my sheet, or I'm warned that it isn't.
-2. Borrowing never pushes speech out of sync. On ones and twos, the only drawings that change are
-   those given to a closure, and each is right where that closure was spoken. For mixed, see rule
-   10.
-3. The sheet is as long as the dialogue, whatever is borrowed.
-4. Every frame has exactly one shape, and it's the resting mouth during silence, unless a closure
+2. Borrowing never costs me another closure, and never costs me any other shape without a warning.
+3. Borrowing never pushes speech out of sync. On ones and twos, the only drawings that change are
+   those given to a closure. Mixed differs from twos in just one frame for each sound brought back.
+   Each such drawing or frame is right where its sound was spoken.
+4. The sheet is as long as the dialogue, whatever is borrowed and whatever the lead.
+5. Every frame has exactly one shape, and it's the resting mouth during silence, unless a closure
    borrowed that frame. On mixed, the closure may pass it on to a sound that's brought back.
-5. On twos, the shape changes only on frames 1, 3, 5 and so on.
-6. Borrowing never costs me another closure, and never costs me any other shape without a warning.
-7. If the lips open between two closures in my dialogue and my sheet goes straight from one to the
+6. On twos, the shape changes only on frames 1, 3, 5 and so on.
+7. Mixed shows every sound that twos shows, in spoken order, and warns of nothing that it mended.
+8. The mouth is as far ahead at the end of a long take as at its start.
+9. If the lips open between two closures in my dialogue and my sheet goes straight from one to the
    other, I'm warned, and I never get that warning otherwise.
-8. Every open sound that takes no time gets a warning.
-9. Mixed shows every sound that twos shows, in spoken order, on a sheet of the same length.
-10. Mixed differs from twos in just one frame for each sound brought back, right where that sound
-    was spoken.
-11. I'm warned wherever the mixed sheet leaves out a closure, replaces a shape or runs closures
-    together, and of nothing that it mended.
-12. With no lead, every sheet and warning is exactly as it would be if there were no `--lead`.
-13. A sheet is as long with a lead as without.
-14. The mouth is as far ahead at the end of a long take as at its start.
-15. A sound that takes time and misses the next by a microsecond counts as meeting it.
-16. If the resting shape stays on my sheet right through an open sound, beside a pause, I'm warned,
-    and I never get that warning otherwise.
+10. If the resting shape stays on my sheet right through an open sound, beside a pause, and the
+    sheet has a frame on each side of that sound, I'm warned that the lips don't open. I never get
+    that warning otherwise.
+11. Every open sound that takes no time gets a warning.
+12. A sound that takes time and misses the next by a microsecond counts as meeting it.
 
 ## Other rules
 - A line may end with LF, CR LF, CR alone, or a Unicode line end (U+0085, U+2028 or U+2029).
 - Times are compared to the nearest microsecond, and so are the frames' own. So at 24 fps, a
   dialogue that ends at 0.666667 has 16 frames. A sound that starts at a drawing's middle gets it.
 - The last sound is held to the end of its frame. With a lead, silence follows it, and is one pause
-  with any silence that's listed last. With none, list a silence last to end on the resting mouth.
+  with any silence that's listed last. With none, the sheet ends on a listed silence only if that
+  gets the last drawing. Rounding may drop a brief one.
 - A closure that's over within the lead never borrows, even on mixed. One that takes no time, just
   as the lead ends, falls at the start of frame 1, so it still has to appear.
 - An open sound that takes no time gets its warning even within the lead.
@@ -46,10 +37,10 @@ With `--lead N`, every sound and silence in these rules counts as coming N frame
 - Sounds in a row with the same shape count as one, so the M and P of "lamp" are a single closure.
 - A warning about such a closure gives the time and the line of its first sound.
 - A closure that takes no time still has to appear. Any other brief sound may be dropped by
-  rounding, with no warning but those of rules 7, 8 and 16. Mixed brings it back only to part two
+  rounding, with no warning but those of rules 9, 10 and 11. Mixed brings it back only to part two
   closures.
 - A resting drawing between two closures keeps them from running together, even if it has the same
-  shape as they do. An open sound that's lost beside it then gets the warning of rule 16.
+  shape as they do. An open sound that's lost beside it then gets the warning of rule 10.
 - A dropped closure gets one drawing, and only one that's right beside it.
 - Spare drawings go to closures in the order they're spoken, before anything is replaced.
 - On mixed, only the longest open sound between two closures may part them. If it finds no frame, a
