@@ -1,17 +1,30 @@
 // These tests run the real main on a simulated machine.
 import random
-import server/scenarios { CommandResult, read_file, run_command, start_command, write_file }
+import server/scenarios { CommandResult, run_command, start_command }
 import ./model { Ahead, Phone, Rest, Said, Take }
 
-const sample_table = "X (rest): sil\nMBP (closed): M B P\nAI: AA\nO: OW\n"
-const fuller_table = "{sample_table}FV (closed): F V\nAI: AH\nE: EY IY\n"
+// AI is on two lines, whose sounds still have one shape.
+const sample_table = """
+  X (rest): sil
+  MBP (closed): M B P
+  FV (closed): F V
+  AI: AA AE
+  AI: AH
+  E: EY IY
+  O: OW
+  etc: N T
+  """
 
-// Runs a test's commands on a machine that has the files "line" and "table".
-fn with_dialogue(line: Str, scene: fn()) {
-  scenarios.run(main, autostart: false, files: [("line", line), ("table", sample_table)], scene)
+// Runs a scene on a new machine, which has the dialogue in "line" and the shapes in "table".
+fn with_files(dialogue: [u8], table: [u8], scene: fn()) {
+  scenarios.run(main, autostart: false, files: [("line", dialogue), ("table", table)], scene)
 }
 
-fn lipsync(options: Str) -> CommandResult { run_command("line --shapes table {options}") }
+fn lipsync(dialogue: [u8], options: Str, table: [u8] = sample_table) -> CommandResult {
+  var outcome = CommandResult {}
+  with_files(dialogue, table, () => { outcome = run_command("line --shapes table {options}") })
+  outcome
+}
 
 fn refusal(exit_code: u8, message: Str) -> CommandResult {
   CommandResult { exit_code, stderr: "lipsync: {message}\n" }
@@ -40,10 +53,9 @@ test "the sheet has a row for each frame, on ones or on twos" with scenarios {
         5  0.167  AI
 
     """
-  with_dialogue("0.04 0.08 M\n0.08 0.12 P\n0.12 0.2 AA\n", () => {
-    expect lipsync("--fps 24") == CommandResult { stdout: on_ones }
-    expect lipsync("--fps 24 --on twos") == CommandResult { stdout: on_twos }
-  })
+  dialogue = "0.04 0.08 M\n0.08 0.12 P\n0.12 0.2 AA\n"
+  expect lipsync(dialogue, "--fps 24") == CommandResult { stdout: on_ones }
+  expect lipsync(dialogue, "--fps 24 --on twos") == CommandResult { stdout: on_twos }
 }
 
 test "the sheet shows what was borrowed, and a warning says what didn't fit" with scenarios {
@@ -58,9 +70,8 @@ test "the sheet shows what was borrowed, and a warning says what didn't fit" wit
 
     """
   stderr = "lipsync: warning: line:3: no room for P at 0.15s, so it's left out\n"
-  with_dialogue("0 0.01 B\n0.01 0.15 AA\n0.15 0.16 P\n", () => {
-    expect lipsync("--fps 24 --on twos") == CommandResult { stdout, stderr }
-  })
+  dialogue = "0 0.01 B\n0.01 0.15 AA\n0.15 0.16 P\n"
+  expect lipsync(dialogue, "--fps 24 --on twos") == CommandResult { stdout, stderr }
 }
 
 test "a replaced shape is marked on the sheet, and warnings come in order" with scenarios {
@@ -80,9 +91,8 @@ test "a replaced shape is marked on the sheet, and warnings come in order" with 
     lipsync: warning: line:4: no room for P at 0.49s, so it's left out
 
     """
-  with_dialogue("0 0.2 OW\n0.2 0.21 B\n0.4 0.49 AA\n0.49 0.5 P\n", () => {
-    expect lipsync("--fps 10 --on twos") == CommandResult { stdout, stderr }
-  })
+  dialogue = "0 0.2 OW\n0.2 0.21 B\n0.4 0.49 AA\n0.49 0.5 P\n"
+  expect lipsync(dialogue, "--fps 10 --on twos") == CommandResult { stdout, stderr }
 }
 
 test "closures that run together get a warning" with scenarios {
@@ -108,10 +118,8 @@ test "closures that run together get a warning" with scenarios {
     lipsync: warning: line:3: no room to open the lips before B at 0.205s, so two closures run together at frame 5
 
     """
-  with_dialogue("0 0.14 B\n0.14 0.205 EY\n0.205 0.33 B\n0.33 0.5 IY\n", () => {
-    write_file("table", fuller_table)
-    expect lipsync("--fps 24 --on twos") == CommandResult { stdout, stderr }
-  })
+  dialogue = "0 0.14 B\n0.14 0.205 EY\n0.205 0.33 B\n0.33 0.5 IY\n"
+  expect lipsync(dialogue, "--fps 24 --on twos") == CommandResult { stdout, stderr }
 }
 
 test "a closure that borrows from another can run together with it" with scenarios {
@@ -129,10 +137,8 @@ test "a closure that borrows from another can run together with it" with scenari
     lipsync: warning: line:3: no room to open the lips before M P at 0.22s, so two closures run together at frame 2
 
     """
-  with_dialogue("0 0.2 M\n0.2 0.22 AH\n0.22 0.23 M\n0.23 0.24 P\n0.24 0.4 OW\n", () => {
-    write_file("table", fuller_table)
-    expect lipsync("--fps 10 --on ones") == CommandResult { stdout, stderr }
-  })
+  dialogue = "0 0.2 M\n0.2 0.22 AH\n0.22 0.23 M\n0.23 0.24 P\n0.24 0.4 OW\n"
+  expect lipsync(dialogue, "--fps 10 --on ones") == CommandResult { stdout, stderr }
 }
 
 test "closures of two shapes run together across one that's left out" with scenarios {
@@ -150,10 +156,8 @@ test "closures of two shapes run together across one that's left out" with scena
     lipsync: warning: line:5: no room to open the lips before F at 0.13s, so two closures run together at frame 2
 
     """
-  with_dialogue("0 0.1 M\n0.1 0.11 AA\n0.11 0.12 P\n0.12 0.13 AA\n0.13 0.2 F\n0.2 0.3 OW\n", () => {
-    write_file("table", fuller_table)
-    expect lipsync("--fps 10 --on ones") == CommandResult { stdout, stderr }
-  })
+  dialogue = "0 0.1 M\n0.1 0.11 AA\n0.11 0.12 P\n0.12 0.13 AA\n0.13 0.2 F\n0.2 0.3 OW\n"
+  expect lipsync(dialogue, "--fps 10 --on ones") == CommandResult { stdout, stderr }
 }
 
 test "closures with only silence between them get no warning" with scenarios {
@@ -168,13 +172,8 @@ test "closures with only silence between them get no warning" with scenarios {
         5  0.400  O      OW
 
     """
-  with_dialogue(
-    "0 0.1 M\n0.1 0.2 F\n0.21 0.3 V\n0.3 0.31 sil\n0.31 0.4 B\n0.4 0.4 sil\n0.4 0.41 EY\n0.41 0.5 OW\n",
-    () => {
-      write_file("table", fuller_table)
-      expect lipsync("--fps 10 --on ones") == CommandResult { stdout }
-    },
-  )
+  dialogue = "0 0.1 M\n0.1 0.2 F\n0.21 0.3 V\n0.3 0.31 sil\n0.31 0.4 B\n0.4 0.4 sil\n0.4 0.41 EY\n0.41 0.5 OW\n"
+  expect lipsync(dialogue, "--fps 10 --on ones") == CommandResult { stdout }
 }
 
 test "each open sound in a track of point labels gets a warning" with scenarios {
@@ -198,10 +197,8 @@ test "each open sound in a track of point labels gets a warning" with scenarios 
     lipsync: warning: line:4: IY at 0.34s takes no time, so it's left out
 
     """
-  with_dialogue("0.1 0.1 M\n0.18 0.18 EY\n0.32 0.32 B\n0.34 0.34 IY\n", () => {
-    write_file("table", fuller_table)
-    expect lipsync("--fps 24 --on twos") == CommandResult { stdout, stderr }
-  })
+  dialogue = "0.1 0.1 M\n0.18 0.18 EY\n0.32 0.32 B\n0.34 0.34 IY\n"
+  expect lipsync(dialogue, "--fps 24 --on twos") == CommandResult { stdout, stderr }
 }
 
 test "an open sound that takes no time doesn't part two closures" with scenarios {
@@ -218,39 +215,32 @@ test "an open sound that takes no time doesn't part two closures" with scenarios
     lipsync: warning: line:2: AA at 0.1s takes no time, so it's left out
 
     """
-  with_dialogue("0 0.1 M\n0.1 0.1 AA\n0.1 0.2 F\n0.2 0.3 OW\n", () => {
-    write_file("table", fuller_table)
-    expect lipsync("--fps 10 --on ones") == CommandResult { stdout, stderr }
-  })
+  dialogue = "0 0.1 M\n0.1 0.1 AA\n0.1 0.2 F\n0.2 0.3 OW\n"
+  expect lipsync(dialogue, "--fps 10 --on ones") == CommandResult { stdout, stderr }
 }
 
 test "warnings about the table come first, and then the dialogue's in order" with scenarios {
-  with_dialogue("0 0 OW\n0 0.1 M\n0.1 0.1 AA\n0.1 0.11 OW\n0.11 0.2 P\n0.2 0.2 OW\n", () => {
-    expect lipsync("--fps 10").stderr == """
-      lipsync: warning: line:1: OW at 0s takes no time, so it's left out
-      lipsync: warning: line:3: AA at 0.1s takes no time, so it's left out
-      lipsync: warning: line:5: no room to open the lips before P at 0.11s, so two closures run together at frame 2
-      lipsync: warning: line:6: OW at 0.2s takes no time, so it's left out
+  dialogue = "0 0 OW\n0 0.1 M\n0.1 0.1 AA\n0.1 0.11 OW\n0.11 0.2 P\n0.2 0.2 OW\n"
+  expect lipsync(dialogue, "--fps 10").stderr == """
+    lipsync: warning: line:1: OW at 0s takes no time, so it's left out
+    lipsync: warning: line:3: AA at 0.1s takes no time, so it's left out
+    lipsync: warning: line:5: no room to open the lips before P at 0.11s, so two closures run together at frame 2
+    lipsync: warning: line:6: OW at 0.2s takes no time, so it's left out
 
-      """
-    write_file("line", "0 0 OW\n0 0.1 AA\n")
-    write_file("table", "AI: AA\nO: OW\n")
-    expect lipsync("--fps 10").stderr == """
-      lipsync: warning: table: no shape is marked (closed), so brief closures won't be kept
-      lipsync: warning: line:1: OW at 0s takes no time, so it's left out
+    """
+  expect lipsync("0 0 OW\n0 0.1 AA\n", "--fps 10", table: "AI: AA\nO: OW\n").stderr == """
+    lipsync: warning: table: no shape is marked (closed), so brief closures won't be kept
+    lipsync: warning: line:1: OW at 0s takes no time, so it's left out
 
-      """
-  })
+    """
 }
 
 test "a dialogue that's refused gets only its error" with scenarios {
-  with_dialogue("0 0 AA\n", () => {
-    expect lipsync("--fps 24") == refusal(1, "line: there's no sound that takes any time")
-    write_file("line", "0 0 AA\n0 1 K\n")
-    expect lipsync("--fps 24") == refusal(1, "line:2: the table has no shape for K")
-    write_file("line", "0 0 AA\n0 9e12 AA\n")
-    expect lipsync("--fps 9e12") == refusal(1, "the sheet would have too many frames to count")
-  })
+  expect lipsync("0 0 AA\n", "--fps 24") == refusal(1, "line: there's no sound that takes any time")
+  expect lipsync("0 0 AA\n0 1 K\n", "--fps 24")
+    == refusal(1, "line:2: the table has no shape for K")
+  expect lipsync("0 0 AA\n0 9e12 AA\n", "--fps 9e12")
+    == refusal(1, "the sheet would have too many frames to count")
 }
 
 test "twos are still twos at 60 fps" with scenarios {
@@ -266,17 +256,8 @@ test "twos are still twos at 60 fps" with scenarios {
         6  0.083  O
 
     """
-  with_dialogue("0 0.05 AA\n0.05 0.1 OW\n", () => {
-    write_file("table", fuller_table)
-    expect lipsync("--fps 60 --on twos") == CommandResult { stdout }
-  })
-}
-
-fn expect_on_mixed(line: Str, fps: Str, expected: CommandResult) {
-  with_dialogue(line, () => {
-    write_file("table", "{fuller_table}etc: N T\n")
-    expect lipsync("--fps {fps} --on mixed") == expected
-  })
+  dialogue = "0 0.05 AA\n0.05 0.1 OW\n"
+  expect lipsync(dialogue, "--fps 60 --on twos") == CommandResult { stdout }
 }
 
 test "mixed stays on twos where nothing is lost" with scenarios {
@@ -302,9 +283,9 @@ test "mixed stays on twos where nothing is lost" with scenarios {
        16  0.625  AI
 
     """
-  line =
+  dialogue =
     "0.10 0.18 M\n0.18 0.32 EY\n0.32 0.34 B\n0.34 0.44 IY\n0.44 0.49 N\n0.49 0.63 AA\n0.63 0.66 T\n"
-  expect_on_mixed(line, "24", CommandResult { stdout })
+  expect lipsync(dialogue, "--fps 24 --on mixed") == CommandResult { stdout }
 }
 
 test "on mixed, a closure that was left out takes one frame" with scenarios {
@@ -318,7 +299,8 @@ test "on mixed, a closure that was left out takes one frame" with scenarios {
         4  0.125  MBP    P (borrowed from AI)
 
     """
-  expect_on_mixed("0 0.01 B\n0.01 0.15 AA\n0.15 0.16 P\n", "24", CommandResult { stdout })
+  dialogue = "0 0.01 B\n0.01 0.15 AA\n0.15 0.16 P\n"
+  expect lipsync(dialogue, "--fps 24 --on mixed") == CommandResult { stdout }
 }
 
 test "on mixed, a closure shares its drawing with the sound that it replaced" with scenarios {
@@ -336,8 +318,8 @@ test "on mixed, a closure shares its drawing with the sound that it replaced" wi
         8  0.292  etc
 
     """
-  line = "0 0.09 N\n0.09 0.16 EY\n0.16 0.19 B\n0.19 0.27 IY\n0.27 0.33 T\n"
-  expect_on_mixed(line, "24", CommandResult { stdout })
+  dialogue = "0 0.09 N\n0.09 0.16 EY\n0.16 0.19 B\n0.19 0.27 IY\n0.27 0.33 T\n"
+  expect lipsync(dialogue, "--fps 24 --on mixed") == CommandResult { stdout }
 }
 
 test "a pause comes back too, unless its drawing has only one frame" with scenarios {
@@ -360,8 +342,8 @@ test "a pause comes back too, unless its drawing has only one frame" with scenar
     lipsync: warning: line:5: no room for P at 0.78s, so it replaces X at frame 9
 
     """
-  line = "0 0.15 AA\n0.15 0.17 B\n0.4 0.6 OW\n0.6 0.78 EY\n0.78 0.8 P\n0.8 0.9 sil\n"
-  expect_on_mixed(line, "10", CommandResult { stdout, stderr })
+  dialogue = "0 0.15 AA\n0.15 0.17 B\n0.4 0.6 OW\n0.6 0.78 EY\n0.78 0.8 P\n0.8 0.9 sil\n"
+  expect lipsync(dialogue, "--fps 10 --on mixed") == CommandResult { stdout, stderr }
 }
 
 test "a closure that gives a frame to another still replaces its shape" with scenarios {
@@ -376,8 +358,8 @@ test "a closure that gives a frame to another still replaces its shape" with sce
 
     """
   stderr = "lipsync: warning: line:1: no room for P at 0s, so it replaces AI at frame 1\n"
-  line = "0 0.01 P\n0.01 0.02 F\n0.02 0.2 AA\n0.2 0.4 OW\n"
-  expect_on_mixed(line, "10", CommandResult { stdout, stderr })
+  dialogue = "0 0.01 P\n0.01 0.02 F\n0.02 0.2 AA\n0.2 0.4 OW\n"
+  expect lipsync(dialogue, "--fps 10 --on mixed") == CommandResult { stdout, stderr }
 }
 
 test "on mixed, an open sound takes a frame to part two closures" with scenarios {
@@ -399,8 +381,8 @@ test "on mixed, an open sound takes a frame to part two closures" with scenarios
        12  0.458  E
 
     """
-  line = "0 0.14 B\n0.14 0.205 EY\n0.205 0.33 B\n0.33 0.5 IY\n"
-  expect_on_mixed(line, "24", CommandResult { stdout })
+  dialogue = "0 0.14 B\n0.14 0.205 EY\n0.205 0.33 B\n0.33 0.5 IY\n"
+  expect lipsync(dialogue, "--fps 24 --on mixed") == CommandResult { stdout }
 }
 
 test "the longest open sound parts them, and sounds with one shape count as one" with scenarios {
@@ -416,8 +398,8 @@ test "the longest open sound parts them, and sounds with one shape count as one"
         6  0.500  FV
 
     """
-  line = "0 0.12 M\n0.12 0.16 EY\n0.16 0.19 AA\n0.19 0.22 AH\n0.22 0.28 OW\n0.28 0.6 F\n"
-  expect_on_mixed(line, "10", CommandResult { stdout })
+  dialogue = "0 0.12 M\n0.12 0.16 EY\n0.16 0.19 AA\n0.19 0.22 AH\n0.22 0.28 OW\n0.28 0.6 F\n"
+  expect lipsync(dialogue, "--fps 10 --on mixed") == CommandResult { stdout }
 }
 
 test "a closure that gives up its first frame has its text on the next" with scenarios {
@@ -435,8 +417,8 @@ test "a closure that gives up its first frame has its text on the next" with sce
         8  0.700  O
 
     """
-  line = "0 0.52 M\n0.52 0.56 AH\n0.56 0.58 P\n0.58 0.8 OW\n"
-  expect_on_mixed(line, "10", CommandResult { stdout })
+  dialogue = "0 0.52 M\n0.52 0.56 AH\n0.56 0.58 P\n0.58 0.8 OW\n"
+  expect lipsync(dialogue, "--fps 10 --on mixed") == CommandResult { stdout }
 }
 
 test "an open sound parts closures that the first round put side by side" with scenarios {
@@ -458,8 +440,8 @@ test "an open sound parts closures that the first round put side by side" with s
        12  1.100  MBP
 
     """
-  line = "0 0.12 M\n0.12 0.16 AA\n0.16 0.2 B\n0.2 0.4 EY\n0.4 0.6 F\n0.6 0.78 AA\n0.78 0.82 M\n0.82 1 AH\n1 1.2 P\n"
-  expect_on_mixed(line, "10", CommandResult { stdout })
+  dialogue = "0 0.12 M\n0.12 0.16 AA\n0.16 0.2 B\n0.2 0.4 EY\n0.4 0.6 F\n0.6 0.78 AA\n0.78 0.82 M\n0.82 1 AH\n1 1.2 P\n"
+  expect lipsync(dialogue, "--fps 10 --on mixed") == CommandResult { stdout }
 }
 
 test "closures can still run together on mixed, at an even frame" with scenarios {
@@ -477,15 +459,8 @@ test "closures can still run together on mixed, at an even frame" with scenarios
     lipsync: warning: line:3: no room to open the lips before P at 0.15s, so two closures run together at frame 2
 
     """
-  line = "0 0.12 M\n0.12 0.15 AA\n0.15 0.17 P\n0.17 0.2 AH\n0.2 0.4 F\n"
-  expect_on_mixed(line, "10", CommandResult { stdout, stderr })
-}
-
-fn expect_with_lead(line: Str, options: Str, expected: CommandResult) {
-  with_dialogue(line, () => {
-    write_file("table", "{fuller_table}etc: N T\n")
-    expect lipsync(options) == expected
-  })
+  dialogue = "0 0.12 M\n0.12 0.15 AA\n0.15 0.17 P\n0.17 0.2 AH\n0.2 0.4 F\n"
+  expect lipsync(dialogue, "--fps 10 --on mixed") == CommandResult { stdout, stderr }
 }
 
 test "with a lead, each drawing shows what's spoken that many frames later" with scenarios {
@@ -511,8 +486,8 @@ test "with a lead, each drawing shows what's spoken that many frames later" with
        16  0.625  X
 
     """
-  line = "0.10 0.18 M\n0.18 0.32 EY\n0.32 0.335 B\n0.335 0.42 IY\n0.42 0.50 N\n0.50 0.66 AA\n"
-  expect_with_lead(line, "--fps 24 --on ones --lead 2", CommandResult { stdout })
+  dialogue = "0.10 0.18 M\n0.18 0.32 EY\n0.32 0.335 B\n0.335 0.42 IY\n0.42 0.50 N\n0.50 0.66 AA\n"
+  expect lipsync(dialogue, "--fps 24 --on ones --lead 2") == CommandResult { stdout }
 }
 
 test "on twos, a lead leaves the pairs where they are" with scenarios {
@@ -538,8 +513,8 @@ test "on twos, a lead leaves the pairs where they are" with scenarios {
        16  0.625  X
 
     """
-  line = "0.10 0.18 M\n0.18 0.32 EY\n0.32 0.335 B\n0.335 0.42 IY\n0.42 0.50 N\n0.50 0.66 AA\n"
-  expect_with_lead(line, "--fps 24 --on twos --lead 1", CommandResult { stdout })
+  dialogue = "0.10 0.18 M\n0.18 0.32 EY\n0.32 0.335 B\n0.335 0.42 IY\n0.42 0.50 N\n0.50 0.66 AA\n"
+  expect lipsync(dialogue, "--fps 24 --on twos --lead 1") == CommandResult { stdout }
 }
 
 test "sounds with one shape count as one across the end of the lead" with scenarios {
@@ -557,8 +532,8 @@ test "sounds with one shape count as one across the end of the lead" with scenar
         8  0.280  X
 
     """
-  line = "0 0.06 IY\n0.06 0.08 N\n0.08 0.17 T\n0.17 0.32 OW\n"
-  expect_with_lead(line, "--fps 25 --on ones --lead 2", CommandResult { stdout })
+  dialogue = "0 0.06 IY\n0.06 0.08 N\n0.08 0.17 T\n0.17 0.32 OW\n"
+  expect lipsync(dialogue, "--fps 25 --on ones --lead 2") == CommandResult { stdout }
 }
 
 test "a closure at the end borrows from the silence that follows it" with scenarios {
@@ -576,8 +551,8 @@ test "a closure at the end borrows from the silence that follows it" with scenar
         8  0.280  X
 
     """
-  line = "0.12 0.2 AH\n0.2 0.27 T\n0.27 0.31 AA\n0.31 0.32 P\n"
-  expect_with_lead(line, "--fps 25 --on ones --lead 3", CommandResult { stdout })
+  dialogue = "0.12 0.2 AH\n0.2 0.27 T\n0.27 0.31 AA\n0.31 0.32 P\n"
+  expect lipsync(dialogue, "--fps 25 --on ones --lead 3") == CommandResult { stdout }
 }
 
 test "with a lead, a warning has the file's time and the sheet's frame" with scenarios {
@@ -598,8 +573,8 @@ test "with a lead, a warning has the file's time and the sheet's frame" with sce
 
     """
   stderr = "lipsync: warning: line:3: no room for B at 0.243s, so it replaces E at frame 3\n"
-  line = "0.083 0.173 N\n0.173 0.243 EY\n0.243 0.273 B\n0.273 0.353 IY\n0.353 0.413 T\n"
-  expect_with_lead(line, "--fps 24 --on twos --lead 2", CommandResult { stdout, stderr })
+  dialogue = "0.083 0.173 N\n0.173 0.243 EY\n0.243 0.273 B\n0.273 0.353 IY\n0.353 0.413 T\n"
+  expect lipsync(dialogue, "--fps 24 --on twos --lead 2") == CommandResult { stdout, stderr }
 }
 
 test "mixed works with a lead, which comes last in the heading" with scenarios {
@@ -621,8 +596,8 @@ test "mixed works with a lead, which comes last in the heading" with scenarios {
        12  0.458  X
 
     """
-  line = "0.04 0.18 B\n0.18 0.245 EY\n0.245 0.37 B\n0.37 0.5 IY\n"
-  expect_with_lead(line, "--fps 24 --on mixed --lead 1", CommandResult { stdout })
+  dialogue = "0.04 0.18 B\n0.18 0.245 EY\n0.245 0.37 B\n0.37 0.5 IY\n"
+  expect lipsync(dialogue, "--fps 24 --on mixed --lead 1") == CommandResult { stdout }
 }
 
 test "a lead of 0 isn't in the heading" with scenarios {
@@ -637,19 +612,18 @@ test "a lead of 0 isn't in the heading" with scenarios {
         5  0.160  O
 
     """
-  line = "0 0.08 N\n0.08 0.2 OW\n"
-  expect_with_lead(line, "--fps 25 --on twos --lead 0", CommandResult { stdout })
+  dialogue = "0 0.08 N\n0.08 0.2 OW\n"
+  expect lipsync(dialogue, "--fps 25 --on twos --lead 0") == CommandResult { stdout }
 }
 
 test "a lead is a whole number from 0 to 100" with scenarios {
-  with_dialogue("0 0.2 AA\n", () => {
-    expect shapes_shown(lipsync("--fps 10 --lead 100")) == "X X"
-    for lead in ["1.5", "2.0", "-1", "101", "1e1", "0x2", "two", "99999999999999999999", ""] {
-      outcome = lipsync("--fps 25 --on twos --lead {lead}")
-      expect outcome is CommandResult { exit_code: 2, stdout: "", .. }
-      expect outcome.stderr.contains("--lead")
-    }
-  })
+  dialogue = "0 0.2 AA\n"
+  expect shapes_shown(lipsync(dialogue, "--fps 10 --lead 100")) == "X X"
+  for lead in ["1.5", "2.0", "-1", "101", "1e1", "0x2", "two", "99999999999999999999", ""] {
+    outcome = lipsync(dialogue, "--fps 25 --on twos --lead {lead}")
+    expect outcome is CommandResult { exit_code: 2, stdout: "", .. }
+    expect outcome.stderr.contains("--lead")
+  }
 }
 
 test "within the lead, only a closure or an open sound with no time is warned of" with scenarios {
@@ -658,28 +632,23 @@ test "within the lead, only a closure or an open sound with no time is warned of
     lipsync: warning: line:4: OW at 0.15s takes no time, so it's left out
 
     """
-  with_dialogue("0 0.05 AA\n0.05 0.1 M\n0.1 0.15 P\n0.15 0.15 OW\n0.15 0.6 AA\n", () => {
-    outcome = lipsync("--fps 10 --on {each("ones", "twos", "mixed")} --lead 2")
-    expect shapes_shown(outcome) == "AI AI AI AI X X"
-    expect outcome.stderr == stderr
-  })
+  dialogue = "0 0.05 AA\n0.05 0.1 M\n0.1 0.15 P\n0.15 0.15 OW\n0.15 0.6 AA\n"
+  outcome = lipsync(dialogue, "--fps 10 --on {each("ones", "twos", "mixed")} --lead 2")
+  expect shapes_shown(outcome) == "AI AI AI AI X X"
+  expect outcome.stderr == stderr
 }
 
 test "the end of the lead is found to the nearest microsecond" with scenarios {
-  with_dialogue(
-    "",
-    () => for (closure, shapes) in [
-      ("0 0.041667", "AI AI AI X"),
-      ("0 0.041668", "MBP AI AI X"),
-      ("0.041666 0.041666", "AI AI AI X"),
-      ("0.041667 0.041667", "MBP AI AI X"),
-    ] {
-      write_file("line", "{closure} P\n0.04167 0.166667 AA\n")
-      outcome = lipsync("--fps 24 --lead 1")
-      expect shapes_shown(outcome) == shapes
-      expect outcome.stderr.is_empty() == shapes.starts_with("MBP")
-    },
-  )
+  for (closure, shapes) in [
+    ("0 0.041667", "AI AI AI X"),
+    ("0 0.041668", "MBP AI AI X"),
+    ("0.041666 0.041666", "AI AI AI X"),
+    ("0.041667 0.041667", "MBP AI AI X"),
+  ] {
+    outcome = lipsync("{closure} P\n0.04167 0.166667 AA\n", "--fps 24 --lead 1")
+    expect shapes_shown(outcome) == shapes
+    expect outcome.stderr.is_empty() == shapes.starts_with("MBP")
+  }
 }
 
 test "a sound that ends a microsecond after the next one starts meets it" with scenarios {
@@ -697,10 +666,8 @@ test "a sound that ends a microsecond after the next one starts meets it" with s
         8  0.292  E
 
     """
-  with_dialogue("0 0.1 AE\n0.1 0.18756250000000002 M\n0.1875625 0.3 IY\n", () => {
-    write_file("table", "{fuller_table}AI: AE\n")
-    expect lipsync("--fps 24 --on twos") == CommandResult { stdout }
-  })
+  dialogue = "0 0.1 AE\n0.1 0.18756250000000002 M\n0.1875625 0.3 IY\n"
+  expect lipsync(dialogue, "--fps 24 --on twos") == CommandResult { stdout }
 }
 
 test "two closed sounds that are a microsecond apart are one closure" with scenarios {
@@ -718,27 +685,21 @@ test "two closed sounds that are a microsecond apart are one closure" with scena
         8  0.292  E
 
     """
-  with_dialogue("0 0.1 AE\n0.1 0.19393749999999998 M\n0.1939375 0.205 P\n0.205 0.3 IY\n", () => {
-    write_file("table", "{fuller_table}AI: AE\n")
-    expect lipsync("--fps 24 --on twos") == CommandResult { stdout }
-  })
+  dialogue = "0 0.1 AE\n0.1 0.19393749999999998 M\n0.1939375 0.205 P\n0.205 0.3 IY\n"
+  expect lipsync(dialogue, "--fps 24 --on twos") == CommandResult { stdout }
 }
 
 test "two microseconds are an overlap" with scenarios {
-  with_dialogue("0 0.100001 AE\n0.1 0.200002 M\n0.2 0.3 IY\n", () => {
-    write_file("table", "{fuller_table}AI: AE\n")
-    expect lipsync("--fps 24 --on twos")
-      == refusal(1, "line:3: IY starts at 0.2s, but the sound before it lasts until 0.200002s")
-  })
+  dialogue = "0 0.100001 AE\n0.1 0.200002 M\n0.2 0.3 IY\n"
+  expect lipsync(dialogue, "--fps 24 --on twos")
+    == refusal(1, "line:3: IY starts at 0.2s, but the sound before it lasts until 0.200002s")
 }
 
 test "an open sound that's left with no time once it meets the next is warned of" with scenarios {
-  with_dialogue("0 0.1 AA\n0.1 0.100001 OW\n0.1 0.2 AA\n", () => {
-    outcome = lipsync("--fps 10")
-    expect shapes_shown(outcome) == "AI AI"
-    expect outcome.stderr
-      == "lipsync: warning: line:2: OW at 0.1s takes no time, so it's left out\n"
-  })
+  dialogue = "0 0.1 AA\n0.1 0.100001 OW\n0.1 0.2 AA\n"
+  outcome = lipsync(dialogue, "--fps 10")
+  expect shapes_shown(outcome) == "AI AI"
+  expect outcome.stderr == "lipsync: warning: line:2: OW at 0.1s takes no time, so it's left out\n"
 }
 
 test "a word that's lost between two pauses gets a warning" with scenarios {
@@ -760,9 +721,8 @@ test "a word that's lost between two pauses gets a warning" with scenarios {
     """
   (on, heading) = each(("twos", "on twos"), ("mixed", "on twos, with 0 pairs on ones"))
   stdout = "8 frames at 24 fps, {heading}\n\n{rows}"
-  with_dialogue("0.13 0.205 OW\n0.205 0.33 sil\n", () => {
-    expect lipsync("--fps 24 --on {on}") == CommandResult { stdout, stderr }
-  })
+  dialogue = "0.13 0.205 OW\n0.205 0.33 sil\n"
+  expect lipsync(dialogue, "--fps 24 --on {on}") == CommandResult { stdout, stderr }
 }
 
 const shared_rest_table = "MBP (rest): sil\nMBP (closed): M B P\nAI: AA\nE: EY\n"
@@ -788,53 +748,42 @@ test "so does a vowel between a pause and a closure with the resting shape" with
     lipsync: warning: line:2: no room for AA at 0.13s, so the lips don't open before frame 5
 
     """
-  with_dialogue("0 0.13 M\n0.13 0.2 AA\n0.22 0.3 B\n0.3 0.4 EY\n", () => {
-    write_file("table", shared_rest_table)
-    expect lipsync("--fps 24 --on twos") == CommandResult { stdout, stderr }
-  })
+  dialogue = "0 0.13 M\n0.13 0.2 AA\n0.22 0.3 B\n0.3 0.4 EY\n"
+  expect lipsync(dialogue, "--fps 24 --on twos", shared_rest_table)
+    == CommandResult { stdout, stderr }
 }
 
-// The warnings for a dialogue at 10 fps, without what they all begin with.
-fn warnings_for(line: Str, options: Str = "") -> List<Text> {
-  write_file("line", line)
-  lipsync("--fps 10 {options}").stderr
-    .lines()
-    .map(row => Text(row.trim_prefix("lipsync: warning: ")))
+// The warnings, without what they all begin with.
+fn warnings_given(outcome: CommandResult) -> List<Text> {
+  outcome.stderr.lines().map(row => Text(row.trim_prefix("lipsync: warning: ")))
 }
 
 test "only the first lost sound is named, and sounds with one shape count as one" with scenarios {
-  with_dialogue("", () => {
-    write_file("table", fuller_table)
-    expect warnings_for("0.16 0.17 AA\n0.17 0.18 AH\n0.19 0.24 OW\n0.24 0.4 sil\n")
-      == ["line:1: no room for AA AH at 0.16s, so the lips don't open before frame 3"]
-  })
+  dialogue = "0.16 0.17 AA\n0.17 0.18 AH\n0.19 0.24 OW\n0.24 0.4 sil\n"
+  expect warnings_given(lipsync(dialogue, "--fps 10"))
+    == ["line:1: no room for AA AH at 0.16s, so the lips don't open before frame 3"]
 }
 
 test "the silence that a lead puts at the end is a pause too" with scenarios {
-  with_dialogue("", () => {
-    expect warnings_for("0.36 0.4 OW\n", "--lead 1")
-      == ["line:1: no room for OW at 0.36s, so the lips don't open before frame 4"]
-  })
+  expect warnings_given(lipsync("0.36 0.4 OW\n", "--fps 10 --lead 1"))
+    == ["line:1: no room for OW at 0.36s, so the lips don't open before frame 4"]
 }
 
 test "a sound that a closure replaces can get both warnings" with scenarios {
-  with_dialogue("", () => {
-    write_file("table", shared_rest_table)
-    expect warnings_for("0.1 0.19 AA\n0.19 0.2 B\n") == [
-      "line:1: no room for AA at 0.1s, so the lips don't open before frame 2",
-      "line:2: no room for B at 0.19s, so it replaces AI at frame 2",
-    ]
-  })
+  expect warnings_given(lipsync("0.1 0.19 AA\n0.19 0.2 B\n", "--fps 10", shared_rest_table)) == [
+    "line:1: no room for AA at 0.1s, so the lips don't open before frame 2",
+    "line:2: no room for B at 0.19s, so it replaces AI at frame 2",
+  ]
 }
 
 test "there's no such warning if the shape changes, or with no frame on one side" with scenarios {
-  line = each(
+  dialogue = each(
     "0 0.2 M\n0.2 0.22 AA\n0.22 0.4 sil\n",
     "0.2 0.22 AA\n0.22 0.4 OW\n",
     "0 0.02 AA\n0.02 0.4 sil\n",
     "0.38 0.4 AA\n",
   )
-  with_dialogue("", () => { expect warnings_for(line).is_empty() })
+  expect warnings_given(lipsync(dialogue, "--fps 10")).is_empty()
 }
 
 // The shape of each frame.
@@ -843,117 +792,100 @@ fn shapes_shown(outcome: CommandResult) -> Text {
 }
 
 test "a closure after a pause is kept when one shape serves for both" with scenarios {
-  with_dialogue("0 0.2 AA\n0.21 0.22 P\n0.22 0.4 AA\n", () => {
-    write_file("table", "A (rest):\nA (closed): P\nAI: AA\n")
-    expect shapes_shown(lipsync("--fps 10")) == "AI A AI AI"
-  })
+  dialogue = "0 0.2 AA\n0.21 0.22 P\n0.22 0.4 AA\n"
+  table = "A (rest):\nA (closed): P\nAI: AA\n"
+  expect shapes_shown(lipsync(dialogue, "--fps 10", table)) == "AI A AI AI"
 }
 
 test "a gap of one frame between two sounds shows the resting mouth" with scenarios {
-  with_dialogue("0 0.083 AA\n0.125 0.2 OW\n", () => {
-    expect shapes_shown(lipsync("--fps 24")) == "AI AI X O O"
-  })
+  dialogue = "0 0.083 AA\n0.125 0.2 OW\n"
+  expect shapes_shown(lipsync(dialogue, "--fps 24")) == "AI AI X O O"
 }
 
 test "on twos the shape changes only on odd frames, at any rate up to 120" with scenarios {
   rates = List.filled_by(120, below => "{below + 1}")
     + ["12.5", "23.976", "29.97", "47.952", "59.94", "119.88"]
-  with_dialogue(
-    "",
-    () => for rate in rates {
-      // Each sound lasts about a frame and is the only one at that frame's start and middle.
-      frame = 1.0 / (rate.to_float() else panic("it's a number"))
-      var line = "", start = 0.0
-      for index, sound in ["AA", "OW", "sil", "AA", "OW", "M"] {
-        end = (F64(index) + 0.9) * frame
-        line += "{start} {end} {sound}\n"
-        start = end
-      }
+  for rate in rates {
+    // Each sound lasts about a frame and is the only one at that frame's start and middle.
+    frame = 1.0 / (rate.to_float() else panic("it's a number"))
+    var dialogue = "", start = 0.0
+    for index, sound in ["AA", "OW", "sil", "AA", "OW", "M"] {
+      end = (F64(index) + 0.9) * frame
+      dialogue += "{start} {end} {sound}\n"
+      start = end
+    }
 
-      write_file("line", line)
-      expect shapes_shown(lipsync("--fps {rate} --on ones")) == "AI O X AI O MBP"
-      expect shapes_shown(lipsync("--fps {rate} --on twos")) == "O O AI AI MBP MBP"
-    },
-  )
+    expect shapes_shown(lipsync(dialogue, "--fps {rate} --on ones")) == "AI O X AI O MBP"
+    expect shapes_shown(lipsync(dialogue, "--fps {rate} --on twos")) == "O O AI AI MBP MBP"
+  }
 }
 
 test "the heading and the times keep a rate's decimals" with scenarios {
-  with_dialogue("0 10 AA\n", () => {
-    rows = lipsync("--fps 23.976").stdout.lines().map(row => Text(row))
-    expect rows[0] == "240 frames at 23.976 fps, on ones"
-    expect rows.last() == "  240  9.968  AI"
-  })
+  dialogue = "0 10 AA\n"
+  rows = lipsync(dialogue, "--fps 23.976").stdout.lines().map(row => Text(row))
+  expect rows[0] == "240 frames at 23.976 fps, on ones"
+  expect rows.last() == "  240  9.968  AI"
 }
 
 test "a dialogue of exactly 16 frames gets 16" with scenarios {
-  with_dialogue("0 {each("0.6666666666666666", "0.666667")} AA\n", () => {
-    expect lipsync("--fps 24").stdout.lines()[0] == "16 frames at 24 fps, on ones"
-  })
+  dialogue = "0 {each("0.6666666666666666", "0.666667")} AA\n"
+  expect lipsync(dialogue, "--fps 24").stdout.lines()[0] == "16 frames at 24 fps, on ones"
 }
 
 test "a sound of exactly two frames gets a drawing on twos" with scenarios {
   start = each("0.041666666666666664", "0.041667")
-  with_dialogue("0 {start} AA\n{start} 0.125 OW\n0.125 0.25 AA\n", () => {
-    expect shapes_shown(lipsync("--fps 24 --on twos")) == "O O AI AI AI AI"
-  })
+  dialogue = "0 {start} AA\n{start} 0.125 OW\n0.125 0.25 AA\n"
+  expect shapes_shown(lipsync(dialogue, "--fps 24 --on twos")) == "O O AI AI AI AI"
 }
 
 test "a warning about a closure of several sounds names the line of the first" with scenarios {
-  with_dialogue("# lamp\n0 0.08 AA\n\n0.08 0.09 M\n0.09 0.1 P\n", () => {
-    expect lipsync("--fps 10").stderr
-      == "lipsync: warning: line:4: no room for M P at 0.08s, so it replaces AI at frame 1\n"
-  })
+  dialogue = "# lamp\n0 0.08 AA\n\n0.08 0.09 M\n0.09 0.1 P\n"
+  expect lipsync(dialogue, "--fps 10").stderr
+    == "lipsync: warning: line:4: no room for M P at 0.08s, so it replaces AI at frame 1\n"
 }
 
 test "files whose lines end with CR alone give the same sheet" with scenarios {
-  with_dialogue("0 0.2 AA # first\r0.2 0.21 P\r0.21 0.4 OW\r", () => {
-    expect shapes_shown(lipsync("--fps 10")) == "AI MBP O O"
-    write_file("line", "0 0.2 AA\n0.2 0.21 P\n0.21 0.4 OW\n")
-    write_file("table", "MBP (closed): M B P\rAI: AA\rO: OW\r")
-    expect shapes_shown(lipsync("--fps 10")) == "AI MBP O O"
-  })
+  with_cr = "0 0.2 AA # first\r0.2 0.21 P\r0.21 0.4 OW\r"
+  expect shapes_shown(lipsync(with_cr, "--fps 10")) == "AI MBP O O"
+
+  with_lf = "0 0.2 AA\n0.2 0.21 P\n0.21 0.4 OW\n"
+  table = "MBP (closed): M B P\rAI: AA\rO: OW\r"
+  expect shapes_shown(lipsync(with_lf, "--fps 10", table)) == "AI MBP O O"
 }
 
 const example_dialogue: [u8] = embed "../example/maybe.txt"
 const example_table: [u8] = embed "../example/shapes.txt"
 
 test "the example keeps the B of \"maybe\"" with scenarios {
-  with_dialogue("", () => {
-    write_file("line", example_dialogue)
-    write_file("table", example_table)
-    outcome = lipsync("--fps 24 --on twos")
-    expect outcome.stderr == ""
-    expect shapes_shown(outcome) == "rest rest MBP MBP E E MBP MBP E E etc etc AI AI AI AI"
-  })
+  outcome = lipsync(example_dialogue, "--fps 24 --on twos", example_table)
+  expect outcome.stderr == ""
+  expect shapes_shown(outcome) == "rest rest MBP MBP E E MBP MBP E E etc etc AI AI AI AI"
 }
 
 test "names line up in any script, and can't control the terminal" with scenarios {
-  with_dialogue("0 1 ɑ\n1 2 m\u{1b}\n", () => {
-    write_file("table", "大きい口: ɑ\nM\u{1b} (closed): m\u{1b}\n")
-    expect lipsync("--fps 1").stdout.lines()[2..].join("\n") == """
-      Frame   Time  Shape     Sounds
-          1  0.000  大きい口  ɑ
-          2  1.000  M\u{fffd}        m\u{fffd}
-      """
-  })
+  dialogue = "0 1 ɑ\n1 2 m\u{1b}\n"
+  table = "大きい口: ɑ\nM\u{1b} (closed): m\u{1b}\n"
+  expect lipsync(dialogue, "--fps 1", table).stdout.lines()[2..].join("\n") == """
+    Frame   Time  Shape     Sounds
+        1  0.000  大きい口  ɑ
+        2  1.000  M\u{fffd}        m\u{fffd}
+    """
 }
 
 test "a name in a warning can't control the terminal" with scenarios {
-  with_dialogue("0 0.9 AA\n0.9 1 m\u{1b}\n", () => {
-    write_file("table", "AI: AA\nM (closed): m\u{1b}\n")
-    expect lipsync("--fps 1").stderr
-      == "lipsync: warning: line:2: no room for m\\x1b at 0.9s, so it replaces AI at frame 1\n"
-  })
+  dialogue = "0 0.9 AA\n0.9 1 m\u{1b}\n"
+  table = "AI: AA\nM (closed): m\u{1b}\n"
+  expect lipsync(dialogue, "--fps 1", table).stderr
+    == "lipsync: warning: line:2: no room for m\\x1b at 0.9s, so it replaces AI at frame 1\n"
 }
 
 test "a table with no closed shape gets a warning" with scenarios {
-  with_dialogue("0 1 M\n", () => {
-    write_file("table", "MBP: M\n")
-    outcome = lipsync("--fps 1")
-    expect outcome.exit_code == 0
-    expect outcome.stderr
-      == "lipsync: warning: table: no shape is marked (closed), so brief closures won't be kept\n"
-  })
+  dialogue = "0 1 M\n"
+  table = "MBP: M\n"
+  outcome = lipsync(dialogue, "--fps 1", table)
+  expect outcome.exit_code == 0
+  expect outcome.stderr
+    == "lipsync: warning: table: no shape is marked (closed), so brief closures won't be kept\n"
 }
 
 test "a mark with no brackets gets a warning" with scenarios {
@@ -972,10 +904,9 @@ test "a mark with no brackets gets a warning" with scenarios {
     lipsync: warning: table:1: MBP closed isn't marked (closed), so its brief sounds won't be kept
 
     """
-  with_dialogue("0 0.11 AA\n0.11 0.12 M\n0.12 0.2 AA\n", () => {
-    write_file("table", "MBP closed: M B P\nFV (closed): F V\nAI: AA\n")
-    expect lipsync("--fps 24 --on ones") == CommandResult { stdout, stderr }
-  })
+  dialogue = "0 0.11 AA\n0.11 0.12 M\n0.12 0.2 AA\n"
+  table = "MBP closed: M B P\nFV (closed): F V\nAI: AA\n"
+  expect lipsync(dialogue, "--fps 24 --on ones", table) == CommandResult { stdout, stderr }
 }
 
 table NameWord | text: Str      | says_closed: Bool {
@@ -1011,18 +942,14 @@ test "a line that says closed in its name is marked so, or is warned of first" (
   }
 
   expected.push("line:1: AA at 0s takes no time, so it's left out")
-  with_dialogue("", () => {
-    write_file("table", table)
-    expect warnings_for("0 0 AA\n0 0.2 AA\n") == expected
-  })
+  expect warnings_given(lipsync("0 0 AA\n0 0.2 AA\n", "--fps 10", table)) == expected
 }
 
 test "a colon in a shape's name is refused" with scenarios {
   message = "a shape's name can't have a colon; if this colon ends the name, put a space after it"
-  with_dialogue("0 0.1 AA\n0.1 0.2 OW\n", () => {
-    write_file("table", "MBP (closed): M\nmouth:AI: AA\nmouth:O: OW\n")
-    expect lipsync("--fps 24 --on ones") == refusal(1, "table:2: {message}")
-  })
+  dialogue = "0 0.1 AA\n0.1 0.2 OW\n"
+  table = "MBP (closed): M\nmouth:AI: AA\nmouth:O: OW\n"
+  expect lipsync(dialogue, "--fps 24 --on ones", table) == refusal(1, "table:2: {message}")
 }
 
 test "a colon in a sound or a comment is accepted" with scenarios {
@@ -1045,44 +972,40 @@ test "a colon in a sound or a comment is accepted" with scenarios {
 
     """
   table = "X (rest): sil\nMBP (closed): M\nAI: a: A:\nO:OW # round: as in go\nteeth-closed: S\n"
-  with_dialogue("0 0.13 M\n0.13 0.2 OW\n0.26 0.4 a:\n0.4 0.5 S\n", () => {
-    write_file("table", table)
-    expect lipsync("--fps 24 --on twos") == CommandResult { stdout }
-  })
+  dialogue = "0 0.13 M\n0.13 0.2 OW\n0.26 0.4 a:\n0.4 0.5 S\n"
+  expect lipsync(dialogue, "--fps 24 --on twos", table) == CommandResult { stdout }
 }
 
 test "a table with a miswritten mark prints no sheet" with scenarios {
   line = each("MBP: M B P (Closed)", "MBP [closed]: M B P", "MBP (closed): P\nX: sil (rest)")
-  with_dialogue("0 0.2 AA\n0.2 0.21 P\n0.21 0.4 AA\n0.6 0.7 AA\n", () => {
-    write_file("table", "F (closed): F\nAI: AA\n{line}\n")
-    expect lipsync("--fps 10") is CommandResult { exit_code: 1, stdout: "", .. }
-  })
+  dialogue = "0 0.2 AA\n0.2 0.21 P\n0.21 0.4 AA\n0.6 0.7 AA\n"
+  table = "F (closed): F\nAI: AA\n{line}\n"
+  expect lipsync(dialogue, "--fps 10", table) is CommandResult { exit_code: 1, stdout: "", .. }
 }
 
 test "a mistake in a file names the file, and prints no sheet" with scenarios {
-  with_dialogue("0 1 AA\n1 2 K\n", () => {
-    expect lipsync("--fps 24") == refusal(1, "line:2: the table has no shape for K")
-    write_file("line", "")
-    expect lipsync("--fps 24") == refusal(1, "line: there's no sound that takes any time")
-    write_file("line", "0 9e12 AA")
-    expect lipsync("--fps 9e12") == refusal(1, "the sheet would have too many frames to count")
-    write_file("table", ": AA")
-    expect lipsync("--fps 24") == refusal(1, "table:1: the shape has no name")
-  })
+  expect lipsync("0 1 AA\n1 2 K\n", "--fps 24")
+    == refusal(1, "line:2: the table has no shape for K")
+  expect lipsync("", "--fps 24") == refusal(1, "line: there's no sound that takes any time")
+  expect lipsync("0 9e12 AA", "--fps 9e12")
+    == refusal(1, "the sheet would have too many frames to count")
+  expect lipsync("0 9e12 AA", "--fps 24", table: ": AA")
+    == refusal(1, "table:1: the shape has no name")
 }
 
 test "a wrong option or a missing file exits with 2" with scenarios {
-  with_dialogue("0 1 AA\n", () => {
-    for options in ["", "--fps 0", "--fps -24", "--fps fast", "--fps 24 --on threes"] {
-      expect lipsync(options) is CommandResult { exit_code: 2, stdout: "", .. }
-    }
+  dialogue = "0 1 AA\n"
+  for options in ["", "--fps 0", "--fps -24", "--fps fast", "--fps 24 --on threes"] {
+    expect lipsync(dialogue, options) is CommandResult { exit_code: 2, stdout: "", .. }
+  }
 
+  with_files(dialogue, sample_table, () => {
     expect run_command("x --shapes table --fps 24") == refusal(2, `"x": no such file or folder`)
   })
 }
 
 test "a reader that goes away ends the tool with 141" with scenarios {
-  with_dialogue("0 1 AA\n", () => {
+  with_files("0 1 AA\n", sample_table, () => {
     process = start_command("line --shapes table --fps 24")
     process.close_output()
     expect process.wait_for_exit(1m) == 141
@@ -1090,9 +1013,7 @@ test "a reader that goes away ends the tool with 141" with scenarios {
 }
 
 fn expect_as_modeled(recording: Take) {
-  write_file("line", recording.dialogue_file())
-  write_file("table", recording.table_file())
-  outcome = lipsync(recording.options())
+  outcome = lipsync(recording.dialogue_file(), recording.options(), recording.table_file())
   printed = recording.printed() else {
     expect outcome == refusal(1, "line: there's no sound that takes any time")
     return
@@ -1105,32 +1026,27 @@ fn expect_as_modeled(recording: Take) {
 }
 
 test "the sheet and its warnings match a plain model" (recording: Take) with scenarios {
-  with_dialogue("", () => {
-    expect_as_modeled(Take { ..recording, lead: :no_lead })
-    expect_as_modeled(recording)
-  })
+  expect_as_modeled(Take { ..recording, lead: :no_lead })
+  expect_as_modeled(recording)
 }
 
 // Generated dialogues are mostly short, and a closure only lacks room in a crowd.
 test "they match it in long, crowded speech too" with scenarios {
   var rng = random.new(each(0..4))
   has_lead = each(false, true)
-  with_dialogue(
-    "",
-    () => for rest in Rest.all {
-      for rate in model.Rate.all {
-        said = List.filled_by(150, _ => Said {
-          phone: Phone.all[rng.below(Phone.all.size)],
-          span: model.Span.all[rng.below(model.Span.all.size)],
-          pause: model.Span.all.get(rng.below(3 * model.Span.all.size)),
-          follows_comment: rng.below(10) == 0,
-        })
+  for rest in Rest.all {
+    for rate in model.Rate.all {
+      said = List.filled_by(150, _ => Said {
+        phone: Phone.all[rng.below(Phone.all.size)],
+        span: model.Span.all[rng.below(model.Span.all.size)],
+        pause: model.Span.all.get(rng.below(3 * model.Span.all.size)),
+        follows_comment: rng.below(10) == 0,
+      })
 
-        lead = if has_lead { Ahead.all[1 + rng.below(Ahead.all.size - 1)] } else { Ahead.no_lead }
-        for on in model.On.all { expect_as_modeled(Take { said, rest, rate, on, lead }) }
-      }
-    },
-  )
+      lead = if has_lead { Ahead.all[1 + rng.below(Ahead.all.size - 1)] } else { Ahead.no_lead }
+      for on in model.On.all { expect_as_modeled(Take { said, rest, rate, on, lead }) }
+    }
+  }
 }
 
 // How long a sound lasts, in halves of a frame.
@@ -1151,9 +1067,9 @@ test "times that fall on frames, or halfway between, give just those frames" (
     if has_six_places { seconds.to_fixed(6) } else { "{seconds}" }
   })
 
-  var line = "", table = ""
+  var dialogue = "", table = ""
   for sound in 0..=others.size {
-    line += "{times[sound]} {times[sound + 1]} s{sound}\n"
+    dialogue += "{times[sound]} {times[sound + 1]} s{sound}\n"
     table += "s{sound}: s{sound}\n"
   }
 
@@ -1164,11 +1080,9 @@ test "times that fall on frames, or halfway between, give just those frames" (
     "s{edges[..=others.size].count(start => start <= middle) - 1}"
   })
 
-  with_dialogue(line, () => {
-    write_file("table", table)
-    outcome = lipsync("--fps {rate.text} --on {if on_twos { "twos" } else { "ones" }}")
-    expect shapes_shown(outcome) == expected.join(" ")
-  })
+  outcome =
+    lipsync(dialogue, "--fps {rate.text} --on {if on_twos { "twos" } else { "ones" }}", table)
+  expect shapes_shown(outcome) == expected.join(" ")
 }
 
 // The rest of this file checks the printed sheet against the rules, without calling the program's
@@ -1214,17 +1128,18 @@ fn heard_at(sounds: [Timed], frame: Int, frames: Int, hold: Int, fps: Int) -> Te
   sounds.first_where(sound => sound.start * fps <= middle < sound.end * fps)?.name else "rest"
 }
 
-fn with_sounds(sounds: [Timed], scene: fn()) {
-  var line = "", table = ""
-  for sound in sounds {
-    line += "{sound.start}e-3 {sound.end}e-3 {sound.name}\n"
-    table += "{sound.name} {if sound.is_closed { "(closed)" } else { "" }}: {sound.name}\n"
-  }
+fn dialogue_file(sounds: [Timed]) -> Text {
+  sounds.map(sound => "{sound.start}e-3 {sound.end}e-3 {sound.name}\n").join("")
+}
 
-  with_dialogue(line, () => {
-    write_file("table", table)
-    scene()
-  })
+fn table_file(sounds: [Timed]) -> Text {
+  sounds
+    .map(sound => "{sound.name} {if sound.is_closed { "(closed)" } else { "" }}: {sound.name}\n")
+    .join("")
+}
+
+fn run_on(sounds: [Timed], options: Str) -> CommandResult {
+  lipsync(dialogue_file(sounds), options, table_file(sounds))
 }
 
 test "any printed sheet keeps the rules" (
@@ -1238,42 +1153,40 @@ test "any printed sheet keeps the rules" (
   frames = (sounds[sounds.size - 1].end * fps).ceil_div(1000)
   heard = List.filled_by(frames, frame => heard_at(sounds, frame, frames, hold, fps))
 
-  with_sounds(sounds, () => {
-    outcome = lipsync("--fps {fps} --on {if on_twos { "twos" } else { "ones" }}")
-    expect outcome.exit_code == 0
-    rows = outcome.stdout.lines()[3..].map(row => row.words().list())
-    expect rows.map(row => row[0].to_int() else 0) == List.filled_by(frames, frame => frame + 1)
-    shown = rows.map(row => Text(row[2]))
+  outcome = run_on(sounds, "--fps {fps} --on {if on_twos { "twos" } else { "ones" }}")
+  expect outcome.exit_code == 0
+  rows = outcome.stdout.lines()[3..].map(row => row.words().list())
+  expect rows.map(row => row[0].to_int() else 0) == List.filled_by(frames, frame => frame + 1)
+  shown = rows.map(row => Text(row[2]))
 
-    for frame, shape in shown {
-      expect shape == shown[frame - frame % hold]
-      if shape == heard[frame] { continue }
+  for frame, shape in shown {
+    expect shape == shown[frame - frame % hold]
+    if shape == heard[frame] { continue }
 
-      // A borrowed drawing is within half a drawing of a closure that had none.
-      closure = sounds.first_where(sound => sound.name == shape) else panic("rest borrowed")
-      expect closure.is_closed and not heard.has(shape) and shown.count(s => s == shape) <= hold
-      first = frame - frame % hold
-      expect (2 * first - hold) * 500 <= closure.start * fps <= (2 * first + 3 * hold) * 500
-      if not shown.has(heard[frame]) {
-        expect outcome.stderr.contains("it replaces {heard[frame]} at frame {first + 1}\n")
-      }
+    // A borrowed drawing is within half a drawing of a closure that had none.
+    closure = sounds.first_where(sound => sound.name == shape) else panic("rest borrowed")
+    expect closure.is_closed and not heard.has(shape) and shown.count(s => s == shape) <= hold
+    first = frame - frame % hold
+    expect (2 * first - hold) * 500 <= closure.start * fps <= (2 * first + 3 * hold) * 500
+    if not shown.has(heard[frame]) {
+      expect outcome.stderr.contains("it replaces {heard[frame]} at frame {first + 1}\n")
     }
+  }
 
-    for closure in sounds.filter(sound => sound.is_closed) {
-      expect shown.has(closure.name) != is_left_out(closure, outcome)
-      if heard.has(closure.name) { expect not is_left_out(closure, outcome) }
-    }
+  for closure in sounds.filter(sound => sound.is_closed) {
+    expect shown.has(closure.name) != is_left_out(closure, outcome)
+    if heard.has(closure.name) { expect not is_left_out(closure, outcome) }
+  }
 
-    expect shown.filter_map(shape => sounds.find_where(sound => sound.name == shape)).is_sorted()
+  expect shown.filter_map(shape => sounds.find_where(sound => sound.name == shape)).is_sorted()
 
-    for sound in sounds {
-      is_warned_of = outcome.stderr.lines().any(warning => warning.contains(": {sound.name} at "))
-      expect is_warned_of == (not sound.is_closed and sound.start == sound.end)
-    }
+  for sound in sounds {
+    is_warned_of = outcome.stderr.lines().any(warning => warning.contains(": {sound.name} at "))
+    expect is_warned_of == (not sound.is_closed and sound.start == sound.end)
+  }
 
-    expect_warned_of_shut_lips(sounds, shown, outcome)
-    expect_warned_of_lost_words(sounds, shown, outcome, fps, hold)
-  })
+  expect_warned_of_shut_lips(sounds, shown, outcome)
+  expect_warned_of_lost_words(sounds, shown, outcome, fps, hold)
 }
 
 fn is_left_out(closure: Timed, outcome: CommandResult) -> Bool {
@@ -1340,7 +1253,8 @@ fn is_about_shut_lips(warning: Str) -> Bool {
 }
 
 fn expect_mixed_to_keep_the_rules(sounds: [Timed], fps: Int) {
-  (twos, mixed) = (lipsync("--fps {fps} --on twos"), lipsync("--fps {fps} --on mixed"))
+  twos = run_on(sounds, "--fps {fps} --on twos")
+  mixed = run_on(sounds, "--fps {fps} --on mixed")
   expect mixed.exit_code == 0
   before = shapes_shown(twos).words().map(shape => Text(shape))
   shown = shapes_shown(mixed).words().map(shape => Text(shape))
@@ -1386,7 +1300,7 @@ fn expect_mixed_to_keep_the_rules(sounds: [Timed], fps: Int) {
 test "any mixed sheet keeps the rules" (spoken: List<Spoken>, ending: u8, rate: Rate)
     with scenarios {
   sounds = time_sounds(spoken, Int(ending) + 1)
-  with_sounds(sounds, () => expect_mixed_to_keep_the_rules(sounds, rate.fps))
+  expect_mixed_to_keep_the_rules(sounds, rate.fps)
 }
 
 test "it keeps them in long, crowded speech too" with scenarios {
@@ -1398,10 +1312,7 @@ test "it keeps them in long, crowded speech too" with scenarios {
   })
 
   sounds = time_sounds(spoken, 50)
-  with_sounds(
-    sounds,
-    () => for rate in Rate.all { expect_mixed_to_keep_the_rules(sounds, rate.fps) },
-  )
+  for rate in Rate.all { expect_mixed_to_keep_the_rules(sounds, rate.fps) }
 }
 
 // At 25 fps, a frame is 40 ms.
@@ -1432,17 +1343,12 @@ test "a lead does just what editing every time in the dialogue does" (
   end = sounds[sounds.size - 1].end.round_up(40)
   edited[sounds.size - 1].end = end
   sheet_end = end + 40 * lead.frames
-  var line = ""
-  for sound in edited { line += "{sound.start}e-3 {sound.end}e-3 {sound.name}\n" }
+  dialogue = "{dialogue_file(edited)}{sheet_end}e-3 {sheet_end}e-3 sil\n"
+  by_hand = lipsync(dialogue, "--fps 25 --on {on.name}", "{table_file(sounds)}rest (rest): sil\n")
 
-  with_sounds(delayed(sounds, lead.frames), () => {
-    with_lead = lipsync("--fps 25 --on {on.name} --lead {lead.frames}")
-    write_file("line", "{line}{sheet_end}e-3 {sheet_end}e-3 sil\n")
-    write_file("table", "{read_file("table") else panic("it was written")}rest (rest): sil\n")
-    by_hand = lipsync("--fps 25 --on {on.name}")
-    expect with_lead.exit_code == 0 and by_hand.exit_code == 0
-    expect without_times(with_lead) == without_times(by_hand)
-  })
+  with_lead = run_on(delayed(sounds, lead.frames), "--fps 25 --on {on.name} --lead {lead.frames}")
+  expect with_lead.exit_code == 0 and by_hand.exit_code == 0
+  expect without_times(with_lead) == without_times(by_hand)
 }
 
 test "no lead changes the length, or loses a closure without a warning" (
@@ -1452,16 +1358,14 @@ test "no lead changes the length, or loses a closure without a warning" (
   on: model.On,
 ) with scenarios {
   sounds = time_sounds(spoken, 50)
-  with_sounds(sounds, () => {
-    outcome = lipsync("--fps {rate.fps} --on {on.name} --lead {lead.frames}")
-    shown = shapes_shown(outcome).words().map(shape => Text(shape))
-    expect shown.size == (sounds[sounds.size - 1].end * rate.fps).ceil_div(1000)
-    for closure in sounds.filter(sound => sound.is_closed) {
-      expect shown.has(closure.name) != is_left_out(closure, outcome)
-    }
+  outcome = run_on(sounds, "--fps {rate.fps} --on {on.name} --lead {lead.frames}")
+  shown = shapes_shown(outcome).words().map(shape => Text(shape))
+  expect shown.size == (sounds[sounds.size - 1].end * rate.fps).ceil_div(1000)
+  for closure in sounds.filter(sound => sound.is_closed) {
+    expect shown.has(closure.name) != is_left_out(closure, outcome)
+  }
 
-    expect_warned_of_shut_lips(sounds, shown, outcome)
-    hold = if on == :ones { 1 } else { 2 }
-    expect_warned_of_lost_words(sounds, shown, outcome, rate.fps, hold, lead.frames)
-  })
+  expect_warned_of_shut_lips(sounds, shown, outcome)
+  hold = if on == :ones { 1 } else { 2 }
+  expect_warned_of_lost_words(sounds, shown, outcome, rate.fps, hold, lead.frames)
 }
