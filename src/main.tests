@@ -322,7 +322,7 @@ test "on mixed, a closure shares its drawing with the sound that it replaced" wi
   expect lipsync(dialogue, "--fps 24 --on mixed") == CommandResult { stdout }
 }
 
-test "a pause comes back too, unless its drawing has only one frame" with scenarios {
+test "on mixed, a replaced pause comes back unless its drawing has one frame" with scenarios {
   stdout = """
     9 frames at 10 fps, on twos, with 1 pair on ones
 
@@ -346,7 +346,7 @@ test "a pause comes back too, unless its drawing has only one frame" with scenar
   expect lipsync(dialogue, "--fps 10 --on mixed") == CommandResult { stdout, stderr }
 }
 
-test "a closure that gives a frame to another still replaces its shape" with scenarios {
+test "on mixed, a closure that gives a frame to another still replaces a shape" with scenarios {
   stdout = """
     4 frames at 10 fps, on twos, with 1 pair on ones
 
@@ -385,7 +385,7 @@ test "on mixed, an open sound takes a frame to part two closures" with scenarios
   expect lipsync(dialogue, "--fps 24 --on mixed") == CommandResult { stdout }
 }
 
-test "the longest open sound parts them, and sounds with one shape count as one" with scenarios {
+test "on mixed, the longest run of one open shape parts two closures" with scenarios {
   stdout = """
     6 frames at 10 fps, on twos, with 1 pair on ones
 
@@ -402,7 +402,7 @@ test "the longest open sound parts them, and sounds with one shape count as one"
   expect lipsync(dialogue, "--fps 10 --on mixed") == CommandResult { stdout }
 }
 
-test "a closure that gives up its first frame has its text on the next" with scenarios {
+test "on mixed, a closure that gives up its first frame is named on its next" with scenarios {
   stdout = """
     8 frames at 10 fps, on twos, with 1 pair on ones
 
@@ -421,7 +421,7 @@ test "a closure that gives up its first frame has its text on the next" with sce
   expect lipsync(dialogue, "--fps 10 --on mixed") == CommandResult { stdout }
 }
 
-test "an open sound parts closures that the first round put side by side" with scenarios {
+test "on mixed, an opening parts a closure that came back from the one beside it" with scenarios {
   stdout = """
     12 frames at 10 fps, on twos, with 3 pairs on ones
 
@@ -536,7 +536,7 @@ test "sounds with one shape count as one across the end of the lead" with scenar
   expect lipsync(dialogue, "--fps 25 --on ones --lead 2") == CommandResult { stdout }
 }
 
-test "a closure at the end borrows from the silence that follows it" with scenarios {
+test "with a lead, a closure at the end borrows from the closing silence" with scenarios {
   stdout = """
     8 frames at 25 fps, on ones, 3 frames ahead
 
@@ -689,7 +689,7 @@ test "two closed sounds that are a microsecond apart are one closure" with scena
   expect lipsync(dialogue, "--fps 24 --on twos") == CommandResult { stdout }
 }
 
-test "two microseconds are an overlap" with scenarios {
+test "a sound that ends two microseconds after the next one starts is refused" with scenarios {
   dialogue = "0 0.100001 AE\n0.1 0.200002 M\n0.2 0.3 IY\n"
   expect lipsync(dialogue, "--fps 24 --on twos")
     == refusal(1, "line:3: IY starts at 0.2s, but the sound before it lasts until 0.200002s")
@@ -702,7 +702,7 @@ test "an open sound that's left with no time once it meets the next is warned of
   expect outcome.stderr == "lipsync: warning: line:2: OW at 0.1s takes no time, so it's left out\n"
 }
 
-test "a word that's lost between two pauses gets a warning" with scenarios {
+test "an opening that's lost between two pauses gets a warning" with scenarios {
   rows = """
     Frame   Time  Shape  Sounds
         1  0.000  X
@@ -727,7 +727,7 @@ test "a word that's lost between two pauses gets a warning" with scenarios {
 
 const shared_rest_table = "MBP (rest): sil\nMBP (closed): M B P\nAI: AA\nE: EY\n"
 
-test "so does a vowel between a pause and a closure with the resting shape" with scenarios {
+test "an opening lost between a pause and a closure of its shape gets a warning" with scenarios {
   stdout = """
     10 frames at 24 fps, on twos
 
@@ -758,25 +758,25 @@ fn warnings_given(outcome: CommandResult) -> List<Text> {
   outcome.stderr.lines().map(row => Text(row.trim_prefix("lipsync: warning: ")))
 }
 
-test "only the first lost sound is named, and sounds with one shape count as one" with scenarios {
+test "the warning of an opening lost at rest names the first, with all its sounds" with scenarios {
   dialogue = "0.16 0.17 AA\n0.17 0.18 AH\n0.19 0.24 OW\n0.24 0.4 sil\n"
   expect warnings_given(lipsync(dialogue, "--fps 10"))
     == ["line:1: no room for AA AH at 0.16s, so the lips don't open before frame 3"]
 }
 
-test "the silence that a lead puts at the end is a pause too" with scenarios {
+test "an opening lost between a pause and a lead's closing silence gets a warning" with scenarios {
   expect warnings_given(lipsync("0.36 0.4 OW\n", "--fps 10 --lead 1"))
     == ["line:1: no room for OW at 0.36s, so the lips don't open before frame 4"]
 }
 
-test "a sound that a closure replaces can get both warnings" with scenarios {
+test "an opening can be warned of both as replaced and as lost at rest" with scenarios {
   expect warnings_given(lipsync("0.1 0.19 AA\n0.19 0.2 B\n", "--fps 10", shared_rest_table)) == [
     "line:1: no room for AA at 0.1s, so the lips don't open before frame 2",
     "line:2: no room for B at 0.19s, so it replaces AI at frame 2",
   ]
 }
 
-test "there's no such warning if the shape changes, or with no frame on one side" with scenarios {
+test "an opening is only lost at rest if the resting shape is on both its sides" with scenarios {
   dialogue = each(
     "0 0.2 M\n0.2 0.22 AA\n0.22 0.4 sil\n",
     "0.2 0.22 AA\n0.22 0.4 OW\n",
@@ -1031,7 +1031,7 @@ test "the sheet and its warnings match a plain model" (recording: Take) with sce
 }
 
 // Generated dialogues are mostly short, and a closure only lacks room in a crowd.
-test "they match it in long, crowded speech too" with scenarios {
+test "the sheet and its warnings match a plain model in long, crowded speech" with scenarios {
   var rng = random.new(each(0..4))
   has_lead = each(false, true)
   for rest in Rest.all {
@@ -1142,7 +1142,7 @@ fn run_on(sounds: [Timed], options: Str) -> CommandResult {
   lipsync(dialogue_file(sounds), options, table_file(sounds))
 }
 
-test "any printed sheet keeps the rules" (
+test "any sheet on ones or twos keeps the rules" (
   spoken: List<Spoken>,
   ending: u8,
   rate: Rate,
@@ -1303,7 +1303,7 @@ test "any mixed sheet keeps the rules" (spoken: List<Spoken>, ending: u8, rate: 
   expect_mixed_to_keep_the_rules(sounds, rate.fps)
 }
 
-test "it keeps them in long, crowded speech too" with scenarios {
+test "a mixed sheet keeps the rules in long, crowded speech" with scenarios {
   var rng = random.new(each(0..4))
   spoken = List.filled_by(400, _ => Spoken {
     span: Span.all[rng.below(Span.all.size)],
@@ -1351,7 +1351,7 @@ test "a lead does just what editing every time in the dialogue does" (
   expect without_times(with_lead) == without_times(by_hand)
 }
 
-test "no lead changes the length, or loses a closure without a warning" (
+test "a lead never changes the length, or loses a closure without a warning" (
   spoken: List<Spoken>,
   rate: Rate,
   lead: Ahead,
