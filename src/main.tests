@@ -1,4 +1,5 @@
-// These tests run the real main on a simulated machine.
+// Runs the real main on a simulated machine. The tests here are of its exit codes. Those of what it
+// prints are in command/, and share the helpers at the top of this file.
 import random
 import server/scenarios { CommandResult, run_command, start_command }
 import ./model { Ahead, Phone, Rest, Said, Take }
@@ -20,14 +21,24 @@ fn with_files(dialogue: [u8], table: [u8], scene: fn()) {
   scenarios.run(main, autostart: false, files: [("line", dialogue), ("table", table)], scene)
 }
 
-fn lipsync(dialogue: [u8], options: Str, table: [u8] = sample_table) -> CommandResult {
+pub fn lipsync(dialogue: [u8], options: Str, table: [u8] = sample_table) -> CommandResult {
   var outcome = CommandResult {}
   with_files(dialogue, table, () => { outcome = run_command("line --shapes table {options}") })
   outcome
 }
 
-fn refusal(exit_code: u8, message: Str) -> CommandResult {
+pub fn refusal(exit_code: u8, message: Str) -> CommandResult {
   CommandResult { exit_code, stderr: "lipsync: {message}\n" }
+}
+
+// The shape of each frame.
+pub fn shapes_shown(outcome: CommandResult) -> Text {
+  outcome.stdout.lines()[3..].map(row => row.words().list()[2]).join(" ")
+}
+
+// The warnings, without what they all begin with.
+pub fn warnings_given(outcome: CommandResult) -> List<Text> {
+  outcome.stderr.lines().map(row => Text(row.trim_prefix("lipsync: warning: ")))
 }
 
 test "the sheet has a row for each frame, on ones or on twos" with scenarios {
@@ -753,11 +764,6 @@ test "an opening lost between a pause and a closure of its shape gets a warning"
     == CommandResult { stdout, stderr }
 }
 
-// The warnings, without what they all begin with.
-fn warnings_given(outcome: CommandResult) -> List<Text> {
-  outcome.stderr.lines().map(row => Text(row.trim_prefix("lipsync: warning: ")))
-}
-
 test "the warning of an opening lost at rest names the first, with all its sounds" with scenarios {
   dialogue = "0.16 0.17 AA\n0.17 0.18 AH\n0.19 0.24 OW\n0.24 0.4 sil\n"
   expect warnings_given(lipsync(dialogue, "--fps 10"))
@@ -784,11 +790,6 @@ test "an opening is only lost at rest if the resting shape is on both its sides"
     "0.38 0.4 AA\n",
   )
   expect warnings_given(lipsync(dialogue, "--fps 10")).is_empty()
-}
-
-// The shape of each frame.
-fn shapes_shown(outcome: CommandResult) -> Text {
-  outcome.stdout.lines()[3..].map(row => row.words().list()[2]).join(" ")
 }
 
 test "a closure after a pause is kept when one shape serves for both" with scenarios {
@@ -1083,289 +1084,4 @@ test "times that fall on frames, or halfway between, give just those frames" (
   outcome =
     lipsync(dialogue, "--fps {rate.text} --on {if on_twos { "twos" } else { "ones" }}", table)
   expect shapes_shown(outcome) == expected.join(" ")
-}
-
-// The rest of this file checks the printed sheet against the rules, without calling the program's
-// own code. Times are in milliseconds. Each sound has a shape of its own, named by its position, so
-// that the sheet shows which sound a frame went to.
-table Span | ms: Int {
-  instant  | 0
-  brief    | 5
-  short    | 20
-  medium   | 50
-  long     | 115
-}
-
-table Rate | fps: Int {
-  animatic | 10
-  film     | 24
-  pal      | 25
-  game     | 60
-  high     | 120
-}
-
-data Spoken { span: Span, is_closed: Bool, follows_pause: Bool }
-data Timed { name: Text, start: Int, end: Int, is_closed: Bool }
-
-// It always ends with a vowel, so that the dialogue takes some time.
-fn time_sounds(spoken: [Spoken], ending_ms: Int) -> List<Timed> {
-  var sounds = List<Timed>(), now = 0
-  for index, sound in spoken {
-    start = if sound.follows_pause { now + 70 } else { now }
-    now = start + sound.span.ms
-    sounds.push(Timed { name: "s{index}", start, end: now, is_closed: sound.is_closed })
-  }
-
-  sounds.push(Timed { name: "last", start: now, end: now + ending_ms, is_closed: false })
-  sounds
-}
-
-// What's heard halfway through the drawing that has this frame, with no borrowing.
-fn heard_at(sounds: [Timed], frame: Int, frames: Int, hold: Int, fps: Int) -> Text {
-  first = frame - frame % hold
-  middle = (first + min(first + hold, frames)) * 500
-  if middle >= sounds[sounds.size - 1].end * fps { return "last" }
-  sounds.first_where(sound => sound.start * fps <= middle < sound.end * fps)?.name else "rest"
-}
-
-fn dialogue_file(sounds: [Timed]) -> Text {
-  sounds.map(sound => "{sound.start}e-3 {sound.end}e-3 {sound.name}\n").join("")
-}
-
-fn table_file(sounds: [Timed]) -> Text {
-  sounds
-    .map(sound => "{sound.name} {if sound.is_closed { "(closed)" } else { "" }}: {sound.name}\n")
-    .join("")
-}
-
-fn run_on(sounds: [Timed], options: Str) -> CommandResult {
-  lipsync(dialogue_file(sounds), options, table_file(sounds))
-}
-
-test "any sheet on ones or twos keeps the rules" (
-  spoken: List<Spoken>,
-  ending: u8,
-  rate: Rate,
-  on_twos: Bool,
-) with scenarios {
-  sounds = time_sounds(spoken, Int(ending) + 1)
-  (fps, hold) = (rate.fps, if on_twos { 2 } else { 1 })
-  frames = (sounds[sounds.size - 1].end * fps).ceil_div(1000)
-  heard = List.filled_by(frames, frame => heard_at(sounds, frame, frames, hold, fps))
-
-  outcome = run_on(sounds, "--fps {fps} --on {if on_twos { "twos" } else { "ones" }}")
-  expect outcome.exit_code == 0
-  rows = outcome.stdout.lines()[3..].map(row => row.words().list())
-  expect rows.map(row => row[0].to_int() else 0) == List.filled_by(frames, frame => frame + 1)
-  shown = rows.map(row => Text(row[2]))
-
-  for frame, shape in shown {
-    expect shape == shown[frame - frame % hold]
-    if shape == heard[frame] { continue }
-
-    // A borrowed drawing is within half a drawing of a closure that had none.
-    closure = sounds.first_where(sound => sound.name == shape) else panic("rest borrowed")
-    expect closure.is_closed and not heard.has(shape) and shown.count(s => s == shape) <= hold
-    first = frame - frame % hold
-    expect (2 * first - hold) * 500 <= closure.start * fps <= (2 * first + 3 * hold) * 500
-    if not shown.has(heard[frame]) {
-      expect outcome.stderr.contains("it replaces {heard[frame]} at frame {first + 1}\n")
-    }
-  }
-
-  for closure in sounds.filter(sound => sound.is_closed) {
-    expect shown.has(closure.name) != is_left_out(closure, outcome)
-    if heard.has(closure.name) { expect not is_left_out(closure, outcome) }
-  }
-
-  expect shown.filter_map(shape => sounds.find_where(sound => sound.name == shape)).is_sorted()
-
-  for sound in sounds {
-    is_warned_of = outcome.stderr.lines().any(warning => warning.contains(": {sound.name} at "))
-    expect is_warned_of == (not sound.is_closed and sound.start == sound.end)
-  }
-
-  expect_warned_of_shut_lips(sounds, shown, outcome)
-  expect_warned_of_lost_words(sounds, shown, outcome, fps, hold)
-}
-
-fn is_left_out(closure: Timed, outcome: CommandResult) -> Bool {
-  outcome.stderr.lines().any(warning => {
-    warning.contains("no room for {closure.name} ") and warning.ends_with("left out")
-  })
-}
-
-// There's a warning wherever the lips stay shut from one frame to the next though they opened in
-// the dialogue, and nowhere else.
-fn expect_warned_of_shut_lips(sounds: [Timed], shown: [Text], outcome: CommandResult) {
-  closures = shown.map(shape => sounds.find_where(sound => sound.is_closed and sound.name == shape))
-  var run_together = List<Text>()
-  for frame in 1..shown.size {
-    (some(earlier), some(later)) = (closures[frame - 1], closures[frame]) else continue
-    if sounds[earlier..later].any(sound => not sound.is_closed and sound.start < sound.end) {
-      run_together.push("line:{later + 1}: {frame + 1}")
-    }
-  }
-
-  expect run_together == places_warned_of(outcome, "together")
-}
-
-// There's a warning wherever the mouth rests from one frame to the next though an open sound was
-// spoken between the moments that they show, and nowhere else.
-fn expect_warned_of_lost_words(
-  sounds: [Timed],
-  shown: [Text],
-  outcome: CommandResult,
-  fps: Int,
-  hold: Int,
-  lead: Int = 0,
-) {
-  moments = List.filled_by(shown.size, frame => {
-    first = frame - frame % hold
-    (first + min(first + hold, shown.size) + 2 * lead) * 500
-  })
-
-  var lost = List<Text>()
-  for frame in 1..shown.size {
-    if shown[frame - 1] != "rest" or shown[frame] != "rest" { continue }
-    word = sounds.find_where(sound => {
-      not sound.is_closed
-        and sound.start < sound.end
-        and moments[frame - 1] < sound.start * fps <= moments[frame]
-    })
-
-    if word is some(at) { lost.push("line:{at + 1}: {frame + 1}") }
-  }
-
-  expect lost == places_warned_of(outcome, "don't open")
-}
-
-// The line and the frame of each warning that has this phrase.
-fn places_warned_of(outcome: CommandResult, phrase: Str) -> List<Text> {
-  outcome.stderr.lines().filter(warning => warning.contains(phrase)).map(warning => {
-    words = warning.words().list()
-    "{words[2]} {words[words.size - 1]}"
-  })
-}
-
-fn is_about_shut_lips(warning: Str) -> Bool {
-  warning.contains("together") or warning.contains("don't open")
-}
-
-fn expect_mixed_to_keep_the_rules(sounds: [Timed], fps: Int) {
-  twos = run_on(sounds, "--fps {fps} --on twos")
-  mixed = run_on(sounds, "--fps {fps} --on mixed")
-  expect mixed.exit_code == 0
-  before = shapes_shown(twos).words().map(shape => Text(shape))
-  shown = shapes_shown(mixed).words().map(shape => Text(shape))
-  expect shown.size == before.size and before.all(shape => shown.has(shape))
-  expect shown.filter_map(shape => sounds.find_where(sound => sound.name == shape)).is_sorted()
-
-  for frame, shape in shown {
-    if shape == before[frame] { continue }
-    first = frame - frame % 2
-    if twos.stderr.contains("it replaces {shape} at frame {first + 1}\n") {
-      expect shown[first..first + 2].has(before[frame])
-      continue
-    }
-
-    // Any other sound that's back has one frame, and lies between the middles on either side.
-    sound = sounds.first_where(sound => sound.name == shape) else panic("rest borrowed")
-    expect not before.has(shape) and shown.count(other => other == shape) == 1
-    expect (first - 1) * 1000 <= sound.start * fps and sound.end * fps <= (first + 3) * 1000
-    if not sound.is_closed {
-      for beside in [shown[frame - 1], shown[frame + 1]] {
-        expect sounds.any(closure => closure.is_closed and closure.name == beside)
-      }
-    }
-  }
-
-  // The other warnings are those on twos, less the ones that were mended.
-  remaining = twos.stderr.lines().filter(warning => {
-    if is_about_shut_lips(warning) { return false }
-    words = warning.words().list()
-    if warning.contains("it replaces") {
-      first = (words[words.size - 1].to_int() else panic("it ends with a frame")) - 1
-      return not shown[first..min(first + 2, shown.size)].has(words[words.size - 4])
-    }
-
-    not warning.contains("no room for") or not shown.has(words[6])
-  })
-
-  expect mixed.stderr.lines().filter(warning => not is_about_shut_lips(warning)) == remaining
-  expect_warned_of_shut_lips(sounds, shown, mixed)
-  expect_warned_of_lost_words(sounds, shown, mixed, fps, 2)
-}
-
-test "any mixed sheet keeps the rules" (spoken: List<Spoken>, ending: u8, rate: Rate)
-    with scenarios {
-  sounds = time_sounds(spoken, Int(ending) + 1)
-  expect_mixed_to_keep_the_rules(sounds, rate.fps)
-}
-
-test "a mixed sheet keeps the rules in long, crowded speech" with scenarios {
-  var rng = random.new(each(0..4))
-  spoken = List.filled_by(400, _ => Spoken {
-    span: Span.all[rng.below(Span.all.size)],
-    is_closed: rng.below(5) < 2,
-    follows_pause: rng.below(6) == 0,
-  })
-
-  sounds = time_sounds(spoken, 50)
-  for rate in Rate.all { expect_mixed_to_keep_the_rules(sounds, rate.fps) }
-}
-
-// At 25 fps, a frame is 40 ms.
-fn delayed(sounds: [Timed], frames: Int) -> List<Timed> {
-  sounds.map(sound => Timed {
-    ..sound,
-    start: sound.start + 40 * frames,
-    end: sound.end + 40 * frames,
-  })
-}
-
-// The rows, and the warnings without the times that they quote from the file.
-fn without_times(outcome: CommandResult) -> List<Text> {
-  outcome.stdout.lines()[1..].map(row => Text(row)) + outcome.stderr.lines().map(warning => {
-    warning.words().filter(word => not word.bytes[0].is_digit() or not word.contains("s")).join(" ")
-  })
-}
-
-test "a lead does just what editing every time in the dialogue does" (
-  spoken: List<Spoken>,
-  ending: u8,
-  lead: Ahead,
-  on: model.On,
-) with scenarios {
-  // By hand, the last sound is held to the end of its frame, and a rest with no time ends the gap.
-  sounds = time_sounds(spoken, Int(ending) + 1)
-  var edited = copy sounds
-  end = sounds[sounds.size - 1].end.round_up(40)
-  edited[sounds.size - 1].end = end
-  sheet_end = end + 40 * lead.frames
-  dialogue = "{dialogue_file(edited)}{sheet_end}e-3 {sheet_end}e-3 sil\n"
-  by_hand = lipsync(dialogue, "--fps 25 --on {on.name}", "{table_file(sounds)}rest (rest): sil\n")
-
-  with_lead = run_on(delayed(sounds, lead.frames), "--fps 25 --on {on.name} --lead {lead.frames}")
-  expect with_lead.exit_code == 0 and by_hand.exit_code == 0
-  expect without_times(with_lead) == without_times(by_hand)
-}
-
-test "a lead never changes the length, or loses a closure without a warning" (
-  spoken: List<Spoken>,
-  rate: Rate,
-  lead: Ahead,
-  on: model.On,
-) with scenarios {
-  sounds = time_sounds(spoken, 50)
-  outcome = run_on(sounds, "--fps {rate.fps} --on {on.name} --lead {lead.frames}")
-  shown = shapes_shown(outcome).words().map(shape => Text(shape))
-  expect shown.size == (sounds[sounds.size - 1].end * rate.fps).ceil_div(1000)
-  for closure in sounds.filter(sound => sound.is_closed) {
-    expect shown.has(closure.name) != is_left_out(closure, outcome)
-  }
-
-  expect_warned_of_shut_lips(sounds, shown, outcome)
-  hold = if on == :ones { 1 } else { 2 }
-  expect_warned_of_lost_words(sounds, shown, outcome, rate.fps, hold, lead.frames)
 }
