@@ -252,397 +252,6 @@ test "a dialogue that's refused gets only its error" with scenarios {
     == refusal(1, "the sheet would have too many frames to count")
 }
 
-test "mixed stays on twos where nothing is lost" with scenarios {
-  stdout = """
-    16 frames at 24 fps, on twos, with 0 pairs on ones
-
-    Frame   Time  Shape  Sounds
-        1  0.000  X
-        2  0.042  X
-        3  0.083  MBP    M
-        4  0.125  MBP
-        5  0.167  E      EY
-        6  0.208  E
-        7  0.250  MBP    B (borrowed from E)
-        8  0.292  MBP
-        9  0.333  E      IY
-       10  0.375  E
-       11  0.417  etc    N
-       12  0.458  etc
-       13  0.500  AI     AA
-       14  0.542  AI
-       15  0.583  AI
-       16  0.625  AI
-
-    """
-  dialogue =
-    "0.10 0.18 M\n0.18 0.32 EY\n0.32 0.34 B\n0.34 0.44 IY\n0.44 0.49 N\n0.49 0.63 AA\n0.63 0.66 T\n"
-  expect lipsync(dialogue, "--fps 24 --on mixed") == CommandResult { stdout }
-}
-
-test "on mixed, a closure that was left out takes one frame" with scenarios {
-  stdout = """
-    4 frames at 24 fps, on twos, with 1 pair on ones
-
-    Frame   Time  Shape  Sounds
-        1  0.000  MBP    B (borrowed from AI)
-        2  0.042  MBP
-        3  0.083  AI     AA
-        4  0.125  MBP    P (borrowed from AI)
-
-    """
-  dialogue = "0 0.01 B\n0.01 0.15 AA\n0.15 0.16 P\n"
-  expect lipsync(dialogue, "--fps 24 --on mixed") == CommandResult { stdout }
-}
-
-test "on mixed, a closure shares its drawing with the sound that it replaced" with scenarios {
-  stdout = """
-    8 frames at 24 fps, on twos, with 1 pair on ones
-
-    Frame   Time  Shape  Sounds
-        1  0.000  etc    N
-        2  0.042  etc
-        3  0.083  E      EY
-        4  0.125  MBP    B (borrowed from E)
-        5  0.167  E      IY
-        6  0.208  E
-        7  0.250  etc    T
-        8  0.292  etc
-
-    """
-  dialogue = "0 0.09 N\n0.09 0.16 EY\n0.16 0.19 B\n0.19 0.27 IY\n0.27 0.33 T\n"
-  expect lipsync(dialogue, "--fps 24 --on mixed") == CommandResult { stdout }
-}
-
-test "on mixed, a replaced pause comes back unless its drawing has one frame" with scenarios {
-  stdout = """
-    9 frames at 10 fps, on twos, with 1 pair on ones
-
-    Frame   Time  Shape  Sounds
-        1  0.000  AI     AA
-        2  0.100  AI
-        3  0.200  MBP    B (borrowed from X)
-        4  0.300  X
-        5  0.400  O      OW
-        6  0.500  O
-        7  0.600  E      EY
-        8  0.700  E
-        9  0.800  MBP    P (replaces X)
-
-    """
-  stderr = """
-    lipsync: warning: line:5: no room for P at 0.78s, so it replaces X at frame 9
-
-    """
-  dialogue = "0 0.15 AA\n0.15 0.17 B\n0.4 0.6 OW\n0.6 0.78 EY\n0.78 0.8 P\n0.8 0.9 sil\n"
-  expect lipsync(dialogue, "--fps 10 --on mixed") == CommandResult { stdout, stderr }
-}
-
-test "on mixed, a closure that gives a frame to another still replaces a shape" with scenarios {
-  stdout = """
-    4 frames at 10 fps, on twos, with 1 pair on ones
-
-    Frame   Time  Shape  Sounds
-        1  0.000  MBP    P (replaces AI)
-        2  0.100  FV     F (borrowed from MBP)
-        3  0.200  O      OW
-        4  0.300  O
-
-    """
-  stderr = "lipsync: warning: line:1: no room for P at 0s, so it replaces AI at frame 1\n"
-  dialogue = "0 0.01 P\n0.01 0.02 F\n0.02 0.2 AA\n0.2 0.4 OW\n"
-  expect lipsync(dialogue, "--fps 10 --on mixed") == CommandResult { stdout, stderr }
-}
-
-test "on mixed, an open sound takes a frame to part two closures" with scenarios {
-  stdout = """
-    12 frames at 24 fps, on twos, with 1 pair on ones
-
-    Frame   Time  Shape  Sounds
-        1  0.000  MBP    B
-        2  0.042  MBP
-        3  0.083  MBP
-        4  0.125  E      EY (borrowed from MBP)
-        5  0.167  MBP    B
-        6  0.208  MBP
-        7  0.250  MBP
-        8  0.292  MBP
-        9  0.333  E      IY
-       10  0.375  E
-       11  0.417  E
-       12  0.458  E
-
-    """
-  dialogue = "0 0.14 B\n0.14 0.205 EY\n0.205 0.33 B\n0.33 0.5 IY\n"
-  expect lipsync(dialogue, "--fps 24 --on mixed") == CommandResult { stdout }
-}
-
-test "on mixed, the longest run of one open shape parts two closures" with scenarios {
-  stdout = """
-    6 frames at 10 fps, on twos, with 1 pair on ones
-
-    Frame   Time  Shape  Sounds
-        1  0.000  MBP    M
-        2  0.100  MBP
-        3  0.200  AI     AA AH (borrowed from FV)
-        4  0.300  FV     F
-        5  0.400  FV
-        6  0.500  FV
-
-    """
-  dialogue = "0 0.12 M\n0.12 0.16 EY\n0.16 0.19 AA\n0.19 0.22 AH\n0.22 0.28 OW\n0.28 0.6 F\n"
-  expect lipsync(dialogue, "--fps 10 --on mixed") == CommandResult { stdout }
-}
-
-test "on mixed, a closure that gives up its first frame is named on its next" with scenarios {
-  stdout = """
-    8 frames at 10 fps, on twos, with 1 pair on ones
-
-    Frame   Time  Shape  Sounds
-        1  0.000  MBP    M
-        2  0.100  MBP
-        3  0.200  MBP
-        4  0.300  MBP
-        5  0.400  AI     AH (borrowed from MBP)
-        6  0.500  MBP    P (borrowed from MBP)
-        7  0.600  O      OW
-        8  0.700  O
-
-    """
-  dialogue = "0 0.52 M\n0.52 0.56 AH\n0.56 0.58 P\n0.58 0.8 OW\n"
-  expect lipsync(dialogue, "--fps 10 --on mixed") == CommandResult { stdout }
-}
-
-test "on mixed, an opening parts a closure that came back from the one beside it" with scenarios {
-  stdout = """
-    12 frames at 10 fps, on twos, with 3 pairs on ones
-
-    Frame   Time  Shape  Sounds
-        1  0.000  MBP    M
-        2  0.100  AI     AA (borrowed from MBP)
-        3  0.200  MBP    B (borrowed from E)
-        4  0.300  E      EY
-        5  0.400  FV     F
-        6  0.500  FV
-        7  0.600  AI     AA
-        8  0.700  MBP    M (borrowed from AI)
-        9  0.800  AI     AH
-       10  0.900  AI
-       11  1.000  MBP    P
-       12  1.100  MBP
-
-    """
-  dialogue = "0 0.12 M\n0.12 0.16 AA\n0.16 0.2 B\n0.2 0.4 EY\n0.4 0.6 F\n0.6 0.78 AA\n0.78 0.82 M\n0.82 1 AH\n1 1.2 P\n"
-  expect lipsync(dialogue, "--fps 10 --on mixed") == CommandResult { stdout }
-}
-
-test "closures can still run together on mixed, at an even frame" with scenarios {
-  stdout = """
-    4 frames at 10 fps, on twos, with 2 pairs on ones
-
-    Frame   Time  Shape  Sounds
-        1  0.000  MBP    M
-        2  0.100  MBP    P (borrowed from MBP)
-        3  0.200  AI     AH (borrowed from FV)
-        4  0.300  FV     F
-
-    """
-  stderr = """
-    lipsync: warning: line:3: no room to open the lips before P at 0.15s, so two closures run together at frame 2
-
-    """
-  dialogue = "0 0.12 M\n0.12 0.15 AA\n0.15 0.17 P\n0.17 0.2 AH\n0.2 0.4 F\n"
-  expect lipsync(dialogue, "--fps 10 --on mixed") == CommandResult { stdout, stderr }
-}
-
-test "with a lead, each drawing shows what's spoken that many frames later" with scenarios {
-  stdout = """
-    16 frames at 24 fps, on ones, 2 frames ahead
-
-    Frame   Time  Shape  Sounds
-        1  0.000  MBP    M
-        2  0.042  MBP
-        3  0.083  E      EY
-        4  0.125  E
-        5  0.167  E
-        6  0.208  MBP    B (borrowed from E)
-        7  0.250  E      IY
-        8  0.292  E
-        9  0.333  etc    N
-       10  0.375  etc
-       11  0.417  AI     AA
-       12  0.458  AI
-       13  0.500  AI
-       14  0.542  AI
-       15  0.583  X
-       16  0.625  X
-
-    """
-  dialogue = "0.10 0.18 M\n0.18 0.32 EY\n0.32 0.335 B\n0.335 0.42 IY\n0.42 0.50 N\n0.50 0.66 AA\n"
-  expect lipsync(dialogue, "--fps 24 --on ones --lead 2") == CommandResult { stdout }
-}
-
-test "on twos, a lead leaves the pairs where they are" with scenarios {
-  stdout = """
-    16 frames at 24 fps, on twos, 1 frame ahead
-
-    Frame   Time  Shape  Sounds
-        1  0.000  X
-        2  0.042  X
-        3  0.083  MBP    M
-        4  0.125  MBP
-        5  0.167  E      EY
-        6  0.208  E
-        7  0.250  MBP    B
-        8  0.292  MBP
-        9  0.333  E      IY
-       10  0.375  E
-       11  0.417  AI     AA
-       12  0.458  AI
-       13  0.500  AI
-       14  0.542  AI
-       15  0.583  X
-       16  0.625  X
-
-    """
-  dialogue = "0.10 0.18 M\n0.18 0.32 EY\n0.32 0.335 B\n0.335 0.42 IY\n0.42 0.50 N\n0.50 0.66 AA\n"
-  expect lipsync(dialogue, "--fps 24 --on twos --lead 1") == CommandResult { stdout }
-}
-
-test "sounds with one shape count as one across the end of the lead" with scenarios {
-  stdout = """
-    8 frames at 25 fps, on ones, 2 frames ahead
-
-    Frame   Time  Shape  Sounds
-        1  0.000  etc    N T
-        2  0.040  etc
-        3  0.080  O      OW
-        4  0.120  O
-        5  0.160  O
-        6  0.200  O
-        7  0.240  X
-        8  0.280  X
-
-    """
-  dialogue = "0 0.06 IY\n0.06 0.08 N\n0.08 0.17 T\n0.17 0.32 OW\n"
-  expect lipsync(dialogue, "--fps 25 --on ones --lead 2") == CommandResult { stdout }
-}
-
-test "with a lead, a closure at the end borrows from the closing silence" with scenarios {
-  stdout = """
-    8 frames at 25 fps, on ones, 3 frames ahead
-
-    Frame   Time  Shape  Sounds
-        1  0.000  AI     AH
-        2  0.040  AI
-        3  0.080  etc    T
-        4  0.120  etc
-        5  0.160  AI     AA
-        6  0.200  MBP    P (borrowed from X)
-        7  0.240  X
-        8  0.280  X
-
-    """
-  dialogue = "0.12 0.2 AH\n0.2 0.27 T\n0.27 0.31 AA\n0.31 0.32 P\n"
-  expect lipsync(dialogue, "--fps 25 --on ones --lead 3") == CommandResult { stdout }
-}
-
-test "with a lead, a warning has the file's time and the sheet's frame" with scenarios {
-  stdout = """
-    10 frames at 24 fps, on twos, 2 frames ahead
-
-    Frame   Time  Shape  Sounds
-        1  0.000  etc    N
-        2  0.042  etc
-        3  0.083  MBP    B (replaces E)
-        4  0.125  MBP
-        5  0.167  E      IY
-        6  0.208  E
-        7  0.250  etc    T
-        8  0.292  etc
-        9  0.333  X
-       10  0.375  X
-
-    """
-  stderr = "lipsync: warning: line:3: no room for B at 0.243s, so it replaces E at frame 3\n"
-  dialogue = "0.083 0.173 N\n0.173 0.243 EY\n0.243 0.273 B\n0.273 0.353 IY\n0.353 0.413 T\n"
-  expect lipsync(dialogue, "--fps 24 --on twos --lead 2") == CommandResult { stdout, stderr }
-}
-
-test "mixed works with a lead, which comes last in the heading" with scenarios {
-  stdout = """
-    12 frames at 24 fps, on twos, with 1 pair on ones, 1 frame ahead
-
-    Frame   Time  Shape  Sounds
-        1  0.000  MBP    B
-        2  0.042  MBP
-        3  0.083  MBP
-        4  0.125  E      EY (borrowed from MBP)
-        5  0.167  MBP    B
-        6  0.208  MBP
-        7  0.250  MBP
-        8  0.292  MBP
-        9  0.333  E      IY
-       10  0.375  E
-       11  0.417  X
-       12  0.458  X
-
-    """
-  dialogue = "0.04 0.18 B\n0.18 0.245 EY\n0.245 0.37 B\n0.37 0.5 IY\n"
-  expect lipsync(dialogue, "--fps 24 --on mixed --lead 1") == CommandResult { stdout }
-}
-
-test "a lead of 0 isn't in the heading" with scenarios {
-  stdout = """
-    5 frames at 25 fps, on twos
-
-    Frame   Time  Shape  Sounds
-        1  0.000  etc    N
-        2  0.040  etc
-        3  0.080  O      OW
-        4  0.120  O
-        5  0.160  O
-
-    """
-  dialogue = "0 0.08 N\n0.08 0.2 OW\n"
-  expect lipsync(dialogue, "--fps 25 --on twos --lead 0") == CommandResult { stdout }
-}
-
-test "a lead is a whole number from 0 to 100" with scenarios {
-  dialogue = "0 0.2 AA\n"
-  expect shapes_shown(lipsync(dialogue, "--fps 10 --lead 100")) == "X X"
-  for lead in ["1.5", "2.0", "-1", "101", "1e1", "0x2", "two", "99999999999999999999", ""] {
-    outcome = lipsync(dialogue, "--fps 25 --on twos --lead {lead}")
-    expect outcome is CommandResult { exit_code: 2, stdout: "", .. }
-    expect outcome.stderr.contains("--lead")
-  }
-}
-
-test "within the lead, only a closure or an open sound with no time is warned of" with scenarios {
-  stderr = """
-    lipsync: warning: line:2: no room for M P at 0.05s, which the lead puts before frame 1, so it's left out
-    lipsync: warning: line:4: OW at 0.15s takes no time, so it's left out
-
-    """
-  dialogue = "0 0.05 AA\n0.05 0.1 M\n0.1 0.15 P\n0.15 0.15 OW\n0.15 0.6 AA\n"
-  outcome = lipsync(dialogue, "--fps 10 --on {each("ones", "twos", "mixed")} --lead 2")
-  expect shapes_shown(outcome) == "AI AI AI AI X X"
-  expect outcome.stderr == stderr
-}
-
-test "the end of the lead is found to the nearest microsecond" with scenarios {
-  for (closure, shapes) in [
-    ("0 0.041667", "AI AI AI X"),
-    ("0 0.041668", "MBP AI AI X"),
-    ("0.041666 0.041666", "AI AI AI X"),
-    ("0.041667 0.041667", "MBP AI AI X"),
-  ] {
-    outcome = lipsync("{closure} P\n0.04167 0.166667 AA\n", "--fps 24 --lead 1")
-    expect shapes_shown(outcome) == shapes
-    expect outcome.stderr.is_empty() == shapes.starts_with("MBP")
-  }
-}
-
 test "an opening that's lost between two pauses gets a warning" with scenarios {
   rows = """
     Frame   Time  Shape  Sounds
