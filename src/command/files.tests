@@ -17,6 +17,24 @@ test "files whose lines end with CR alone give the same sheet" with scenarios {
   expect shapes_shown(lipsync(with_lf, "--fps 10", table)) == "AI MBP O O"
 }
 
+test "a dialogue may have tabs and comments, and its table other line ends" with scenarios {
+  stdout = """
+    6 frames at 23.976 fps, on ones
+
+    Frame   Time  Shape  Sounds
+        1  0.000  rest
+        2  0.042  MBP    M
+        3  0.083  MBP
+        4  0.125  AI     AA
+        5  0.167  AI
+        6  0.209  AI
+
+    """
+  dialogue = "# ma\r0.05\t0.13\tM\r0.13\t0.25\tAA # held\r"
+  table = "MBP (closed): M\r\nAI: AA\r\n"
+  expect lipsync(dialogue, "--fps 23.976 --on ones", table) == CommandResult { stdout }
+}
+
 test "a table with no closed shape gets a warning" with scenarios {
   dialogue = "0 1 M\n"
   table = "MBP: M\n"
@@ -24,6 +42,25 @@ test "a table with no closed shape gets a warning" with scenarios {
   expect outcome.exit_code == 0
   expect outcome.stderr
     == "lipsync: warning: table: no shape is marked (closed), so brief closures won't be kept\n"
+}
+
+test "a table with no closed shape still gets its sheet" with scenarios {
+  stdout = """
+    3 frames at 10 fps, on ones
+
+    Frame   Time  Shape  Sounds
+        1  0.000  MBP    M
+        2  0.100  AI     AA
+        3  0.200  AI
+
+    """
+  stderr = """
+    lipsync: warning: table: no shape is marked (closed), so brief closures won't be kept
+
+    """
+  dialogue = "0 0.1 M\n0.1 0.3 AA\n"
+  table = "MBP: M\nAI: AA\n"
+  expect lipsync(dialogue, "--fps 10 --on ones", table) == CommandResult { stdout, stderr }
 }
 
 test "a mark with no brackets gets a warning" with scenarios {
@@ -119,4 +156,15 @@ test "a table with a miswritten mark prints no sheet" with scenarios {
   dialogue = "0 0.2 AA\n0.2 0.21 P\n0.21 0.4 AA\n0.6 0.7 AA\n"
   table = "F (closed): F\nAI: AA\n{line}\n"
   expect lipsync(dialogue, "--fps 10", table) is CommandResult { exit_code: 1, stdout: "", .. }
+}
+
+test "a mark after the colon is refused, with its line" with scenarios {
+  message = `(closed) goes before the colon, written as in "MBP (closed): M B P"`
+  table = "AI: AA\nMBP: M B P (closed)\n"
+  expect lipsync("0 0.1 M\n0.1 0.3 AA\n", "--fps 24", table) == refusal(1, "table:2: {message}")
+}
+
+test "all the sounds that the table lacks are named, at the line of the first" with scenarios {
+  dialogue = "0 0.1 M\n0.1 0.2 AA1\n0.2 0.3 K\n"
+  expect lipsync(dialogue, "--fps 24") == refusal(1, "line:2: the table has no shape for AA1, K")
 }

@@ -155,6 +155,13 @@ test "a lead of 0 isn't in the heading" with scenarios {
   expect lipsync(dialogue, "--fps 25 --on twos --lead 0") == CommandResult { stdout }
 }
 
+test "a long name for the resting shape widens its column only if there's silence" with scenarios {
+  (dialogue, table) = ("0 0.2 AA\n", "relaxed (rest):\nAI: AA\n")
+  expect lipsync(dialogue, "--fps 10", table).stdout.lines()[3] == "    1  0.000  AI     AA"
+  expect lipsync(dialogue, "--fps 10 --lead 1", table).stdout.lines()[3]
+    == "    1  0.000  AI       AA"
+}
+
 test "a lead is a whole number from 0 to 100" with scenarios {
   dialogue = "0 0.2 AA\n"
   expect shapes_shown(lipsync(dialogue, "--fps 10 --lead 100")) == "X X"
@@ -163,6 +170,29 @@ test "a lead is a whole number from 0 to 100" with scenarios {
     expect outcome is CommandResult { exit_code: 2, stdout: "", .. }
     expect outcome.stderr.contains("--lead")
   }
+}
+
+test "a closure that's over within the lead is left out, with a warning" with scenarios {
+  stdout = """
+    8 frames at 24 fps, on ones, 2 frames ahead
+
+    Frame   Time  Shape  Sounds
+        1  0.000  AI     AA
+        2  0.042  AI
+        3  0.083  AI
+        4  0.125  AI
+        5  0.167  AI
+        6  0.208  AI
+        7  0.250  X
+        8  0.292  X
+
+    """
+  stderr = """
+    lipsync: warning: line:1: no room for M at 0s, which the lead puts before frame 1, so it's left out
+
+    """
+  dialogue = "0 0.07 M\n0.07 0.3 AA\n"
+  expect lipsync(dialogue, "--fps 24 --on ones --lead 2") == CommandResult { stdout, stderr }
 }
 
 test "within the lead, only a closure or an open sound with no time is warned of" with scenarios {

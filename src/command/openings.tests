@@ -162,6 +162,25 @@ test "an opening is only lost at rest if the resting shape is on both its sides"
   expect warnings_given(lipsync(dialogue, "--fps 10")).is_empty()
 }
 
+test "an opening that's lost before all that the sheet shows gets no warning" with scenarios {
+  stdout = """
+    8 frames at 24 fps, on twos
+
+    Frame   Time  Shape  Sounds
+        1  0.000  X      sil
+        2  0.042  X
+        3  0.083  X
+        4  0.125  X
+        5  0.167  X
+        6  0.208  X
+        7  0.250  X
+        8  0.292  X
+
+    """
+  dialogue = "0 0.03 AA\n0.03 0.3 sil\n"
+  expect lipsync(dialogue, "--fps 24 --on twos") == CommandResult { stdout }
+}
+
 test "each open sound in a track of point labels gets a warning" with scenarios {
   stdout = """
     9 frames at 24 fps, on twos

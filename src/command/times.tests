@@ -43,6 +43,44 @@ test "a gap of one frame between two sounds shows the resting mouth" with scenar
   expect shapes_shown(lipsync(dialogue, "--fps 24")) == "AI AI X O O"
 }
 
+test "a gap of 10 ms gets a whole drawing if it falls on its middle" with scenarios {
+  stdout = """
+    8 frames at 24 fps, on twos
+
+    Frame   Time  Shape  Sounds
+        1  0.000  AI     AA
+        2  0.042  AI
+        3  0.083  X
+        4  0.125  X
+        5  0.167  E      EY
+        6  0.208  E
+        7  0.250  E
+        8  0.292  E
+
+    """
+  dialogue = "0 0.12 AA\n0.13 0.3 EY\n"
+  expect lipsync(dialogue, "--fps 24 --on twos") == CommandResult { stdout }
+}
+
+test "rounding may drop a brief silence that's listed last" with scenarios {
+  stdout = """
+    8 frames at 24 fps, on twos
+
+    Frame   Time  Shape  Sounds
+        1  0.000  AI     AA
+        2  0.042  AI
+        3  0.083  AI
+        4  0.125  AI
+        5  0.167  AI
+        6  0.208  AI
+        7  0.250  AI
+        8  0.292  AI
+
+    """
+  dialogue = "0 0.3 AA\n0.3 0.333 sil\n"
+  expect lipsync(dialogue, "--fps 24 --on twos") == CommandResult { stdout }
+}
+
 test "a dialogue of exactly 16 frames gets 16" with scenarios {
   dialogue = "0 {each("0.6666666666666666", "0.666667")} AA\n"
   expect lipsync(dialogue, "--fps 24").stdout.lines()[0] == "16 frames at 24 fps, on ones"
