@@ -1,19 +1,10 @@
-import ./dialogue
 import ./grid { Lead }
 import ./plan
-import ./shapes
+import ./shorthand
 
-// Makes a mixed sheet at 1 fps from sounds and their lengths in tenths of a frame, as in "a20 m1".
+// Makes a mixed sheet from sounds that are written as shorthand.tests says.
 fn mixed(sounds: Str, lead: Lead = 0) -> Exposure {
-  var text = "", tenths = 0
-  for sound in sounds.words() {
-    start = tenths
-    tenths += sound[1..].to_int() else panic("a length follows the letter")
-    text += "{start}e-1 {tenths}e-1 {sound[..1]}\n"
-  }
-
-  table = shapes.parse(". (rest): .\nM (closed): m\nF (closed): f\nP (closed): p\nA: a\nE: e\nO: o")
-  plan.exposure_for(dialogue.parse(text), table, 1, :mixed, lead)
+  plan.exposure_for(shorthand.sounds(sounds), shorthand.table(), 1, :mixed, lead)
 }
 
 // Returns a letter for each frame, in lower case if it isn't as on twos.

@@ -1,19 +1,16 @@
 import ./dialogue { Dialogue }
 import ./grid { Grid, Lead }
-import ./shapes
+import ./shapes { Table }
+import ./shorthand
 
-// Makes a sheet on ones at 1 fps from sounds and their lengths in tenths of a frame, as in "a20
-// m1". Returns a letter for each drawing, and then the sounds that are warned about.
-fn drawn(sounds: Str, lead: Lead = 0) -> Text {
-  var text = "", tenths = 0
-  for sound in sounds.words() {
-    start = tenths
-    tenths += sound[1..].to_int() else panic("a length follows the letter")
-    text += "{start}e-1 {tenths}e-1 {sound[..1]}\n"
-  }
+// Makes a sheet on ones from sounds that are written as shorthand.tests says. Returns a letter for
+// each drawing, and then the sounds that are warned about.
+fn drawn(sounds: Str, lead: Lead = 0) -> Text { drawn_with(shorthand.table(), sounds, lead) }
 
-  table = shapes.parse(". (rest): .\nM (closed): m p\nF (closed): f\nA: a\nE: e\nO: o")
-  spoken = Dialogue(dialogue.parse(text), table, ends_at_rest: lead > 0)
+fn p_shaped_as_m() -> Table { shapes.parse(". (rest): .\nM (closed): m p\nA: a\nO: o") }
+
+fn drawn_with(table: Table, sounds: Str, lead: Lead = 0) -> Text {
+  spoken = Dialogue(shorthand.sounds(sounds), table, ends_at_rest: lead > 0)
   grid = Grid.covering(spoken.length, 1, :ones, lead) else panic("it's short")
   sheet = Sheet(Rounding(spoken, grid))
 
@@ -31,54 +28,56 @@ fn drawn(sounds: Str, lead: Lead = 0) -> Text {
   summary
 }
 
-test "a closure that rounding keeps borrows nothing" { expect drawn("a24 p2 o24") == "AAMOO" }
+test "a closure that rounding keeps borrows nothing" { expect drawn("a24 p2 o24") == "AAPOO" }
 
 test "a brief open sound borrows nothing" { expect drawn("a20 e1 o19") == "AAOO" }
 
 test "a dropped closure borrows from the earlier neighbor, or else from the later one" {
-  expect drawn("a20 p1 o19") == "AMOO"
-  expect drawn("a20 p0 o20") == "AMOO"
-  expect drawn(".20 p1 o19") == ".MOO"
-  expect drawn("a10 p1 o19") == "AMO"
+  expect drawn("a20 p1 o19") == "APOO"
+  expect drawn("a20 p0 o20") == "APOO"
+  expect drawn(".20 p1 o19") == ".POO"
+  expect drawn("a10 p1 o19") == "APO"
 }
 
 test "a closure can borrow at either end of the sheet" {
-  expect drawn("p1 a29") == "MAA"
-  expect drawn("a29 p1") == "AAM"
-  expect drawn("p1") == "M"
+  expect drawn("p1 a29") == "PAA"
+  expect drawn("a29 p1") == "AAP"
+  expect drawn("p1") == "P"
 }
 
 test "a neighbor is found past other sounds that were dropped" {
-  expect drawn("a17 e1 p1 e1 o10") == "AMO"
+  expect drawn("a17 e1 p1 e1 o10") == "APO"
 }
 
-test "two closures in a row with one shape borrow once" { expect drawn("a20 m1 p1 o18") == "AMOO" }
+test "two closures in a row with one shape borrow once" {
+  expect drawn_with(p_shaped_as_m(), "a20 m1 p1 o18") == "AMOO"
+}
 
 test "two closures between the same drawings take one each, in order" {
-  expect drawn("a20 f1 p1 o18") == "AFMO"
+  expect drawn("a20 f1 p1 o18") == "AFPO"
 }
 
 test "a neighbor lends at both ends if it still keeps a drawing" {
-  expect drawn("p1 a28 p1") == "MAM"
-  expect drawn("p1 a18 p1") == "MA, no p"
+  expect drawn("p1 a28 p1") == "PAP"
+  expect drawn("p1 a18 p1") == "PA, no p"
 }
 
 test "a closure can lend a spare drawing, but never its last" {
-  expect drawn("f20 p1") == "FFM"
-  expect drawn("f19 p1") == "FM"
+  expect drawn("f20 p1") == "FFP"
+  expect drawn("f19 p1") == "FP"
   expect drawn("f9 p1") == "F, no p"
 }
 
 test "with nothing to spare, a closure replaces a pause, or else the earlier neighbor" {
-  expect drawn("a10 p1 o9") == "MO, replaced a"
-  expect drawn("a10 p1 .9") == "AM, replaced ."
-  expect drawn("p1 a9") == "M, replaced a"
+  expect drawn("a10 p1 o9") == "PO, replaced a"
+  expect drawn("a10 p1 .9") == "AP, replaced ."
+  expect drawn("p1 a9") == "P, replaced a"
 }
 
 test "the only opening between two closures is never replaced" {
-  expect drawn("m10 a10 p1 o9") == "MAM, replaced o"
+  expect drawn("m10 a10 p1 o9") == "MAP, replaced o"
   expect drawn("m10 a10 p1 o9 m10") == "MAOM, no p"
-  expect drawn("p1 a10 p1 o18") == "AMO, no p"
+  expect drawn("p1 a10 p1 o18") == "APO, no p"
   expect drawn("m1 a9 m1 a9 m1 a9 m1 a9") == "MAMA, replaced a, replaced a, no m, no m"
 }
 
@@ -90,15 +89,15 @@ test "a closure that's over within the lead is left out, and borrows nothing" {
 }
 
 test "a closure that reaches frame 1 is kept" {
-  expect drawn("p11 a29", lead: 1) == "MAA."
-  expect drawn("m10 p1 a29", lead: 1) == "MAA."
-  expect drawn("o10 p0 a30", lead: 1) == "MAA."
-  expect drawn("a20 p0", lead: 2) == "M."
+  expect drawn("p11 a29", lead: 1) == "PAA."
+  expect drawn_with(p_shaped_as_m(), "m10 p1 a29", lead: 1) == "MAA."
+  expect drawn("o10 p0 a30", lead: 1) == "PAA."
+  expect drawn("a20 p0", lead: 2) == "P."
 }
 
 test "the silence after the last sound gives way like any other pause" {
-  expect drawn("o20 a9 p1", lead: 2) == "AM."
-  expect drawn("o10 a9 p1", lead: 1) == "AM, replaced ."
+  expect drawn("o20 a9 p1", lead: 2) == "AP."
+  expect drawn("o10 a9 p1", lead: 1) == "AP, replaced ."
 }
 
 // The most closures that can be given a spare drawing, found by trying every way. Each of `gaps` is
