@@ -121,7 +121,7 @@ fn Exposure.part_closures(edit self) {
   proved require @timing == :mixed
   claim identical(@sheet, old @sheet) and @timing == :mixed
 
-  for meeting in @shut_lips().run_together.keys().sorted() {
+  for meeting in @lost_openings().run_together.keys().sorted() {
     opening = @sheet.rounding.longest_opening(@cue_at(meeting - 1), @cue_at(meeting))
       else panic("the lips open between closures that run together")
     frame = @offers_beside(opening).max_by(frame => @frames_of(@cue_at(frame)))
@@ -251,76 +251,83 @@ fn Exposure.is_split(self, drawing: Size) -> Bool {
   2 * drawing + 1 < @grid().frames and @cue_at(2 * drawing) != @cue_at(2 * drawing + 1)
 }
 
-// The frames before which the lips opened in the dialogue, but don't on the sheet.
-pub data ShutLips {
+// The two kinds of lost opening that get a warning. Each has the frames before which the lips
+// opened in the dialogue, but don't on the sheet.
+pub data LostOpenings {
   run_together: Set<Size>,  // One closure follows another.
   at_rest: Set<Size>,       // The resting shape stays, beside a pause.
 }
 
-pub fn Exposure.shut_lips(self) -> ShutLips {
+pub fn Exposure.lost_openings(self) -> LostOpenings {
   claim every frame: Size {
-    result.run_together.has(frame) == (@skips_opening(frame) and @joins_closures(frame))
+    result.run_together.has(frame)
+      == (@frame_follows_lost_opening(frame) and @is_run_together(frame))
   }
 
   claim every frame: Size {
-    result.at_rest.has(frame) == (@skips_opening(frame) and @keeps_rest(frame))
+    result.at_rest.has(frame) == (@frame_follows_lost_opening(frame) and @is_at_rest(frame))
   }
 
-  frames = @skipped_openings()
-  ShutLips {
-    run_together: frames.filter(frame => @joins_closures(frame)),
-    at_rest: frames.filter(frame => @keeps_rest(frame)),
+  frames = @frames_after_lost_openings()
+  LostOpenings {
+    run_together: frames.filter(frame => @is_run_together(frame)),
+    at_rest: frames.filter(frame => @is_at_rest(frame)),
   }
 }
 
-fn Exposure.joins_closures(self, frame: Size) -> Bool {
+fn Exposure.is_run_together(self, frame: Size) -> Bool {
   @cue(frame - 1).is_closure() and @cue(frame).is_closure()
 }
 
 // Whether this frame and the one before it have the same shape, and at least one is a pause.
-fn Exposure.keeps_rest(self, frame: Size) -> Bool {
+fn Exposure.is_at_rest(self, frame: Size) -> Bool {
   (earlier, later) = (@cue(frame - 1).mouth, @cue(frame).mouth)
   earlier.shape == later.shape and (earlier.lips == :resting or later.lips == :resting)
 }
 
 // Only the frames beside a single one can differ from the drawings' own.
-fn Exposure.skipped_openings(self) -> Set<Size> {
-  claim every frame: Size { result.has(frame) == @skips_opening(frame) }
+fn Exposure.frames_after_lost_openings(self) -> Set<Size> {
+  claim every frame: Size { result.has(frame) == @frame_follows_lost_opening(frame) }
 
-  var found = @skipped_on_drawings()
+  var found = @unchanged_frames_after_lost_openings()
   for frame, _ in @singles {
-    invariant every other in found { @skips_opening(other) }
+    invariant every other in found { @frame_follows_lost_opening(other) }
     invariant every other: Size {
-      if @skips_opening(other) { found.has(other) or _rest.has(other - 1) or _rest.has(other) }
+      if @frame_follows_lost_opening(other) {
+        found.has(other) or _rest.has(other - 1) or _rest.has(other)
+      }
     }
 
-    if @skips_opening(frame) { found.add(frame) }
-    if @skips_opening(frame + 1) { found.add(frame + 1) }
+    if @frame_follows_lost_opening(frame) { found.add(frame) }
+    if @frame_follows_lost_opening(frame + 1) { found.add(frame + 1) }
   }
 
   found
 }
 
-fn Exposure.skipped_on_drawings(self) -> Set<Size> {
-  claim every frame in result { @skips_opening(frame) }
+// Leaves out each single frame and the frame after it, so the drawings tell where the rest are.
+fn Exposure.unchanged_frames_after_lost_openings(self) -> Set<Size> {
+  claim every frame in result { @frame_follows_lost_opening(frame) }
   claim every frame: Size {
-    if @skips_opening(frame) {
+    if @frame_follows_lost_opening(frame) {
       result.has(frame) or @singles.has(frame - 1) or @singles.has(frame)
     }
   }
 
-  frames = @sheet.skipped_openings().map(drawing => Size(@grid().first_frame(drawing)))
+  frames = @sheet.drawings_after_lost_openings().map(drawing => Size(@grid().first_frame(drawing)))
   prove every frame: Size {
-    if @skips_opening(frame) and not @singles.has(frame - 1) and not @singles.has(frame) {
+    if @frame_follows_lost_opening(frame)
+        and not @singles.has(frame - 1)
+        and not @singles.has(frame) {
       drawing = @grid().drawing_of(frame)
-      @sheet.skipped_openings().has(drawing) and @grid().first_frame(drawing) == frame
+      @sheet.drawings_after_lost_openings().has(drawing) and @grid().first_frame(drawing) == frame
     }
   }
 
   Set.of(frames.filter(frame => not @singles.has(frame - 1) and not @singles.has(frame)))
 }
 
-fn Exposure.skips_opening(self, frame: Size) -> Bool {
+fn Exposure.frame_follows_lost_opening(self, frame: Size) -> Bool {
   0 < frame < @grid().frames
-    and @sheet.rounding.has_opening_between(@cue_at(frame - 1), @cue_at(frame))
+    and @sheet.rounding.is_shut_around_opening(@cue_at(frame - 1), @cue_at(frame))
 }

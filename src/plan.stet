@@ -75,7 +75,7 @@ pub fn exposure_for(
   // Two closures are found to run together exactly when the lips opened between them in the file.
   claim if succeeds {
     every frame in 1..result.grid().frames {
-      if result.shut_lips() returns found {
+      if result.lost_openings() returns found {
         (earlier, later) = (result.cue(frame - 1), result.cue(frame))
         found.run_together.has(frame)
           == (earlier.is_closure()
@@ -89,7 +89,7 @@ pub fn exposure_for(
   // least one is a pause, and the lips opened between them in the file.
   claim if succeeds {
     every frame in 1..result.grid().frames {
-      if result.shut_lips() returns found {
+      if result.lost_openings() returns found {
         (earlier, later) = (result.cue(frame - 1), result.cue(frame))
         found.at_rest.has(frame)
           == (earlier.mouth.shape == later.mouth.shape
@@ -105,7 +105,7 @@ pub fn exposure_for(
   }
 
   prove every frame in 1..planned.grid().frames {
-    planned.sheet.rounding.has_opening_between(planned.cue_at(frame - 1), planned.cue_at(frame))
+    planned.sheet.rounding.is_shut_around_opening(planned.cue_at(frame - 1), planned.cue_at(frame))
       == opens_between(planned.cue(frame - 1), planned.cue(frame), sounds, table)
   }
 
@@ -215,7 +215,7 @@ fn sheet_for(sounds: [Sound], table: Table, rate: FrameRate, hold: Hold, lead: L
   claim if succeeds {
     every earlier, first in result.rounding.cues {
       every later, second in result.rounding.cues {
-        result.rounding.has_opening_between(earlier, later)
+        result.rounding.is_shut_around_opening(earlier, later)
           == opens_between(first, second, sounds, table)
       }
     }

@@ -63,8 +63,8 @@ pub fn warnings(sounds: [Sound], table: Table, planned: Exposure) -> List<Warnin
   claim result.size
     == planned.left_out().size
       + planned.replaced().size
-      + planned.shut_lips().run_together.size
-      + planned.shut_lips().at_rest.size
+      + planned.lost_openings().run_together.size
+      + planned.lost_openings().at_rest.size
       + sounds.count(sound => opens_lips(sound, table) and sound.start == sound.end)
   claim every closure in planned.left_out() {
     any warning in result { warning.line == planned.sheet.rounding.cues[closure].line }
@@ -76,8 +76,14 @@ pub fn warnings(sounds: [Sound], table: Table, planned: Exposure) -> List<Warnin
     }
   }
 
-  claim every frame in planned.shut_lips().run_together { result.has(no_opening(planned, frame)) }
-  claim every frame in planned.shut_lips().at_rest { result.has(lost_at_rest(planned, frame)) }
+  claim every frame in planned.lost_openings().run_together {
+    result.has(run_together_warning(planned, frame))
+  }
+
+  claim every frame in planned.lost_openings().at_rest {
+    result.has(at_rest_warning(planned, frame))
+  }
+
   claim every sound in sounds {
     if opens_lips(sound, table) and sound.start == sound.end { result.has(no_time(sound)) }
   }
@@ -94,9 +100,9 @@ pub fn warnings(sounds: [Sound], table: Table, planned: Exposure) -> List<Warnin
     found.push(no_room(cues[sheet.cue_at(drawing)], "it replaces {shape} at frame {frame}"))
   }
 
-  shut = planned.shut_lips()
-  found.append(shut.run_together.map(frame => no_opening(planned, frame)))
-  found.append(shut.at_rest.map(frame => lost_at_rest(planned, frame)))
+  lost = planned.lost_openings()
+  found.append(lost.run_together.map(frame => run_together_warning(planned, frame)))
+  found.append(lost.at_rest.map(frame => at_rest_warning(planned, frame)))
   unseen =
     sounds.filter(sound => sound.start == sound.end and table.mouth_for(sound.name)?.lips == :open)
   found.append(unseen.map(sound => no_time(sound)))
@@ -118,7 +124,7 @@ fn no_room(cue: Cue, outcome: Str) -> Warning {
   Warning { line: cue.line, message: "no room for {describe(cue)}, so {outcome}" }
 }
 
-fn no_opening(planned: Exposure, frame: Size) -> Warning {
+fn run_together_warning(planned: Exposure, frame: Size) -> Warning {
   claim result.line == planned.cue(frame).line
 
   closure = planned.cue(frame)
@@ -129,7 +135,7 @@ fn no_opening(planned: Exposure, frame: Size) -> Warning {
   }
 }
 
-fn lost_at_rest(planned: Exposure, frame: Size) -> Warning {
+fn at_rest_warning(planned: Exposure, frame: Size) -> Warning {
   // It names the first open cue after the one that's on the frame before.
   spec cues = planned.sheet.rounding.cues
   claim any index in planned.cue_at(frame - 1)..planned.cue_at(frame) {

@@ -66,9 +66,8 @@ pub fn Rounding.drops(self, cue: Size) -> Bool {
   @edge(cue) == end
 }
 
-// Whether each cue is a closure or a pause, and the lips open after the first and before the
-// second.
-pub fn Rounding.has_opening_between(self, earlier: Size, later: Size) -> Bool {
+// Whether the lips are shut at both cues, for a closure or a pause, and open somewhere between.
+pub fn Rounding.is_shut_around_opening(self, earlier: Size, later: Size) -> Bool {
   earlier < later
     and not @cues[earlier].is_open()
     and not @cues[later].is_open()

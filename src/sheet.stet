@@ -192,23 +192,21 @@ pub fn Sheet.lender(self, drawing: Size) -> Size? {
   if @loans.has(drawing) { @rounding.cue_at(drawing) } else { none }
 }
 
-// Returns the drawings at which one closure or pause follows another, though the lips opened
-// between them. It goes through the cues and not the drawings, so that a long silence costs no
-// time.
-pub fn Sheet.skipped_openings(self) -> Set<Size> {
+// This goes through the cues and not the drawings, so that a long silence costs no time.
+pub fn Sheet.drawings_after_lost_openings(self) -> Set<Size> {
   claim every drawing in result { drawing < @rounding.grid.drawings() }
   claim every drawing in 0..@rounding.grid.drawings() {
-    result.has(drawing) == @skips_opening(drawing)
+    result.has(drawing) == @drawing_follows_lost_opening(drawing)
   }
 
   var found = Set<Size>()
   for index, cue in @rounding.cues {
     invariant every drawing in found {
-      drawing < @rounding.grid.drawings() and @skips_opening(drawing)
+      drawing < @rounding.grid.drawings() and @drawing_follows_lost_opening(drawing)
     }
 
     invariant every drawing in 0..@rounding.grid.drawings() {
-      if @cue_at(drawing) < index and @skips_opening(drawing) { found.has(drawing) }
+      if @cue_at(drawing) < index and @drawing_follows_lost_opening(drawing) { found.has(drawing) }
     }
 
     if cue.is_open() { continue }
@@ -223,21 +221,23 @@ pub fn Sheet.skipped_openings(self) -> Set<Size> {
 
     for drawing in max(edge - 1, 0)..min(edge + 2, @rounding.grid.drawings()) {
       invariant every other in 0..@rounding.grid.drawings() {
-        if @skips_opening(other)
+        if @drawing_follows_lost_opening(other)
             and (@cue_at(other) < index or (@cue_at(other) == index and other < drawing)) {
           found.has(other)
         }
       }
 
-      if @cue_at(drawing) == index and @skips_opening(drawing) { found.add(drawing) }
+      if @cue_at(drawing) == index and @drawing_follows_lost_opening(drawing) { found.add(drawing) }
     }
   }
 
   found
 }
 
-fn Sheet.skips_opening(self, drawing: Size) -> Bool {
-  drawing > 0 and @rounding.has_opening_between(@cue_at(drawing - 1), @cue_at(drawing))
+// An opening is lost where the sheet goes straight from one closure or pause to another, though the
+// lips opened between them.
+fn Sheet.drawing_follows_lost_opening(self, drawing: Size) -> Bool {
+  drawing > 0 and @rounding.is_shut_around_opening(@cue_at(drawing - 1), @cue_at(drawing))
 }
 
 // The earlier neighbor goes first. Then the lips open on time for the sound that follows, and the

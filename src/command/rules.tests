@@ -69,8 +69,8 @@ test "any sheet on ones or twos keeps the rules" (
     expect is_warned_of == (not sound.is_closed and sound.start == sound.end)
   }
 
-  expect_warned_of_shut_lips(sounds, shown, outcome)
-  expect_warned_of_lost_words(sounds, shown, outcome, fps, hold)
+  expect_run_together_warnings(sounds, shown, outcome)
+  expect_at_rest_warnings(sounds, shown, outcome, fps, hold)
 }
 
 test "any mixed sheet keeps the rules" (spoken: List<Spoken>, ending: u8, rate: WholeRate)
@@ -125,9 +125,9 @@ test "a lead never changes the length, or loses a closure without a warning" (
     expect shown.has(closure.name) != is_left_out(closure, outcome)
   }
 
-  expect_warned_of_shut_lips(sounds, shown, outcome)
+  expect_run_together_warnings(sounds, shown, outcome)
   hold = if on == :ones { 1 } else { 2 }
-  expect_warned_of_lost_words(sounds, shown, outcome, rate.fps, hold, lead.frames)
+  expect_at_rest_warnings(sounds, shown, outcome, rate.fps, hold, lead.frames)
 }
 
 // It always ends with a vowel, so that the dialogue takes some time.
@@ -173,7 +173,7 @@ fn is_left_out(closure: Timed, outcome: CommandResult) -> Bool {
 
 // There's a warning wherever the lips stay shut from one frame to the next though they opened in
 // the dialogue, and nowhere else.
-fn expect_warned_of_shut_lips(sounds: [Timed], shown: [Text], outcome: CommandResult) {
+fn expect_run_together_warnings(sounds: [Timed], shown: [Text], outcome: CommandResult) {
   closures = shown.map(shape => sounds.find_where(sound => sound.is_closed and sound.name == shape))
   var run_together = List<Text>()
   for frame in 1..shown.size {
@@ -188,7 +188,7 @@ fn expect_warned_of_shut_lips(sounds: [Timed], shown: [Text], outcome: CommandRe
 
 // There's a warning wherever the mouth rests from one frame to the next though an open sound was
 // spoken between the moments that they show, and nowhere else.
-fn expect_warned_of_lost_words(
+fn expect_at_rest_warnings(
   sounds: [Timed],
   shown: [Text],
   outcome: CommandResult,
@@ -224,7 +224,7 @@ fn places_warned_of(outcome: CommandResult, phrase: Str) -> List<Text> {
   })
 }
 
-fn is_about_shut_lips(warning: Str) -> Bool {
+fn is_about_lost_opening(warning: Str) -> Bool {
   warning.contains("together") or warning.contains("don't open")
 }
 
@@ -258,7 +258,7 @@ fn expect_mixed_to_keep_the_rules(sounds: [Timed], fps: Int) {
 
   // The other warnings are those on twos, less the ones that were mended.
   remaining = twos.stderr.lines().filter(warning => {
-    if is_about_shut_lips(warning) { return false }
+    if is_about_lost_opening(warning) { return false }
     words = warning.words().list()
     if warning.contains("it replaces") {
       first = (words[words.size - 1].to_int() else panic("it ends with a frame")) - 1
@@ -268,9 +268,9 @@ fn expect_mixed_to_keep_the_rules(sounds: [Timed], fps: Int) {
     not warning.contains("no room for") or not shown.has(words[6])
   })
 
-  expect mixed.stderr.lines().filter(warning => not is_about_shut_lips(warning)) == remaining
-  expect_warned_of_shut_lips(sounds, shown, mixed)
-  expect_warned_of_lost_words(sounds, shown, mixed, fps, 2)
+  expect mixed.stderr.lines().filter(warning => not is_about_lost_opening(warning)) == remaining
+  expect_run_together_warnings(sounds, shown, mixed)
+  expect_at_rest_warnings(sounds, shown, mixed, fps, 2)
 }
 
 // At 25 fps, a frame is 40 ms.
