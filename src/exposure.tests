@@ -11,7 +11,7 @@ fn mixed(sounds: Str, lead: Lead = 0) -> Exposure {
 fn drawn(sounds: Str, lead: Lead = 0) -> Text {
   exposure = mixed(sounds, lead)
   letters = List.filled_by(exposure.grid().frames, frame => {
-    shape = exposure.cue(frame).mouth.shape
+    shape = exposure.cue_at_frame(frame).mouth.shape
     if exposure.singles.has(frame) { shape.lower_ascii() } else { shape }
   })
 

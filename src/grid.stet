@@ -1,9 +1,13 @@
-// Divides the dialogue's time into frames, and the frames into drawings. Both are counted from 0
-// here. The arithmetic is exact, so a long take doesn't drift.
+// Divides the dialogue's time into frames, and the frames into drawings. The arithmetic is exact,
+// so a long take doesn't drift.
 import ./dialogue { Cue, Microseconds, Seconds }
 
 pub type Millionths = Decimal(6)
 pub type FrameRate = Millionths where it > 0, "has to be above 0"
+
+// Positions on the sheet. Both count from 0, though frames are printed from 1.
+pub type Frame = Size
+pub type Drawing = Size
 
 // How many frames each drawing is held for.
 pub table Hold | frames: Int {
@@ -75,16 +79,16 @@ pub fn Grid.drawings(self) -> Size {
   @frames.ceil_div(@hold.frames)
 }
 
-pub fn Grid.drawing_of(self, frame: Size) -> Size {
+pub fn Grid.drawing_of(self, frame: Frame) -> Drawing {
   // Every frame belongs to a drawing on the sheet.
   claim if frame < @frames { result < @drawings() }
 
   frame / @hold.frames
 }
 
-pub fn Grid.first_frame(self, drawing: Size) -> Int { drawing * @hold.frames }
+pub fn Grid.first_frame(self, drawing: Drawing) -> Int { drawing * @hold.frames }
 
-pub fn Grid.start_time(self, frame: Size) -> Microseconds {
+pub fn Grid.start_time(self, frame: Frame) -> Microseconds {
   require frame < @frames
 
   Microseconds.units(Int(i128(frame) * ticks_per_frame / @rate.units))
@@ -100,7 +104,7 @@ pub spec fn Grid.middle(self, drawing: Int) -> Int {
 // Brings a moment, in ticks, forward by the lead, and rounds it to the nearest change of drawing.
 // Returns the drawing that starts there, or `drawings()` for the end of the sheet. A tie goes to
 // the earlier one.
-pub fn Grid.nearest_edge(self, moment: i128) -> Size {
+pub fn Grid.nearest_edge(self, moment: i128) -> Drawing {
   claim result <= @drawings()
   claim every drawing in 0..@drawings() { (drawing < result) == (@middle(drawing) < moment) }
 
@@ -109,5 +113,5 @@ pub fn Grid.nearest_edge(self, moment: i128) -> Size {
   if ticks > last_middle { return @drawings() }
 
   ticks_per_drawing = @hold.frames * ticks_per_frame
-  Size((ticks + ticks_per_drawing / 2 - 1) / ticks_per_drawing)
+  Drawing((ticks + ticks_per_drawing / 2 - 1) / ticks_per_drawing)
 }

@@ -4,7 +4,7 @@ import ./dialogue {
   Cue, Dialogue, Sound, begins_with, closes_lips, end_of, opens_lips, spans, voices,
 }
 import ./exposure { Exposure, Timing }
-import ./grid { FrameRate, Grid, Hold, Lead }
+import ./grid { Drawing, Frame, FrameRate, Grid, Hold, Lead }
 import ./rounding { Rounding }
 import ./shapes { Mouth, Table }
 import ./sheet { Sheet }
@@ -42,7 +42,8 @@ pub fn exposure_for(
   // A frame shows its drawing, unless mixed gave it to a sound that was brought back.
   claim if succeeds {
     every frame in 0..result.grid().frames {
-      result.cue_at(frame) == result.sheet.cue_at(if timing == :ones { frame } else { frame / 2 })
+      result.index_at_frame(frame)
+          == result.sheet.index_at_drawing(if timing == :ones { frame } else { frame / 2 })
         or (timing == :mixed and is_brought_back(result, frame))
     }
   }
@@ -51,9 +52,9 @@ pub fn exposure_for(
   claim if succeeds {
     every sound in sounds {
       if closes_lips(sound, table) {
-        any cue in 0..result.sheet.rounding.cues.size {
-          voices(result.sheet.rounding.cues, cue, sound, table)
-            and (result.shows(cue) or result.left_out().has(cue))
+        any index in 0..result.sheet.rounding.cues.size {
+          voices(result.sheet.rounding.cues, index, sound, table)
+            and (result.shows(index) or result.left_out().has(index))
         }
       }
     }
@@ -66,17 +67,17 @@ pub fn exposure_for(
   // What the lead puts before frame 1 never gets a frame. With no lead, there's no such cue.
   claim if succeeds {
     every frame in 0..result.grid().frames {
-      not result.sheet.rounding.is_too_early(result.cue_at(frame))
+      not result.sheet.rounding.is_too_early(result.index_at_frame(frame))
     }
   }
 
-  claim if succeeds and lead == 0 { result.sheet.rounding.first_cue == 0 }
+  claim if succeeds and lead == 0 { result.sheet.rounding.first_index == 0 }
 
   // Two closures are found to run together exactly when the lips opened between them in the file.
   claim if succeeds {
     every frame in 1..result.grid().frames {
       if result.lost_openings() returns found {
-        (earlier, later) = (result.cue(frame - 1), result.cue(frame))
+        (earlier, later) = (result.cue_at_frame(frame - 1), result.cue_at_frame(frame))
         found.run_together.has(frame)
           == (earlier.is_closure()
             and later.is_closure()
@@ -90,7 +91,7 @@ pub fn exposure_for(
   claim if succeeds {
     every frame in 1..result.grid().frames {
       if result.lost_openings() returns found {
-        (earlier, later) = (result.cue(frame - 1), result.cue(frame))
+        (earlier, later) = (result.cue_at_frame(frame - 1), result.cue_at_frame(frame))
         found.at_rest.has(frame)
           == (earlier.mouth.shape == later.mouth.shape
             and (earlier.mouth.lips == :resting or later.mouth.lips == :resting)
@@ -105,8 +106,10 @@ pub fn exposure_for(
   }
 
   prove every frame in 1..planned.grid().frames {
-    planned.sheet.rounding.is_shut_around_opening(planned.cue_at(frame - 1), planned.cue_at(frame))
-      == opens_between(planned.cue(frame - 1), planned.cue(frame), sounds, table)
+    planned.sheet.rounding.is_shut_around_opening(
+      planned.index_at_frame(frame - 1),
+      planned.index_at_frame(frame),
+    ) == opens_between(planned.cue_at_frame(frame - 1), planned.cue_at_frame(frame), sounds, table)
   }
 
   planned
@@ -131,9 +134,9 @@ fn sheet_for(sounds: [Sound], table: Table, rate: FrameRate, hold: Hold, lead: L
   claim if succeeds {
     every sound in sounds {
       if closes_lips(sound, table) {
-        any cue in 0..result.rounding.cues.size {
-          voices(result.rounding.cues, cue, sound, table)
-            and (result.shows(cue) or result.left_out.has(cue))
+        any index in 0..result.rounding.cues.size {
+          voices(result.rounding.cues, index, sound, table)
+            and (result.shows(index) or result.left_out.has(index))
         }
       }
     }
@@ -154,7 +157,7 @@ fn sheet_for(sounds: [Sound], table: Table, rate: FrameRate, hold: Hold, lead: L
     every drawing in 0..result.rounding.grid.drawings() {
       every sound in sounds {
         if has_middle(result.rounding.grid, drawing, sound.start.units, sound.end.units) {
-          table.mouth_for(sound.name) == result.mouth_at(drawing)
+          table.mouth_for(sound.name) == result.mouth_at_drawing(drawing)
             or is_borrowed(result, drawing, sounds, table)
         }
       }
@@ -166,7 +169,8 @@ fn sheet_for(sounds: [Sound], table: Table, rate: FrameRate, hold: Hold, lead: L
     every drawing in 0..result.rounding.grid.drawings() {
       every at, sound in sounds {
         if has_middle(result.rounding.grid, drawing, end_of(sounds, at), sound.start.units) {
-          result.mouth_at(drawing) == table.rest or is_borrowed(result, drawing, sounds, table)
+          result.mouth_at_drawing(drawing) == table.rest
+            or is_borrowed(result, drawing, sounds, table)
         }
       }
     }
@@ -178,9 +182,9 @@ fn sheet_for(sounds: [Sound], table: Table, rate: FrameRate, hold: Hold, lead: L
     every drawing in 0..grid.drawings() {
       is_borrowed(result, drawing, sounds, table)
         or if grid.middle(drawing) >= grid.frames * frame_parts {
-          result.mouth_at(drawing) == table.rest
+          result.mouth_at_drawing(drawing) == table.rest
         } else if last.start < last.end and grid.middle(drawing) >= length {
-          table.mouth_for(last.name) == result.mouth_at(drawing)
+          table.mouth_for(last.name) == result.mouth_at_drawing(drawing)
         } else {
           true
         }
@@ -203,9 +207,10 @@ fn sheet_for(sounds: [Sound], table: Table, rate: FrameRate, hold: Hold, lead: L
     every drawing in 0..result.rounding.grid.drawings() {
       every sound in sounds {
         if has_middle(result.rounding.grid, drawing, sound.start.units, sound.end.units) {
-          cue = result.rounding.cue_at(drawing)
-          voices(result.rounding.cues, cue, sound, table)
-            and (result.shows(cue) or (not closes_lips(sound, table) and result.has_replaced(cue)))
+          index = result.rounding.index_at_drawing(drawing)
+          voices(result.rounding.cues, index, sound, table)
+            and (result.shows(index)
+              or (not closes_lips(sound, table) and result.has_replaced(index)))
         }
       }
     }
@@ -226,7 +231,8 @@ fn sheet_for(sounds: [Sound], table: Table, rate: FrameRate, hold: Hold, lead: L
     grid = result.rounding.grid
     every drawing in 0..grid.drawings() {
       every index, cue in result.rounding.cues {
-        (index <= result.rounding.cue_at(drawing)) == (onset(cue, grid) <= grid.middle(drawing))
+        (index <= result.rounding.index_at_drawing(drawing))
+          == (onset(cue, grid) <= grid.middle(drawing))
       }
     }
   }
@@ -248,17 +254,17 @@ fn sheet_for(sounds: [Sound], table: Table, rate: FrameRate, hold: Hold, lead: L
 
   // Rounding gives a drawing to the one cue that spans its middle, and only a loan changes that.
   prove every drawing in 0..grid.drawings() {
-    every cue in 0..cues.size {
+    every index in 0..cues.size {
       every start: Int, end: Int {
-        if spans(cues, cue, start, end) and has_middle(grid, drawing, start, end) {
-          planned.rounding.cue_at(drawing) == cue
+        if spans(cues, index, start, end) and has_middle(grid, drawing, start, end) {
+          planned.rounding.index_at_drawing(drawing) == index
         }
       }
     }
   }
 
   prove every drawing in 0..grid.drawings() {
-    planned.cue_at(drawing) == planned.rounding.cue_at(drawing)
+    planned.index_at_drawing(drawing) == planned.rounding.index_at_drawing(drawing)
       or is_borrowed(planned, drawing, sounds, table)
   }
 
@@ -268,12 +274,12 @@ fn sheet_for(sounds: [Sound], table: Table, rate: FrameRate, hold: Hold, lead: L
 // Whether a frame is the only one of a cue that has no drawing on twos, and is where it was spoken:
 // either the cue covers the middle of the frame's pair, or no other pair's middle lies between
 // them.
-spec fn is_brought_back(mixed: Exposure, frame: Size) -> Bool {
-  (grid, cue, drawing) = (mixed.grid(), mixed.cue_at(frame), frame / 2)
-  start = onset(mixed.cue(frame), grid)
-  not mixed.sheet.shows(cue)
-    and (every other in 0..grid.frames { other == frame or mixed.cue_at(other) != cue })
-    and (cue == mixed.sheet.rounding.cue_at(drawing)
+spec fn is_brought_back(mixed: Exposure, frame: Frame) -> Bool {
+  (grid, index, drawing) = (mixed.grid(), mixed.index_at_frame(frame), frame / 2)
+  start = onset(mixed.cue_at_frame(frame), grid)
+  not mixed.sheet.shows(index)
+    and (every other in 0..grid.frames { other == frame or mixed.index_at_frame(other) != index })
+    and (index == mixed.sheet.rounding.index_at_drawing(drawing)
       or ((drawing == 0 or grid.middle(drawing - 1) < start)
         and (drawing + 1 >= grid.drawings() or start <= grid.middle(drawing + 1))))
 }
@@ -293,9 +299,9 @@ spec fn has_middle(grid: Grid, drawing: Int, start: Int, end: Int) -> Bool {
 
 // Whether a drawing shows a closure from the file that rounding dropped, and no other drawing's
 // middle lies between the two.
-spec fn is_borrowed(planned: Sheet, drawing: Size, sounds: [Sound], table: Table) -> Bool {
+spec fn is_borrowed(planned: Sheet, drawing: Drawing, sounds: [Sound], table: Table) -> Bool {
   grid = planned.rounding.grid
-  closure = planned.cue_at(drawing)
+  closure = planned.index_at_drawing(drawing)
   closure < planned.rounding.cues.size and planned.rounding.drops(closure) and any sound in sounds {
     closes_lips(sound, table)
       and begins_with(planned.rounding.cues[closure], sound, table)

@@ -3,8 +3,8 @@ import printf
 import unicode
 import ./dialogue { Cue, Microseconds, Sound, opens_lips }
 import ./exposure { Exposure }
-import ./grid { Grid }
-import ./rounding { Rounding }
+import ./grid { Frame, Grid }
+import ./rounding { CueIndex, Rounding }
 import ./shapes { Table }
 
 // Passes on one row at a time, so that a long sheet is never all in memory.
@@ -12,7 +12,7 @@ pub fn write_sheet<E>(planned: Exposure, write_line: fn(Str) fails E) {
   // There's one row for each frame, in order, with that frame's shape.
   claim if succeeds { frame_row.calls.size == planned.grid().frames }
   claim before frame_row(_, _, row_frame, shape, _) {
-    row_frame == frame_row.calls.size and shape == planned.cue(row_frame).mouth.shape
+    row_frame == frame_row.calls.size and shape == planned.cue_at_frame(row_frame).mouth.shape
   }
 
   grid = planned.grid()
@@ -28,9 +28,9 @@ pub fn write_sheet<E>(planned: Exposure, write_line: fn(Str) fails E) {
 
   write_line(columns.row("Frame", "Time", "Shape", "Sounds"))
 
-  var previous: Size? = none
+  var previous: CueIndex? = none
   for frame in 0..grid.frames {
-    index = planned.cue_at(frame)
+    index = planned.index_at_frame(frame)
     sounds = if index == previous { "" } else { caption(planned, frame) }
     write_line(frame_row(columns, grid, frame, cues[index].mouth.shape, sounds))
     previous = index
@@ -49,7 +49,7 @@ fn heading(planned: Exposure) -> Text {
   text
 }
 
-fn frame_row(columns: Columns, grid: Grid, frame: Size, shape: Str, sounds: Str) -> Text {
+fn frame_row(columns: Columns, grid: Grid, frame: Frame, shape: Str, sounds: Str) -> Text {
   columns.row("{frame + 1}", time_text(grid.start_time(frame)), shape, sounds)
 }
 
@@ -72,7 +72,7 @@ pub fn warnings(sounds: [Sound], table: Table, planned: Exposure) -> List<Warnin
 
   claim every drawing in planned.replaced() {
     any warning in result {
-      warning.line == planned.sheet.rounding.cues[planned.sheet.cue_at(drawing)].line
+      warning.line == planned.sheet.rounding.cues[planned.sheet.index_at_drawing(drawing)].line
     }
   }
 
@@ -95,9 +95,11 @@ pub fn warnings(sounds: [Sound], table: Table, planned: Exposure) -> List<Warnin
   var found = planned.left_out().map(closure => left_out(sheet.rounding, closure))
   for drawing in planned.replaced() {
     // On mixed, such a closure can only have given up its last frame, so it starts where it did.
-    shape = cues[sheet.rounding.cue_at(drawing)].mouth.shape
+    shape = cues[sheet.rounding.index_at_drawing(drawing)].mouth.shape
     frame = planned.grid().first_frame(drawing) + 1
-    found.push(no_room(cues[sheet.cue_at(drawing)], "it replaces {shape} at frame {frame}"))
+    found.push(
+      no_room(cues[sheet.index_at_drawing(drawing)], "it replaces {shape} at frame {frame}")
+    )
   }
 
   lost = planned.lost_openings()
@@ -111,7 +113,7 @@ pub fn warnings(sounds: [Sound], table: Table, planned: Exposure) -> List<Warnin
   found
 }
 
-fn left_out(rounding: Rounding, closure: Size) -> Warning {
+fn left_out(rounding: Rounding, closure: CueIndex) -> Warning {
   cue = rounding.cues[closure]
   if not rounding.is_too_early(closure) { return no_room(cue, "it's left out") }
   Warning {
@@ -124,10 +126,10 @@ fn no_room(cue: Cue, outcome: Str) -> Warning {
   Warning { line: cue.line, message: "no room for {describe(cue)}, so {outcome}" }
 }
 
-fn run_together_warning(planned: Exposure, frame: Size) -> Warning {
-  claim result.line == planned.cue(frame).line
+fn run_together_warning(planned: Exposure, frame: Frame) -> Warning {
+  claim result.line == planned.cue_at_frame(frame).line
 
-  closure = planned.cue(frame)
+  closure = planned.cue_at_frame(frame)
   outcome = "two closures run together at frame {frame + 1}"
   Warning {
     line: closure.line,
@@ -135,16 +137,19 @@ fn run_together_warning(planned: Exposure, frame: Size) -> Warning {
   }
 }
 
-fn at_rest_warning(planned: Exposure, frame: Size) -> Warning {
+fn at_rest_warning(planned: Exposure, frame: Frame) -> Warning {
   // It names the first open cue after the one that's on the frame before.
   spec cues = planned.sheet.rounding.cues
-  claim any index in planned.cue_at(frame - 1)..planned.cue_at(frame) {
+  claim any index in planned.index_at_frame(frame - 1)..planned.index_at_frame(frame) {
     cues[index].mouth.lips == :open
       and result.line == cues[index].line
-      and every earlier in planned.cue_at(frame - 1)..index { cues[earlier].mouth.lips != :open }
+      and every earlier in planned.index_at_frame(frame - 1)..index {
+        cues[earlier].mouth.lips != :open
+      }
   }
 
-  skipped = planned.sheet.rounding.cues[planned.cue_at(frame - 1)..planned.cue_at(frame)]
+  skipped =
+    planned.sheet.rounding.cues[planned.index_at_frame(frame - 1)..planned.index_at_frame(frame)]
   opening = skipped.first_where(cue => cue.is_open()) else panic("the lips open before this frame")
   no_room(opening, "the lips don't open before frame {frame + 1}")
 }
@@ -161,10 +166,10 @@ fn no_time(sound: Sound) -> Warning {
 fn describe(cue: Cue) -> Text { "{cue.sounds.join(" ")} at {dialogue.show(cue.start)}" }
 
 // What's written beside the first frame of a cue.
-fn caption(planned: Exposure, frame: Size) -> Text {
-  sounds = planned.cue(frame).sounds.join(" ")
-  lender = planned.lender(frame) else return sounds
-  how = if planned.replaces_at(frame) { "replaces" } else { "borrowed from" }
+fn caption(planned: Exposure, frame: Frame) -> Text {
+  sounds = planned.cue_at_frame(frame).sounds.join(" ")
+  lender = planned.lender_of_frame(frame) else return sounds
+  how = if planned.replaces_at_frame(frame) { "replaces" } else { "borrowed from" }
   "{sounds} ({how} {planned.sheet.rounding.cues[lender].mouth.shape})"
 }
 

@@ -6,7 +6,10 @@ fn drawings_for(text: Str, hold: Hold, lead: Lead = 0) -> Text {
   spoken = Dialogue(dialogue.parse(text), table, ends_at_rest: lead > 0)
   rounding = Rounding(spoken, Grid.covering(spoken.length, 10, hold, lead) else panic("it's short"))
   List
-    .filled_by(rounding.grid.drawings(), at => rounding.cues[rounding.cue_at(at)].mouth.shape)
+    .filled_by(
+      rounding.grid.drawings(),
+      drawing => rounding.cues[rounding.index_at_drawing(drawing)].mouth.shape,
+    )
     .join("")
 }
 

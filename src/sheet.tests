@@ -15,12 +15,12 @@ fn drawn_with(table: Table, sounds: Str, lead: Lead = 0) -> Text {
   sheet = Sheet(Rounding(spoken, grid))
 
   var summary = ""
-  for at in 0..sheet.rounding.grid.drawings() {
-    summary += spoken.cues[sheet.cue_at(at)].mouth.shape
+  for drawing in 0..sheet.rounding.grid.drawings() {
+    summary += spoken.cues[sheet.index_at_drawing(drawing)].mouth.shape
   }
 
-  for at in sheet.replaced {
-    lost = spoken.cues[sheet.rounding.cue_at(at)]
+  for drawing in sheet.replaced {
+    lost = spoken.cues[sheet.rounding.index_at_drawing(drawing)]
     summary += ", replaced {lost.sounds.first() else lost.mouth.shape}"
   }
 
