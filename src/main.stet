@@ -7,7 +7,7 @@ import ./exposure { Exposure, Timing }
 import ./grid { FrameRate, Lead }
 import ./plan { TooManyFrames }
 import ./report
-import ./shapes { Unmarked }
+import ./shapes
 import ./source { Mistake }
 
 // Prints an exposure sheet of mouth shapes for a line of dialogue.
@@ -47,28 +47,14 @@ fn read_and_plan(options: Options) -> (Exposure, List<Text>) {
   (planned, about_dialogue) = {
     sounds = dialogue.parse(io.read_text(options.dialogue.path()))
     finished = plan.exposure_for(sounds, table, options.fps, options.timing, options.lead)
-    found = report.warnings(sounds, table, finished)
+    found = report.dialogue_warnings(sounds, table, finished)
     (finished, found)
   } catch Mistake(mistake) {
     fail BadFile { name: options.dialogue.text(), mistake }
   }
 
-  var warnings = List<Text>()
-  for Unmarked { line, shape } in table.unmarked {
-    message = "{shape} isn't marked (closed), so its brief sounds won't be kept"
-    warnings.push("{options.shapes.text()}:{line}: {message}")
-  }
-
-  if not table.has_closed_shape() {
-    warnings.push(
-      "{options.shapes.text()}: no shape is marked (closed), so brief closures won't be kept"
-    )
-  }
-
-  for warning in about_dialogue {
-    warnings.push("{options.dialogue.text()}:{warning.line}: {warning.message}")
-  }
-
+  var warnings = report.table_warnings(table, options.shapes.text())
+  for warning in about_dialogue { warnings.push(warning.in_file(options.dialogue.text())) }
   (planned, warnings)
 }
 

@@ -3,9 +3,9 @@ import printf
 import unicode
 import ./dialogue { Cue, Microseconds, Sound, opens_lips }
 import ./exposure { Exposure }
-import ./grid { Frame, Grid }
+import ./grid { Drawing, Frame, Grid }
 import ./rounding { CueIndex, Rounding }
-import ./shapes { Table }
+import ./shapes { Table, Unmarked }
 
 // Passes on one row at a time, so that a long sheet is never all in memory.
 pub fn write_sheet<E>(planned: Exposure, write_line: fn(Str) fails E) {
@@ -53,10 +53,59 @@ fn frame_row(columns: Columns, grid: Grid, frame: Frame, shape: Str, sounds: Str
   columns.row("{frame + 1}", time_text(grid.start_time(frame)), shape, sounds)
 }
 
-// `line` is where the closure or the open sound is in the dialogue's file.
+// What's written beside the first frame of a cue.
+fn caption(planned: Exposure, frame: Frame) -> Text {
+  sounds = planned.cue_at_frame(frame).sounds.join(" ")
+  lender = planned.lender_of_frame(frame) else return sounds
+  how = if planned.replaces_at_frame(frame) { "replaces" } else { "borrowed from" }
+  "{sounds} ({how} {planned.sheet.rounding.cues[lender].mouth.shape})"
+}
+
+// The width of each column but the last.
+data Columns { frame: Int, time: Int, shape: Int }
+
+fn Columns.row(self, frame: Str, time: Str, shape: Str, sounds: Str) -> Text {
+  cells = [
+    frame.pad_start(@frame),
+    time.pad_start(@time),
+    unicode.pad_end(printf.replace_control_chars(shape), @shape),
+    printf.replace_control_chars(sounds),
+  ]
+  cells.join("  ").trim_end()
+}
+
+fn widest(cells: [Text]) -> Int {
+  cells.map(cell => unicode.display_width(printf.replace_control_chars(cell))).max() else 0
+}
+
+fn time_text(time: Microseconds) -> Text {
+  milliseconds = time.units.mul_div(1, 1000, :half_up) else panic("dividing can't overflow")
+  "{milliseconds / 1000}.{(milliseconds % 1000).zero_pad(3)}"
+}
+
 pub data Warning { line: Int, message: Text }
 
-pub fn warnings(sounds: [Sound], table: Table, planned: Exposure) -> List<Warning> {
+pub fn Warning.in_file(self, file_name: Str) -> Text { "{file_name}:{@line}: {@message}" }
+
+// These are already placed in their file, since the last is about all of it and has no line.
+pub fn table_warnings(table: Table, file_name: Str) -> List<Text> {
+  var found = table.unmarked.map(entry => unmarked_warning(entry).in_file(file_name))
+  if not table.has_closed_shape() { found.push(no_closed_shape_warning(file_name)) }
+  found
+}
+
+fn unmarked_warning(entry: Unmarked) -> Warning {
+  Warning {
+    line: entry.line,
+    message: "{entry.shape} isn't marked (closed), so its brief sounds won't be kept",
+  }
+}
+
+fn no_closed_shape_warning(file_name: Str) -> Text {
+  "{file_name}: no shape is marked (closed), so brief closures won't be kept"
+}
+
+pub fn dialogue_warnings(sounds: [Sound], table: Table, planned: Exposure) -> List<Warning> {
   // There's a warning at the line of each closure that was left out, replaced a shape or runs
   // together with the one before it, of the first open sound wherever the mouth stays at rest, and
   // of each open sound that takes no time, and no other.
@@ -85,45 +134,38 @@ pub fn warnings(sounds: [Sound], table: Table, planned: Exposure) -> List<Warnin
   }
 
   claim every sound in sounds {
-    if opens_lips(sound, table) and sound.start == sound.end { result.has(no_time(sound)) }
+    if opens_lips(sound, table) and sound.start == sound.end { result.has(no_time_warning(sound)) }
   }
 
   claim result.map(warning => warning.line).is_sorted()
 
-  sheet = planned.sheet
-  cues = sheet.rounding.cues
-  var found = planned.left_out().map(closure => left_out(sheet.rounding, closure))
-  for drawing in planned.replaced() {
-    // On mixed, such a closure can only have given up its last frame, so it starts where it did.
-    shape = cues[sheet.rounding.index_at_drawing(drawing)].mouth.shape
-    frame = planned.grid().first_frame(drawing) + 1
-    found.push(
-      no_room(cues[sheet.index_at_drawing(drawing)], "it replaces {shape} at frame {frame}")
-    )
-  }
+  var found = planned.left_out().map(closure => left_out_warning(planned.sheet.rounding, closure))
+  for drawing in planned.replaced() { found.push(replaced_warning(planned, drawing)) }
 
   lost = planned.lost_openings()
   found.append(lost.run_together.map(frame => run_together_warning(planned, frame)))
   found.append(lost.at_rest.map(frame => at_rest_warning(planned, frame)))
   unseen =
     sounds.filter(sound => sound.start == sound.end and table.mouth_for(sound.name)?.lips == :open)
-  found.append(unseen.map(sound => no_time(sound)))
+  found.append(unseen.map(sound => no_time_warning(sound)))
 
   found.sort_by(warning => warning.line)
   found
 }
 
-fn left_out(rounding: Rounding, closure: CueIndex) -> Warning {
-  cue = rounding.cues[closure]
-  if not rounding.is_too_early(closure) { return no_room(cue, "it's left out") }
-  Warning {
-    line: cue.line,
-    message: "no room for {describe(cue)}, which the lead puts before frame 1, so it's left out",
-  }
+fn left_out_warning(rounding: Rounding, closure: CueIndex) -> Warning {
+  cause = if rounding.is_too_early(closure) { ", which the lead puts before frame 1" } else { "" }
+  no_room(rounding.cues[closure], "it's left out", cause)
 }
 
-fn no_room(cue: Cue, outcome: Str) -> Warning {
-  Warning { line: cue.line, message: "no room for {describe(cue)}, so {outcome}" }
+fn replaced_warning(planned: Exposure, drawing: Drawing) -> Warning {
+  sheet = planned.sheet
+  cues = sheet.rounding.cues
+  shape = cues[sheet.rounding.index_at_drawing(drawing)].mouth.shape
+
+  // On mixed, such a closure can only have given up its last frame, so it starts where it did.
+  frame = planned.grid().first_frame(drawing)
+  no_room(cues[sheet.index_at_drawing(drawing)], "it replaces {shape} at frame {frame + 1}")
 }
 
 fn run_together_warning(planned: Exposure, frame: Frame) -> Warning {
@@ -154,7 +196,7 @@ fn at_rest_warning(planned: Exposure, frame: Frame) -> Warning {
   no_room(opening, "the lips don't open before frame {frame + 1}")
 }
 
-fn no_time(sound: Sound) -> Warning {
+fn no_time_warning(sound: Sound) -> Warning {
   claim result.line == sound.line
 
   Warning {
@@ -163,34 +205,8 @@ fn no_time(sound: Sound) -> Warning {
   }
 }
 
+fn no_room(cue: Cue, outcome: Str, cause: Str = "") -> Warning {
+  Warning { line: cue.line, message: "no room for {describe(cue)}{cause}, so {outcome}" }
+}
+
 fn describe(cue: Cue) -> Text { "{cue.sounds.join(" ")} at {dialogue.show(cue.start)}" }
-
-// What's written beside the first frame of a cue.
-fn caption(planned: Exposure, frame: Frame) -> Text {
-  sounds = planned.cue_at_frame(frame).sounds.join(" ")
-  lender = planned.lender_of_frame(frame) else return sounds
-  how = if planned.replaces_at_frame(frame) { "replaces" } else { "borrowed from" }
-  "{sounds} ({how} {planned.sheet.rounding.cues[lender].mouth.shape})"
-}
-
-// The width of each column but the last.
-data Columns { frame: Int, time: Int, shape: Int }
-
-fn Columns.row(self, frame: Str, time: Str, shape: Str, sounds: Str) -> Text {
-  cells = [
-    frame.pad_start(@frame),
-    time.pad_start(@time),
-    unicode.pad_end(printf.replace_control_chars(shape), @shape),
-    printf.replace_control_chars(sounds),
-  ]
-  cells.join("  ").trim_end()
-}
-
-fn widest(cells: [Text]) -> Int {
-  cells.map(cell => unicode.display_width(printf.replace_control_chars(cell))).max() else 0
-}
-
-fn time_text(time: Microseconds) -> Text {
-  milliseconds = time.units.mul_div(1, 1000, :half_up) else panic("dividing can't overflow")
-  "{milliseconds / 1000}.{(milliseconds % 1000).zero_pad(3)}"
-}
