@@ -26,16 +26,17 @@ pub type Grid {
 }
   claim @frames >= 1
 
-// Times and rates both count millionths, so their product counts these parts of a frame.
+// Times and rates both count millionths, so their product counts ticks, this many to a frame.
 const ticks_per_frame = 1_000_000_000_000
+
+// A count of microseconds, with room for the one after the last time that a file can give.
+type WideTime = i128 where 0 <= it <= 1 << 63
 
 // A time was rounded to the microsecond, which may have put it just past the frame that it was on.
 // So it counts from half a microsecond earlier, the first moment that rounds to it.
-fn ticks_at(time: Seconds, rate: FrameRate) -> i128 {
-  max(i128(time.units) * rate.units - rate.units / 2, 0)
-}
+fn ticks_at(time: WideTime, rate: FrameRate) -> i128 { max(time * rate.units - rate.units / 2, 0) }
 
-pub fn Grid.ticks(self, time: Seconds) -> i128 { ticks_at(time, @rate) }
+pub fn Grid.ticks(self, time: Seconds) -> i128 { ticks_at(time.units, @rate) }
 
 // When the dialogue's last frame is over, in ticks.
 pub fn Grid.end(self) -> i128 { i128(@frames) * ticks_per_frame }
@@ -50,24 +51,25 @@ pub fn Grid.onset(self, cue: Cue) -> i128 {
 // time, just as the lead ends, doesn't. It's like one at 0 with no lead.
 pub fn Grid.is_over_in_lead(self, cue: Cue, next: Cue) -> Bool {
   lead = @lead * ticks_per_frame
-  a_microsecond_in = (i128(cue.start.units) + 1) * @rate.units - @rate.units / 2
+  a_microsecond_in = ticks_at(i128(cue.start.units) + 1, @rate)
   a_microsecond_in <= lead and @onset(next) <= lead
 }
 
 // Returns none if there would be no frames, or too many to count.
 pub fn Grid.covering(length: Seconds, rate: FrameRate, hold: Hold, lead: Lead = 0) -> Grid? {
-  claim (result is none) == (length == 0 or ticks_at(length, rate) > (1 << 56) * ticks_per_frame)
+  claim (result is none)
+    == (length == 0 or ticks_at(length.units, rate) > (1 << 56) * ticks_per_frame)
 
   // The dialogue ends during the last frame, and the lead has no part in that.
   claim if result is some(grid) {
     grid.rate == rate
       and grid.hold == hold
       and grid.lead == lead
-      and (grid.frames - 1) * ticks_per_frame < ticks_at(length, rate)
-      and ticks_at(length, rate) <= grid.frames * ticks_per_frame
+      and (grid.frames - 1) * ticks_per_frame < ticks_at(length.units, rate)
+      and ticks_at(length.units, rate) <= grid.frames * ticks_per_frame
   }
 
-  frames = try Size.of((ticks_at(length, rate) + ticks_per_frame - 1) / ticks_per_frame)
+  frames = try Size.of((ticks_at(length.units, rate) + ticks_per_frame - 1) / ticks_per_frame)
   if frames == 0 { return none }
   Grid { rate, hold, lead, frames }
 }

@@ -11,16 +11,21 @@ import ./sheet { Sheet }
 
 pub data TooManyFrames {}
 
-// A time in microseconds, multiplied by a rate in millionths, counts these parts of a frame.
-const frame_parts = 1_000_000_000_000
+// A time in microseconds, multiplied by a rate in millionths, counts ticks, this many to a frame.
+// The claims define ticks for themselves, so that a slip in grid.stet can't change them too.
+const ticks_per_frame = 1_000_000_000_000
 
-// Where a time falls, in those parts. Up to half a microsecond past a frame's edge or a drawing's
+// Where a time falls, in ticks. Up to half a microsecond past a frame's edge or a drawing's
 // middle counts as on it, since the file can't say it more exactly.
-spec fn moment(time: Int, rate: FrameRate) -> Int { max(time * rate.units - rate.units / 2, 0) }
+spec fn ticks_at(time: Int, rate: FrameRate) -> Int { max(time * rate.units - rate.units / 2, 0) }
 
-// When a cue takes over, in those parts. The last sound is held to the end of its frame.
+// When a cue takes over, in ticks. The last sound is held to the end of its frame.
 spec fn onset(cue: Cue, grid: Grid) -> Int {
-  if cue.is_after_end { grid.frames * frame_parts } else { moment(cue.start.units, grid.rate) }
+  if cue.is_after_end {
+    grid.frames * ticks_per_frame
+  } else {
+    ticks_at(cue.start.units, grid.rate)
+  }
 }
 
 pub fn exposure_for(
@@ -118,8 +123,8 @@ pub fn exposure_for(
 // The whole drawings, before mixed splits any.
 fn sheet_for(sounds: [Sound], table: Table, rate: FrameRate, hold: Hold, lead: Lead) -> Sheet {
   proved require dialogue.has_rising_lines(sounds)
-  spec length = moment(end_of(sounds, sounds.size), rate)
-  claim succeeds == (dialogue.is_playable(sounds, table) and length <= (1 << 56) * frame_parts)
+  spec length = ticks_at(end_of(sounds, sounds.size), rate)
+  claim succeeds == (dialogue.is_playable(sounds, table) and length <= (1 << 56) * ticks_per_frame)
 
   // The dialogue ends during the sheet's last frame, whatever the lead.
   claim if succeeds {
@@ -127,7 +132,7 @@ fn sheet_for(sounds: [Sound], table: Table, rate: FrameRate, hold: Hold, lead: L
     grid.rate == rate
       and grid.hold == hold
       and grid.lead == lead
-      and (grid.frames - 1) * frame_parts < length <= grid.frames * frame_parts
+      and (grid.frames - 1) * ticks_per_frame < length <= grid.frames * ticks_per_frame
   }
 
   // Every closing of the lips is on the sheet, or on the list of those left out.
@@ -148,7 +153,7 @@ fn sheet_for(sounds: [Sound], table: Table, rate: FrameRate, hold: Hold, lead: L
     every drawing in 0..grid.drawings() {
       first = drawing * hold.frames
       end = min(first + hold.frames, grid.frames)
-      2 * grid.middle(drawing) == (first + end + 2 * lead) * frame_parts
+      2 * grid.middle(drawing) == (first + end + 2 * lead) * ticks_per_frame
     }
   }
 
@@ -181,7 +186,7 @@ fn sheet_for(sounds: [Sound], table: Table, rate: FrameRate, hold: Hold, lead: L
     (grid, last) = (result.rounding.grid, sounds[sounds.size - 1])
     every drawing in 0..grid.drawings() {
       is_borrowed(result, drawing, sounds, table)
-        or if grid.middle(drawing) >= grid.frames * frame_parts {
+        or if grid.middle(drawing) >= grid.frames * ticks_per_frame {
           result.mouth_at_drawing(drawing) == table.rest
         } else if last.start < last.end and grid.middle(drawing) >= length {
           table.mouth_for(last.name) == result.mouth_at_drawing(drawing)
@@ -197,8 +202,8 @@ fn sheet_for(sounds: [Sound], table: Table, rate: FrameRate, hold: Hold, lead: L
     every index, cue in cues {
       result.rounding.is_too_early(index)
         == (index + 1 < cues.size
-          and moment(cue.start.units + 1, rate) <= lead * frame_parts
-          and onset(cues[index + 1], grid) <= lead * frame_parts)
+          and ticks_at(cue.start.units + 1, rate) <= lead * ticks_per_frame
+          and onset(cues[index + 1], grid) <= lead * ticks_per_frame)
     }
   }
 
@@ -249,7 +254,7 @@ fn sheet_for(sounds: [Sound], table: Table, rate: FrameRate, hold: Hold, lead: L
   planned = Sheet(Rounding(spoken, grid))
 
   prove every cue in cues {
-    grid.onset(cue) == onset(cue, grid) and moment(cue.start.units, rate) <= onset(cue, grid)
+    grid.onset(cue) == onset(cue, grid) and ticks_at(cue.start.units, rate) <= onset(cue, grid)
   }
 
   // Rounding gives a drawing to the one cue that spans its middle, and only a loan changes that.
@@ -294,7 +299,7 @@ spec fn opens_between(earlier: Cue, later: Cue, sounds: [Sound], table: Table) -
 
 // Whether a drawing's middle falls in this time, which is in microseconds.
 spec fn has_middle(grid: Grid, drawing: Int, start: Int, end: Int) -> Bool {
-  moment(start, grid.rate) <= grid.middle(drawing) < moment(end, grid.rate)
+  ticks_at(start, grid.rate) <= grid.middle(drawing) < ticks_at(end, grid.rate)
 }
 
 // Whether a drawing shows a closure from the file that rounding dropped, and no other drawing's
@@ -305,8 +310,8 @@ spec fn is_borrowed(planned: Sheet, drawing: Drawing, sounds: [Sound], table: Ta
   closure < planned.rounding.cues.size and planned.rounding.drops(closure) and any sound in sounds {
     closes_lips(sound, table)
       and begins_with(planned.rounding.cues[closure], sound, table)
-      and (drawing == 0 or grid.middle(drawing - 1) < moment(sound.start.units, grid.rate))
+      and (drawing == 0 or grid.middle(drawing - 1) < ticks_at(sound.start.units, grid.rate))
       and (drawing + 1 >= grid.drawings()
-        or moment(sound.start.units, grid.rate) <= grid.middle(drawing + 1))
+        or ticks_at(sound.start.units, grid.rate) <= grid.middle(drawing + 1))
   }
 }
