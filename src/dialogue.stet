@@ -11,25 +11,14 @@ pub type Seconds = Microseconds where it >= 0
 // A stretch of time with one mouth shape, which lasts until the next cue starts. Sounds in a row
 // that share a shape are one cue, so the M and P of "lamp" close the lips once. `line` is where the
 // cue starts in the file.
-pub data Cue {
-  start: Seconds,
-  mouth: Mouth,
-  sounds: List<Text>,
-  line: Int,
-  is_after_end: Bool = false,  // Whether it's the silence that follows the whole file.
-}
-
-pub fn Cue.is_closure(self) -> Bool { @mouth.lips == :closed }
+pub data Cue { start: Seconds, mouth: Mouth, sounds: List<Text>, line: Int }
 
 pub fn Cue.is_open(self) -> Bool { @mouth.lips == :open }
 
 // The cues cover all the time from 0 to `length`, in order, with the resting mouth in the gaps.
 pub type Dialogue { pub readonly cues: List<Cue>, pub readonly length: Seconds }
   claim is_in_order(@cues) and @cues.size >= 1 and @cues[0].start == 0
-  claim every index, cue in @cues {
-    cue.start <= @length
-      and if cue.is_after_end { 0 < index == @cues.size - 1 and cue.start == @length }
-  }
+  claim every cue in @cues { cue.start <= @length }
 
 spec fn is_in_order(cues: [Cue]) -> Bool {
   every later in 0..cues.size {
@@ -135,10 +124,9 @@ pub spec fn is_playable(sounds: [Sound], table: Table) -> Bool {
   }
 }
 
-// Whether a cue from the file lasts for the whole of this time, in microseconds.
+// Whether a cue lasts for the whole of this time, in microseconds.
 pub spec fn spans(cues: [Cue], index: Int, start: Int, end: Int) -> Bool {
   0 <= index < cues.size
-    and not cues[index].is_after_end
     and cues[index].start.units <= start
     and (index + 1 == cues.size or end <= cues[index + 1].start.units)
 }
@@ -159,8 +147,7 @@ pub spec fn begins_with(cue: Cue, sound: Sound, table: Table) -> Bool {
   cue.start == sound.start and cue.line == sound.line and table.mouth_for(sound.name) == cue.mouth
 }
 
-// With `ends_at_rest`, silence follows the last sound, as if it were on the next line.
-pub fn Dialogue.new(sounds: [Sound], table: Table, ends_at_rest: Bool = false) -> Dialogue {
+pub fn Dialogue.new(sounds: [Sound], table: Table) -> Dialogue {
   proved require has_rising_lines(sounds)
   claim succeeds == is_playable(sounds, table)
   claim if succeeds { result.length.units == end_of(sounds, sounds.size) }
@@ -206,13 +193,9 @@ pub fn Dialogue.new(sounds: [Sound], table: Table, ends_at_rest: Bool = false) -
   // The cues are in the order of the lines. Only a gap shares its line, with the sound after it.
   claim if succeeds { follows_lines(result.cues) }
 
-  // The silence after the end is there only if it's asked for, and nothing else is past the file.
-  claim if succeeds and ends_at_rest { result.cues[result.cues.size - 1].mouth == table.rest }
+  // No cue is past the end of the file.
   claim if succeeds {
-    every cue in result.cues {
-      cue.is_after_end == (cue.line > sounds[sounds.size - 1].line)
-        and if cue.is_after_end { ends_at_rest and cue.mouth == table.rest }
-    }
+    every cue in result.cues { cue.line <= sounds[sounds.size - 1].line }
   }
 
   // Sounds in a row with one shape are never split, so they close the lips once.
@@ -230,9 +213,7 @@ pub fn Dialogue.new(sounds: [Sound], table: Table, ends_at_rest: Bool = false) -
         and sounds[at].end <= length
     }
 
-    invariant every cue in cues {
-      done > 0 and cue.line <= sounds[done - 1].line and not cue.is_after_end
-    }
+    invariant every cue in cues { done > 0 and cue.line <= sounds[done - 1].line }
 
     invariant every at in 0..done {
       if end_of(sounds, at) < sounds[at].start.units {
@@ -256,23 +237,12 @@ pub fn Dialogue.new(sounds: [Sound], table: Table, ends_at_rest: Bool = false) -
 
     // A sound that takes no time can't be seen, but a closure has to be, however brief.
     cue = Cue { start, mouth, sounds: [name], line }
-    if start < end or cue.is_closure() { append(edit cues, cue) }
+    if start < end or mouth.lips == :closed { append(edit cues, cue) }
     length = end
   }
 
   if length == 0 {
     fail Mistake { line: none, message: "there's no sound that takes any time" }
-  }
-
-  if ends_at_rest {
-    line = sounds[sounds.size - 1].line + 1
-    append(edit cues, Cue {
-      start: length,
-      mouth: table.rest,
-      sounds: [],
-      line,
-      is_after_end: true,
-    })
   }
 
   Dialogue { cues, length }

@@ -1,10 +1,9 @@
-fn parse_sample(text: Str, ends_at_rest: Bool = false) -> Dialogue {
-  Dialogue(parse(text), shapes.parse("X (rest): sil\nMBP (closed): M B P\nAI: AA AE"), ends_at_rest)
+fn parse_sample(text: Str) -> Dialogue {
+  Dialogue(parse(text), shapes.parse("X (rest): sil\nMBP (closed): M B P\nAI: AA AE"))
 }
 
-fn cues_in(text: Str, ends_at_rest: Bool = false) -> List<Text> {
-  parse_sample(text, ends_at_rest).cues
-    .map(cue => "{show(cue.start)} {cue.mouth.shape}:{cue.sounds.join("+")}")
+fn cues_in(text: Str) -> List<Text> {
+  parse_sample(text).cues.map(cue => "{show(cue.start)} {cue.mouth.shape}:{cue.sounds.join("+")}")
 }
 
 fn mistake_in(text: Str) -> Text {
@@ -24,12 +23,6 @@ test "sounds in a row with one shape are one cue" {
 
 test "of the sounds that take no time, only closures are kept" {
   expect cues_in("0 1 AA\n1 1 sil\n1 2 AE\n2 2 P") == ["0s AI:AA+AE", "2s MBP:P"]
-}
-
-test "the silence after the end is one pause with any that's already there" {
-  expect cues_in("0 1 AA", ends_at_rest: true) == ["0s AI:AA", "1s X:"]
-  expect cues_in("0 1 AA\n1 2 sil", ends_at_rest: true) == ["0s AI:AA", "1s X:sil"]
-  expect cues_in("0 1 AA\n2 2 AE", ends_at_rest: true) == ["0s AI:AA", "1s X:"]
 }
 
 test "noise in a float's last digits makes no gap or overlap" {

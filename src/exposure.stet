@@ -1,9 +1,9 @@
 // The finished sheet, frame by frame. On mixed, single frames go to the sounds that twos left out
 // or replaced, or that part two closures. As with a loan, that changes only the one frame, so
 // nothing else can move.
-import ./dialogue { Cue }
 import ./grid { Drawing, Frame, Grid, Hold }
 import ./rounding { CueIndex, Rounding }
+import ./shapes { Mouth }
 import ./sheet { Sheet }
 
 // What the animator works on. Mixed starts from the sheet on twos.
@@ -57,7 +57,7 @@ pub spec fn Exposure.is_single(self, frame: Frame) -> Bool {
 
 // Whether a drawing is the cue's own, or one of the two whose middles it starts between.
 spec fn is_near(plain: Rounding, index: CueIndex, drawing: Drawing) -> Bool {
-  plain.first_index <= index < plain.cues.size
+  plain.first_index <= index < plain.cue_count()
     and (plain.index_at_drawing(drawing) == index
       or plain.edge(index) - 1 <= drawing <= plain.edge(index))
 }
@@ -102,7 +102,7 @@ fn Exposure.bring_back_closures(edit self) {
 
   for closure in copy @sheet.left_out {
     offers = @offers_beside(closure)
-    frame = offers.first_where(frame => not @cue_at_frame(frame).is_closure()) else offers.first()
+    frame = offers.first_where(frame => not @is_closed_at_frame(frame)) else offers.first()
     if frame is some(chosen) { @give(chosen, closure) }
   }
 }
@@ -202,7 +202,7 @@ fn Exposure.can_take(self, frame: Frame, index: CueIndex) -> Bool {
   after = if frame + 1 < @grid().frames {
     @index_at_frame(frame + 1)
   } else {
-    @sheet.rounding.cues.size
+    @sheet.rounding.cue_count()
   }
 
   before < index < after and (@index_at_frame(frame) == before or @index_at_frame(frame) == after)
@@ -215,7 +215,7 @@ fn Exposure.frames_of(self, index: CueIndex) -> Int {
 // Counts the frames that show earlier cues. Nothing is borrowed more than a drawing from its edge,
 // so this only looks there, and a long closure costs no time.
 fn Exposure.frames_before(self, index: CueIndex) -> Size {
-  if index == @sheet.rounding.cues.size { return @grid().frames }
+  if index == @sheet.rounding.cue_count() { return @grid().frames }
   var frame = max(2 * @sheet.rounding.edge(index) - 2, 0)
   while frame < @grid().frames and @index_at_frame(frame) < index { frame += 1 }
   frame
@@ -228,8 +228,12 @@ pub fn Exposure.index_at_frame(self, frame: Frame) -> CueIndex {
   @singles.get(frame) else @sheet.index_at_drawing(@grid().drawing_of(frame))
 }
 
-pub fn Exposure.cue_at_frame(self, frame: Frame) -> read Cue {
-  @sheet.rounding.cues[@index_at_frame(frame)]
+pub fn Exposure.mouth_at_frame(self, frame: Frame) -> read Mouth {
+  @sheet.rounding.mouth_of(@index_at_frame(frame))
+}
+
+fn Exposure.is_closed_at_frame(self, frame: Frame) -> Bool {
+  @sheet.rounding.is_closure(@index_at_frame(frame))
 }
 
 // Returns the cue that gave up this frame, if it was borrowed by itself or with its drawing. A
@@ -312,12 +316,12 @@ pub fn Exposure.lost_openings(self) -> LostOpenings {
 }
 
 fn Exposure.is_run_together(self, frame: Frame) -> Bool {
-  @cue_at_frame(frame - 1).is_closure() and @cue_at_frame(frame).is_closure()
+  @is_closed_at_frame(frame - 1) and @is_closed_at_frame(frame)
 }
 
 // Whether this frame and the one before it have the same shape, and at least one is a pause.
 fn Exposure.is_at_rest(self, frame: Frame) -> Bool {
-  (earlier, later) = (@cue_at_frame(frame - 1).mouth, @cue_at_frame(frame).mouth)
+  (earlier, later) = (@mouth_at_frame(frame - 1), @mouth_at_frame(frame))
   earlier.shape == later.shape and (earlier.lips == :resting or later.lips == :resting)
 }
 

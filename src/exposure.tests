@@ -11,7 +11,7 @@ fn mixed(sounds: Str, lead: Lead = 0) -> Exposure {
 fn drawn(sounds: Str, lead: Lead = 0) -> Text {
   exposure = mixed(sounds, lead)
   letters = List.filled_by(exposure.grid().frames, frame => {
-    shape = exposure.cue_at_frame(frame).mouth.shape
+    shape = exposure.mouth_at_frame(frame).shape
     if exposure.singles.has(frame) { shape.lower_ascii() } else { shape }
   })
 
@@ -81,7 +81,7 @@ test "a closure that's over within the lead doesn't come back" {
   expect drawn("p21 m19", lead: 2) == "pM.."
 }
 
-test "the silence after the last sound comes back like any other pause" {
+test "the closing silence comes back like any other pause" {
   expect drawn("a39 p1", lead: 2) == "AAP."
   expect mixed("a39 p1", lead: 2).replaced().is_empty()
 }

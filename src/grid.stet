@@ -1,6 +1,6 @@
 // Divides the dialogue's time into frames, and the frames into drawings. The arithmetic is exact,
 // so a long take doesn't drift.
-import ./dialogue { Cue, Microseconds, Seconds }
+import ./dialogue { Microseconds, Seconds }
 
 pub type Millionths = Decimal(6)
 pub type FrameRate = Millionths where it > 0, "has to be above 0"
@@ -41,18 +41,13 @@ pub fn Grid.ticks(self, time: Seconds) -> i128 { ticks_at(time.units, @rate) }
 // When the dialogue's last frame is over, in ticks.
 pub fn Grid.end(self) -> i128 { i128(@frames) * ticks_per_frame }
 
-// When a cue takes over, in ticks. The last sound is held to the end of its frame, so the silence
-// after it waits until then.
-pub fn Grid.onset(self, cue: Cue) -> i128 {
-  if cue.is_after_end { @end() } else { @ticks(cue.start) }
-}
-
-// Whether a cue that lasts until the next one would come wholly before frame 1. One that takes no
-// time, just as the lead ends, doesn't. It's like one at 0 with no lead.
-pub fn Grid.is_over_in_lead(self, cue: Cue, next: Cue) -> Bool {
+// Whether a cue with this start and end would come wholly before frame 1. One that takes no time,
+// just as the lead ends, doesn't. It's like one at 0 with no lead. So the lead has to cover the
+// cue's whole first microsecond, since a start that's any closer counts as at the lead's end.
+pub fn Grid.is_over_in_lead(self, start: Seconds, end_ticks: i128) -> Bool {
   lead = @lead * ticks_per_frame
-  a_microsecond_in = ticks_at(i128(cue.start.units) + 1, @rate)
-  a_microsecond_in <= lead and @onset(next) <= lead
+  a_microsecond_in = ticks_at(i128(start.units) + 1, @rate)
+  a_microsecond_in <= lead and end_ticks <= lead
 }
 
 // Returns none if there would be no frames, or too many to count.

@@ -1,11 +1,9 @@
 // The whole way from the file's sounds to the finished sheet. The claims here are the rules of
 // NOTES.md, put in terms of those sounds, so they also cover how the steps are joined.
-import ./dialogue {
-  Cue, Dialogue, Sound, begins_with, closes_lips, end_of, opens_lips, spans, voices,
-}
+import ./dialogue { Dialogue, Sound, begins_with, closes_lips, end_of, opens_lips, spans, voices }
 import ./exposure { Exposure, Timing }
 import ./grid { Drawing, Frame, FrameRate, Grid, Hold, Lead }
-import ./rounding { Rounding }
+import ./rounding { CueIndex, Rounding }
 import ./shapes { Mouth, Table }
 import ./sheet { Sheet }
 
@@ -19,12 +17,12 @@ const ticks_per_frame = 1_000_000_000_000
 // middle counts as on it, since the file can't say it more exactly.
 spec fn ticks_at(time: Int, rate: FrameRate) -> Int { max(time * rate.units - rate.units / 2, 0) }
 
-// When a cue takes over, in ticks. The last sound is held to the end of its frame.
-spec fn onset(cue: Cue, grid: Grid) -> Int {
-  if cue.is_after_end {
-    grid.frames * ticks_per_frame
+// When a cue takes over, in ticks. The closing silence waits for the end of the last sound's frame.
+spec fn onset(plain: Rounding, index: CueIndex) -> Int {
+  if index < plain.file_cues.size {
+    ticks_at(plain.file_cues[index].start.units, plain.grid.rate)
   } else {
-    ticks_at(cue.start.units, grid.rate)
+    plain.grid.frames * ticks_per_frame
   }
 }
 
@@ -57,8 +55,8 @@ pub fn exposure_for(
   claim if succeeds {
     every sound in sounds {
       if closes_lips(sound, table) {
-        any index in 0..result.sheet.rounding.cues.size {
-          voices(result.sheet.rounding.cues, index, sound, table)
+        any index in 0..result.sheet.rounding.file_cues.size {
+          voices(result.sheet.rounding.file_cues, index, sound, table)
             and (result.shows(index) or result.left_out().has(index))
         }
       }
@@ -82,11 +80,11 @@ pub fn exposure_for(
   claim if succeeds {
     every frame in 1..result.grid().frames {
       if result.lost_openings() returns found {
-        (earlier, later) = (result.cue_at_frame(frame - 1), result.cue_at_frame(frame))
+        (earlier, later) = (result.mouth_at_frame(frame - 1), result.mouth_at_frame(frame))
         found.run_together.has(frame)
-          == (earlier.is_closure()
-            and later.is_closure()
-            and opens_between(earlier, later, sounds, table))
+          == (earlier.lips == :closed
+            and later.lips == :closed
+            and follows_lost_open_sound(result, frame, sounds, table))
       }
     }
   }
@@ -96,11 +94,11 @@ pub fn exposure_for(
   claim if succeeds {
     every frame in 1..result.grid().frames {
       if result.lost_openings() returns found {
-        (earlier, later) = (result.cue_at_frame(frame - 1), result.cue_at_frame(frame))
+        (earlier, later) = (result.mouth_at_frame(frame - 1), result.mouth_at_frame(frame))
         found.at_rest.has(frame)
-          == (earlier.mouth.shape == later.mouth.shape
-            and (earlier.mouth.lips == :resting or later.mouth.lips == :resting)
-            and opens_between(earlier, later, sounds, table))
+          == (earlier.shape == later.shape
+            and (earlier.lips == :resting or later.lips == :resting)
+            and follows_lost_open_sound(result, frame, sounds, table))
       }
     }
   }
@@ -114,7 +112,7 @@ pub fn exposure_for(
     planned.sheet.rounding.is_shut_around_opening(
       planned.index_at_frame(frame - 1),
       planned.index_at_frame(frame),
-    ) == opens_between(planned.cue_at_frame(frame - 1), planned.cue_at_frame(frame), sounds, table)
+    ) == follows_lost_open_sound(planned, frame, sounds, table)
   }
 
   planned
@@ -139,8 +137,8 @@ fn sheet_for(sounds: [Sound], table: Table, rate: FrameRate, hold: Hold, lead: L
   claim if succeeds {
     every sound in sounds {
       if closes_lips(sound, table) {
-        any index in 0..result.rounding.cues.size {
-          voices(result.rounding.cues, index, sound, table)
+        any index in 0..result.rounding.file_cues.size {
+          voices(result.rounding.file_cues, index, sound, table)
             and (result.shows(index) or result.left_out.has(index))
         }
       }
@@ -198,12 +196,12 @@ fn sheet_for(sounds: [Sound], table: Table, rate: FrameRate, hold: Hold, lead: L
 
   // A cue is too early exactly when it starts before the lead is over, and doesn't outlast it.
   claim if succeeds {
-    (grid, cues) = (result.rounding.grid, result.rounding.cues)
-    every index, cue in cues {
-      result.rounding.is_too_early(index)
-        == (index + 1 < cues.size
-          and ticks_at(cue.start.units + 1, rate) <= lead * ticks_per_frame
-          and onset(cues[index + 1], grid) <= lead * ticks_per_frame)
+    plain = result.rounding
+    every index in 0..plain.cue_count() {
+      plain.is_too_early(index)
+        == (index + 1 < plain.cue_count()
+          and ticks_at(plain.file_cues[index].start.units + 1, rate) <= lead * ticks_per_frame
+          and onset(plain, index + 1) <= lead * ticks_per_frame)
     }
   }
 
@@ -213,7 +211,7 @@ fn sheet_for(sounds: [Sound], table: Table, rate: FrameRate, hold: Hold, lead: L
       every sound in sounds {
         if has_middle(result.rounding.grid, drawing, sound.start.units, sound.end.units) {
           index = result.rounding.index_at_drawing(drawing)
-          voices(result.rounding.cues, index, sound, table)
+          voices(result.rounding.file_cues, index, sound, table)
             and (result.shows(index)
               or (not closes_lips(sound, table) and result.has_replaced(index)))
         }
@@ -223,10 +221,10 @@ fn sheet_for(sounds: [Sound], table: Table, rate: FrameRate, hold: Hold, lead: L
 
   // The cues have an opening between two closures or pauses exactly when the file does.
   claim if succeeds {
-    every earlier, first in result.rounding.cues {
-      every later, second in result.rounding.cues {
+    every earlier in 0..result.rounding.cue_count() {
+      every later in 0..result.rounding.cue_count() {
         result.rounding.is_shut_around_opening(earlier, later)
-          == opens_between(first, second, sounds, table)
+          == is_shut_around_open_sound(result.rounding, earlier, later, sounds, table)
       }
     }
   }
@@ -235,9 +233,9 @@ fn sheet_for(sounds: [Sound], table: Table, rate: FrameRate, hold: Hold, lead: L
   claim if succeeds {
     grid = result.rounding.grid
     every drawing in 0..grid.drawings() {
-      every index, cue in result.rounding.cues {
+      every index in 0..result.rounding.cue_count() {
         (index <= result.rounding.index_at_drawing(drawing))
-          == (onset(cue, grid) <= grid.middle(drawing))
+          == (onset(result.rounding, index) <= grid.middle(drawing))
       }
     }
   }
@@ -248,14 +246,10 @@ fn sheet_for(sounds: [Sound], table: Table, rate: FrameRate, hold: Hold, lead: L
       and every drawing in result.replaced { result.is_gone(drawing) }
   }
 
-  spoken = Dialogue(sounds, table, ends_at_rest: lead > 0)
+  spoken = Dialogue(sounds, table)
   grid = Grid.covering(spoken.length, rate, hold, lead) else fail TooManyFrames {}
   spec cues = spoken.cues
-  planned = Sheet(Rounding(spoken, grid))
-
-  prove every cue in cues {
-    grid.onset(cue) == onset(cue, grid) and ticks_at(cue.start.units, rate) <= onset(cue, grid)
-  }
+  planned = Sheet(Rounding(spoken, grid, table.rest))
 
   // Rounding gives a drawing to the one cue that spans its middle, and only a loan changes that.
   prove every drawing in 0..grid.drawings() {
@@ -281,7 +275,7 @@ fn sheet_for(sounds: [Sound], table: Table, rate: FrameRate, hold: Hold, lead: L
 // them.
 spec fn is_brought_back(mixed: Exposure, frame: Frame) -> Bool {
   (grid, index, drawing) = (mixed.grid(), mixed.index_at_frame(frame), frame / 2)
-  start = onset(mixed.cue_at_frame(frame), grid)
+  start = onset(mixed.sheet.rounding, index)
   not mixed.sheet.shows(index)
     and (every other in 0..grid.frames { other == frame or mixed.index_at_frame(other) != index })
     and (index == mixed.sheet.rounding.index_at_drawing(drawing)
@@ -289,12 +283,45 @@ spec fn is_brought_back(mixed: Exposure, frame: Frame) -> Bool {
         and (drawing + 1 >= grid.drawings() or start <= grid.middle(drawing + 1))))
 }
 
-// Whether each is a closure or a pause, and the file has an open sound that takes time between
-// them. A gap has the line of the sound after it.
-spec fn opens_between(earlier: Cue, later: Cue, sounds: [Sound], table: Table) -> Bool {
-  earlier.mouth.lips != :open and later.mouth.lips != :open and any sound in sounds {
-    opens_lips(sound, table) and sound.start < sound.end and earlier.line <= sound.line < later.line
-  }
+// The same as `is_shut_around_open_sound`, for the cues on this frame and the one before it.
+spec fn follows_lost_open_sound(
+  planned: Exposure,
+  frame: Frame,
+  sounds: [Sound],
+  table: Table,
+) -> Bool {
+  frame > 0
+    and is_shut_around_open_sound(
+      planned.sheet.rounding,
+      planned.index_at_frame(frame - 1),
+      planned.index_at_frame(frame),
+      sounds,
+      table,
+    )
+}
+
+// Whether each cue is a closure or a pause, and the file has an open sound that takes time between
+// them.
+spec fn is_shut_around_open_sound(
+  plain: Rounding,
+  earlier: CueIndex,
+  later: CueIndex,
+  sounds: [Sound],
+  table: Table,
+) -> Bool {
+  plain.mouth_of(earlier).lips != :open
+    and plain.mouth_of(later).lips != :open
+    and any sound in sounds {
+      opens_lips(sound, table)
+        and sound.start < sound.end
+        and not comes_before(sound, plain, earlier)
+        and comes_before(sound, plain, later)
+    }
+}
+
+// A gap has the line of the sound after it, and every sound comes before the closing silence.
+spec fn comes_before(sound: Sound, plain: Rounding, index: CueIndex) -> Bool {
+  index >= plain.file_cues.size or sound.line < plain.file_cues[index].line
 }
 
 // Whether a drawing's middle falls in this time, which is in microseconds.
@@ -307,11 +334,13 @@ spec fn has_middle(grid: Grid, drawing: Int, start: Int, end: Int) -> Bool {
 spec fn is_borrowed(planned: Sheet, drawing: Drawing, sounds: [Sound], table: Table) -> Bool {
   grid = planned.rounding.grid
   closure = planned.index_at_drawing(drawing)
-  closure < planned.rounding.cues.size and planned.rounding.drops(closure) and any sound in sounds {
-    closes_lips(sound, table)
-      and begins_with(planned.rounding.cues[closure], sound, table)
-      and (drawing == 0 or grid.middle(drawing - 1) < ticks_at(sound.start.units, grid.rate))
-      and (drawing + 1 >= grid.drawings()
-        or ticks_at(sound.start.units, grid.rate) <= grid.middle(drawing + 1))
-  }
+  closure < planned.rounding.file_cues.size
+    and planned.rounding.drops(closure)
+    and any sound in sounds {
+      closes_lips(sound, table)
+        and begins_with(planned.rounding.file_cues[closure], sound, table)
+        and (drawing == 0 or grid.middle(drawing - 1) < ticks_at(sound.start.units, grid.rate))
+        and (drawing + 1 >= grid.drawings()
+          or ticks_at(sound.start.units, grid.rate) <= grid.middle(drawing + 1))
+    }
 }

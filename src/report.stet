@@ -12,18 +12,21 @@ pub fn write_sheet<E>(planned: Exposure, write_line: fn(Str) fails E) {
   // There's one row for each frame, in order, with that frame's shape.
   claim if succeeds { frame_row.calls.size == planned.grid().frames }
   claim before frame_row(_, _, row_frame, shape, _) {
-    row_frame == frame_row.calls.size and shape == planned.cue_at_frame(row_frame).mouth.shape
+    row_frame == frame_row.calls.size and shape == planned.mouth_at_frame(row_frame).shape
   }
 
   grid = planned.grid()
-  cues = planned.sheet.rounding.cues
+  rounding = planned.sheet.rounding
   write_line(heading(planned))
   write_line("")
 
   columns = Columns {
     frame: widest(["Frame", "{grid.frames}"]),
     time: widest(["Time", time_text(grid.start_time(grid.frames - 1))]),
-    shape: max(widest(["Shape"]), widest(cues.map(cue => cue.mouth.shape))),
+    shape: max(
+      widest(["Shape"]),
+      widest(List.filled_by(rounding.cue_count(), index => rounding.mouth_of(index).shape)),
+    ),
   }
 
   write_line(columns.row("Frame", "Time", "Shape", "Sounds"))
@@ -32,7 +35,7 @@ pub fn write_sheet<E>(planned: Exposure, write_line: fn(Str) fails E) {
   for frame in 0..grid.frames {
     index = planned.index_at_frame(frame)
     sounds = if index == previous { "" } else { caption(planned, frame) }
-    write_line(frame_row(columns, grid, frame, cues[index].mouth.shape, sounds))
+    write_line(frame_row(columns, grid, frame, rounding.mouth_of(index).shape, sounds))
     previous = index
   }
 }
@@ -53,12 +56,14 @@ fn frame_row(columns: Columns, grid: Grid, frame: Frame, shape: Str, sounds: Str
   columns.row("{frame + 1}", time_text(grid.start_time(frame)), shape, sounds)
 }
 
-// What's written beside the first frame of a cue.
+// What's written beside the first frame of a cue. The closing silence has no sounds, and never
+// borrows.
 fn caption(planned: Exposure, frame: Frame) -> Text {
-  sounds = planned.cue_at_frame(frame).sounds.join(" ")
+  cue = planned.sheet.rounding.file_cues.get(planned.index_at_frame(frame)) else return ""
+  sounds = cue.sounds.join(" ")
   lender = planned.lender_of_frame(frame) else return sounds
   how = if planned.replaces_at_frame(frame) { "replaces" } else { "borrowed from" }
-  "{sounds} ({how} {planned.sheet.rounding.cues[lender].mouth.shape})"
+  "{sounds} ({how} {planned.sheet.rounding.mouth_of(lender).shape})"
 }
 
 // The width of each column but the last.
@@ -116,12 +121,14 @@ pub fn dialogue_warnings(sounds: [Sound], table: Table, planned: Exposure) -> Li
       + planned.lost_openings().at_rest.size
       + sounds.count(sound => opens_lips(sound, table) and sound.start == sound.end)
   claim every closure in planned.left_out() {
-    any warning in result { warning.line == planned.sheet.rounding.cues[closure].line }
+    any warning in result {
+      warning.line == planned.sheet.rounding.file_cues[closure].line
+    }
   }
 
   claim every drawing in planned.replaced() {
     any warning in result {
-      warning.line == planned.sheet.rounding.cues[planned.sheet.index_at_drawing(drawing)].line
+      warning.line == planned.sheet.rounding.file_cues[planned.sheet.index_at_drawing(drawing)].line
     }
   }
 
@@ -155,13 +162,13 @@ pub fn dialogue_warnings(sounds: [Sound], table: Table, planned: Exposure) -> Li
 
 fn left_out_warning(rounding: Rounding, closure: CueIndex) -> Warning {
   cause = if rounding.is_too_early(closure) { ", which the lead puts before frame 1" } else { "" }
-  no_room(rounding.cues[closure], "it's left out", cause)
+  no_room(rounding.file_cues[closure], "it's left out", cause)
 }
 
 fn replaced_warning(planned: Exposure, drawing: Drawing) -> Warning {
   sheet = planned.sheet
-  cues = sheet.rounding.cues
-  shape = cues[sheet.rounding.index_at_drawing(drawing)].mouth.shape
+  cues = sheet.rounding.file_cues
+  shape = sheet.rounding.mouth_of(sheet.rounding.index_at_drawing(drawing)).shape
 
   // On mixed, such a closure can only have given up its last frame, so it starts where it did.
   frame = planned.grid().first_frame(drawing)
@@ -169,9 +176,9 @@ fn replaced_warning(planned: Exposure, drawing: Drawing) -> Warning {
 }
 
 fn run_together_warning(planned: Exposure, frame: Frame) -> Warning {
-  claim result.line == planned.cue_at_frame(frame).line
+  claim result.line == planned.sheet.rounding.file_cues[planned.index_at_frame(frame)].line
 
-  closure = planned.cue_at_frame(frame)
+  closure = planned.sheet.rounding.file_cues[planned.index_at_frame(frame)]
   outcome = "two closures run together at frame {frame + 1}"
   Warning {
     line: closure.line,
@@ -181,7 +188,7 @@ fn run_together_warning(planned: Exposure, frame: Frame) -> Warning {
 
 fn at_rest_warning(planned: Exposure, frame: Frame) -> Warning {
   // It names the first open cue after the one that's on the frame before.
-  spec cues = planned.sheet.rounding.cues
+  spec cues = planned.sheet.rounding.file_cues
   claim any index in planned.index_at_frame(frame - 1)..planned.index_at_frame(frame) {
     cues[index].mouth.lips == :open
       and result.line == cues[index].line
@@ -190,8 +197,9 @@ fn at_rest_warning(planned: Exposure, frame: Frame) -> Warning {
       }
   }
 
-  skipped =
-    planned.sheet.rounding.cues[planned.index_at_frame(frame - 1)..planned.index_at_frame(frame)]
+  skipped = planned.sheet.rounding.file_cues[
+    planned.index_at_frame(frame - 1)..planned.index_at_frame(frame)
+  ]
   opening = skipped.first_where(cue => cue.is_open()) else panic("the lips open before this frame")
   no_room(opening, "the lips don't open before frame {frame + 1}")
 }

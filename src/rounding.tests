@@ -1,16 +1,26 @@
 import ./grid { Hold, Lead }
 import ./shapes
 
+fn rounded(text: Str, hold: Hold, lead: Lead) -> Rounding {
+  table = shapes.parse(". (rest): sil\nM (closed): m\nA: a\nO: o")
+  spoken = Dialogue(dialogue.parse(text), table)
+  grid = Grid.covering(spoken.length, 10, hold, lead) else panic("it's short")
+  Rounding(spoken, grid, table.rest)
+}
+
 fn drawings_for(text: Str, hold: Hold, lead: Lead = 0) -> Text {
-  table = shapes.parse(". (rest):\nM (closed): m\nA: a\nO: o")
-  spoken = Dialogue(dialogue.parse(text), table, ends_at_rest: lead > 0)
-  rounding = Rounding(spoken, Grid.covering(spoken.length, 10, hold, lead) else panic("it's short"))
-  List
-    .filled_by(
-      rounding.grid.drawings(),
-      drawing => rounding.cues[rounding.index_at_drawing(drawing)].mouth.shape,
-    )
-    .join("")
+  rounding = rounded(text, hold, lead)
+  shown = List.filled_by(rounding.grid.drawings(), drawing => rounding.index_at_drawing(drawing))
+  shown.map(index => rounding.mouth_of(index).shape).join("")
+}
+
+fn cues_with_lead(text: Str) -> List<Text> {
+  rounding = rounded(text, :ones, 1)
+  List.filled_by(rounding.cue_count(), index => {
+    shape = rounding.mouth_of(index).shape
+    cue = rounding.file_cues.get(index) else return "closing {shape}"
+    "{dialogue.show(cue.start)} {shape}:{cue.sounds.join("+")}"
+  })
 }
 
 test "each drawing shows what's spoken at its middle" {
@@ -34,8 +44,14 @@ test "with a lead, the last sound is still held, and then silence fills the shee
   expect drawings_for(text, :ones, each(6, 7, 100)) == "......"
 }
 
-test "that silence gets a drawing if it starts at its middle" {
+test "the closing silence gets a drawing if it starts at its middle" {
   expect drawings_for("0 0.6 a", :twos, 1) == "AA."
   expect drawings_for("0 0.5 a", :twos, 1) == "AA."
   expect drawings_for("0 0.5 a", :twos, 2) == "A.."
+}
+
+test "the closing silence is one pause with any that's already there" {
+  expect cues_with_lead("0 1 a") == ["0s A:a", "closing ."]
+  expect cues_with_lead("0 1 a\n1 2 sil") == ["0s A:a", "1s .:sil"]
+  expect cues_with_lead("0 1 a\n2 2 a") == ["0s A:a", "1s .:"]
 }

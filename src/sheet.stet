@@ -19,8 +19,8 @@ pub type Sheet {
   }
 
 spec fn may_borrow(plain: Rounding, closure: Int, drawing: Int) -> Bool {
-  plain.first_index <= closure < plain.cues.size
-    and plain.cues[closure].is_closure()
+  plain.first_index <= closure < plain.cue_count()
+    and plain.is_closure(closure)
     and plain.drops(closure)
     and plain.edge(closure) - 1 <= drawing <= plain.edge(closure)
 }
@@ -37,7 +37,7 @@ pub spec fn Sheet.has_replaced(self, index: Int) -> Bool {
 // Whether a drawing's own cue, which isn't a closure, is nowhere on the sheet.
 pub spec fn Sheet.is_gone(self, drawing: Drawing) -> Bool {
   drawing < @rounding.grid.drawings()
-    and not @rounding.cues[@rounding.index_at_drawing(drawing)].is_closure()
+    and not @rounding.is_closure(@rounding.index_at_drawing(drawing))
     and not @shows(@rounding.index_at_drawing(drawing))
 }
 
@@ -60,15 +60,15 @@ pub fn Sheet.new(take rounding: Rounding) -> Sheet {
   }
 
   // No closure goes missing without a warning.
-  claim every index, cue in result.rounding.cues {
-    if cue.is_closure() { result.shows(index) or result.left_out.has(index) }
+  claim every index in 0..result.rounding.cue_count() {
+    if result.rounding.is_closure(index) { result.shows(index) or result.left_out.has(index) }
   }
 
   // Borrowing never erases a closure, and never erases another shape without a warning.
-  claim every index, cue in result.rounding.cues {
+  claim every index in 0..result.rounding.cue_count() {
     result.rounding.drops(index)
       or result.shows(index)
-      or (not cue.is_closure() and result.has_replaced(index))
+      or (not result.rounding.is_closure(index) and result.has_replaced(index))
   }
 
   // A closure is left out only if there really is no room.
@@ -80,15 +80,15 @@ pub fn Sheet.new(take rounding: Rounding) -> Sheet {
   claim every drawing in result.replaced { result.is_gone(drawing) }
 
   var sheet = Sheet { rounding }, waiting = List<CueIndex>()
-  for closure, cue in rounding.cues {
-    invariant every index in 0..rounding.cues.size { rounding.drops(index) or sheet.shows(index) }
+  for closure in 0..rounding.cue_count() {
+    invariant every index in 0..rounding.cue_count() { rounding.drops(index) or sheet.shows(index) }
     invariant every index in 0..closure {
-      if rounding.cues[index].is_closure() { sheet.shows(index) or waiting.has(index) }
+      if rounding.is_closure(index) { sheet.shows(index) or waiting.has(index) }
     }
 
     invariant every index in waiting {
       index < closure
-        and rounding.cues[index].is_closure()
+        and rounding.is_closure(index)
         and rounding.drops(index)
         and not sheet.shows(index)
         and sheet.is_crowded(index)
@@ -98,7 +98,7 @@ pub fn Sheet.new(take rounding: Rounding) -> Sheet {
       every earlier in 0..later { waiting[earlier] < waiting[later] }
     }
 
-    invariant every index in closure..rounding.cues.size {
+    invariant every index in closure..rounding.cue_count() {
       if rounding.drops(index) { not sheet.shows(index) }
     }
 
@@ -108,7 +108,7 @@ pub fn Sheet.new(take rounding: Rounding) -> Sheet {
         and (drawing == 0 or drawing < rounding.edge(borrower) or not sheet.is_spare(drawing - 1))
     }
 
-    if not cue.is_closure() or not rounding.drops(closure) { continue }
+    if not rounding.is_closure(closure) or not rounding.drops(closure) { continue }
     if sheet.spare_drawing(closure) is some(drawing) {
       sheet.lend(drawing, closure)
     } else {
@@ -117,14 +117,14 @@ pub fn Sheet.new(take rounding: Rounding) -> Sheet {
   }
 
   for at, closure in waiting {
-    invariant every index, cue in rounding.cues {
+    invariant every index in 0..rounding.cue_count() {
       rounding.drops(index)
         or sheet.shows(index)
-        or (not cue.is_closure() and sheet.has_replaced(index))
+        or (not rounding.is_closure(index) and sheet.has_replaced(index))
     }
 
-    invariant every index, cue in rounding.cues {
-      if cue.is_closure() {
+    invariant every index in 0..rounding.cue_count() {
+      if rounding.is_closure(index) {
         sheet.shows(index) or sheet.left_out.has(index) or waiting[at..].has(index)
       }
     }
@@ -159,14 +159,14 @@ fn Sheet.lend(edit self, drawing: Drawing, closure: CueIndex) {
   claim identical(self, Sheet { ..old self, loans: @loans })
   claim @shows(closure)
   claim if not (old self).is_spare(drawing) { not @shows((old self).index_at_drawing(drawing)) }
-  claim every index in 0..@rounding.cues.size {
+  claim every index in 0..@rounding.cue_count() {
     if (old self).shows(index) {
       @shows(index)
         or (index == (old self).index_at_drawing(drawing) and not (old self).is_spare(drawing))
     }
   }
 
-  claim every index in 0..@rounding.cues.size {
+  claim every index in 0..@rounding.cue_count() {
     if @shows(index) { index == closure or (old self).shows(index) }
   }
 
@@ -191,7 +191,7 @@ pub fn Sheet.index_at_drawing(self, drawing: Drawing) -> CueIndex {
 }
 
 pub fn Sheet.mouth_at_drawing(self, drawing: Drawing) -> read Mouth {
-  @rounding.cues[@index_at_drawing(drawing)].mouth
+  @rounding.mouth_of(@index_at_drawing(drawing))
 }
 
 // Returns the cue that gave up this drawing, if it was borrowed.
@@ -207,7 +207,7 @@ pub fn Sheet.drawings_after_lost_openings(self) -> Set<Drawing> {
   }
 
   var found = Set<Drawing>()
-  for index, cue in @rounding.cues {
+  for index in 0..@rounding.cue_count() {
     invariant every drawing in found {
       drawing < @rounding.grid.drawings() and @drawing_follows_lost_opening(drawing)
     }
@@ -218,7 +218,7 @@ pub fn Sheet.drawings_after_lost_openings(self) -> Set<Drawing> {
       }
     }
 
-    if cue.is_open() { continue }
+    if @rounding.is_opening(index) { continue }
 
     // A cue starts at its edge, or one drawing off if it borrowed or lent there.
     edge = @rounding.edge(index)
@@ -256,7 +256,7 @@ fn Sheet.drawing_follows_lost_opening(self, drawing: Drawing) -> Bool {
 // The earlier neighbor goes first. Then the lips open on time for the sound that follows, and the
 // later neighbor keeps its spare drawing for the next closure.
 fn Sheet.spare_drawing(self, closure: CueIndex) -> Drawing? {
-  proved require closure < @rounding.cues.size
+  proved require closure < @rounding.cue_count()
   claim if result is none { @is_crowded(closure) }
   claim if result is some(drawing) {
     edge = @rounding.edge(closure)
@@ -271,12 +271,12 @@ fn Sheet.spare_drawing(self, closure: CueIndex) -> Drawing? {
 
 // A short pause is missed less than a sound is. Otherwise the earlier neighbor goes first.
 fn Sheet.replaceable_drawing(self, closure: CueIndex) -> Drawing? {
-  proved require closure < @rounding.cues.size
+  proved require closure < @rounding.cue_count()
   claim if result is some(drawing) {
     drawing < @rounding.grid.drawings()
       and not @rounding.is_too_early(closure)
       and @rounding.edge(closure) - 1 <= drawing <= @rounding.edge(closure)
-      and not @rounding.cues[@index_at_drawing(drawing)].is_closure()
+      and not @rounding.is_closure(@index_at_drawing(drawing))
       and @index_at_drawing(drawing) == @rounding.index_at_drawing(drawing)
       and (drawing == 0 or @index_at_drawing(drawing - 1) <= closure)
       and (drawing + 1 == @rounding.grid.drawings() or closure <= @index_at_drawing(drawing + 1))

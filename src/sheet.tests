@@ -10,18 +10,19 @@ fn drawn(sounds: Str, lead: Lead = 0) -> Text { drawn_with(shorthand.table(), so
 fn p_shaped_as_m() -> Table { shapes.parse(". (rest): .\nM (closed): m p\nA: a\nO: o") }
 
 fn drawn_with(table: Table, sounds: Str, lead: Lead = 0) -> Text {
-  spoken = Dialogue(shorthand.sounds(sounds), table, ends_at_rest: lead > 0)
+  spoken = Dialogue(shorthand.sounds(sounds), table)
   grid = Grid.covering(spoken.length, 1, :ones, lead) else panic("it's short")
-  sheet = Sheet(Rounding(spoken, grid))
+  sheet = Sheet(Rounding(spoken, grid, table.rest))
 
   var summary = ""
   for drawing in 0..sheet.rounding.grid.drawings() {
-    summary += spoken.cues[sheet.index_at_drawing(drawing)].mouth.shape
+    summary += sheet.mouth_at_drawing(drawing).shape
   }
 
   for drawing in sheet.replaced {
-    lost = spoken.cues[sheet.rounding.index_at_drawing(drawing)]
-    summary += ", replaced {lost.sounds.first() else lost.mouth.shape}"
+    lost = sheet.rounding.index_at_drawing(drawing)
+    sound = spoken.cues.get(lost)?.sounds.first()
+    summary += ", replaced {sound else sheet.rounding.mouth_of(lost).shape}"
   }
 
   for closure in sheet.left_out { summary += ", no {spoken.cues[closure].sounds[0]}" }
@@ -95,7 +96,7 @@ test "a closure that reaches frame 1 is kept" {
   expect drawn("a20 p0", lead: 2) == "P."
 }
 
-test "the silence after the last sound gives way like any other pause" {
+test "the closing silence gives way like any other pause" {
   expect drawn("o20 a9 p1", lead: 2) == "AP."
   expect drawn("o10 a9 p1", lead: 1) == "AP, replaced ."
 }
