@@ -1,6 +1,7 @@
 // The finished sheet, frame by frame. On mixed, single frames go to the sounds that twos left out
 // or replaced, or that part two closures. As with a loan, that changes only the one frame, so
 // nothing else can move.
+import ./dialogue { Cue }
 import ./grid { Drawing, Frame, Grid, Hold }
 import ./rounding { CueIndex, Rounding }
 import ./shapes { Mouth }
@@ -169,7 +170,7 @@ fn Exposure.offers_beside(self, index: CueIndex) -> List<Frame> {
       and is_near(@sheet.rounding, index, frame / 2)
   }
 
-  if @sheet.rounding.is_too_early(index) { return [] }
+  if @is_too_early(index) { return [] }
   edge = @sheet.rounding.edge(index)
   @offers(index, edge - 1, edge)
 }
@@ -199,11 +200,7 @@ fn Exposure.offers(
 // Whether the cue would be in spoken order at this frame, and the giver would keep another.
 fn Exposure.can_take(self, frame: Frame, index: CueIndex) -> Bool {
   before: Int = if frame > 0 { @index_at_frame(frame - 1) } else { -1 }
-  after = if frame + 1 < @grid().frames {
-    @index_at_frame(frame + 1)
-  } else {
-    @sheet.rounding.cue_count()
-  }
+  after = if frame + 1 < @grid().frames { @index_at_frame(frame + 1) } else { @cue_count() }
 
   before < index < after and (@index_at_frame(frame) == before or @index_at_frame(frame) == after)
 }
@@ -215,7 +212,7 @@ fn Exposure.frames_of(self, index: CueIndex) -> Int {
 // Counts the frames that show earlier cues. Nothing is borrowed more than a drawing from its edge,
 // so this only looks there, and a long closure costs no time.
 fn Exposure.frames_before(self, index: CueIndex) -> Size {
-  if index == @sheet.rounding.cue_count() { return @grid().frames }
+  if index == @cue_count() { return @grid().frames }
   var frame = max(2 * @sheet.rounding.edge(index) - 2, 0)
   while frame < @grid().frames and @index_at_frame(frame) < index { frame += 1 }
   frame
@@ -223,13 +220,22 @@ fn Exposure.frames_before(self, index: CueIndex) -> Size {
 
 pub fn Exposure.grid(self) -> read Grid { @sheet.rounding.grid }
 
+pub fn Exposure.file_cues(self) -> [Cue] { @sheet.rounding.file_cues }
+
+// Counts the file's cues, and any closing silence.
+pub fn Exposure.cue_count(self) -> Size { @sheet.rounding.cue_count() }
+
+pub fn Exposure.mouth_of(self, index: CueIndex) -> read Mouth { @sheet.rounding.mouth_of(index) }
+
+pub fn Exposure.is_too_early(self, index: CueIndex) -> Bool { @sheet.rounding.is_too_early(index) }
+
 // Returns the index of the cue that a frame shows.
 pub fn Exposure.index_at_frame(self, frame: Frame) -> CueIndex {
   @singles.get(frame) else @sheet.index_at_drawing(@grid().drawing_of(frame))
 }
 
 pub fn Exposure.mouth_at_frame(self, frame: Frame) -> read Mouth {
-  @sheet.rounding.mouth_of(@index_at_frame(frame))
+  @mouth_of(@index_at_frame(frame))
 }
 
 fn Exposure.is_closed_at_frame(self, frame: Frame) -> Bool {
@@ -260,6 +266,20 @@ pub fn Exposure.replaced(self) -> Set<Drawing> {
 
 fn Exposure.is_replaced(self, drawing: Drawing) -> Bool {
   @sheet.replaced.has(drawing) and not @brought_back.has(@sheet.rounding.index_at_drawing(drawing))
+}
+
+// A closure that borrowed a whole drawing, and the cue that gave it up.
+pub data Loan { closure: CueIndex, lender: CueIndex }
+
+// This is only for a drawing that was lent, such as one of `replaced()`.
+pub fn Exposure.loan_at_drawing(self, drawing: Drawing) -> Loan {
+  // The claims about warnings rely on this to name the right closure.
+  claim result.closure == @sheet.index_at_drawing(drawing)
+
+  Loan {
+    closure: @sheet.index_at_drawing(drawing),
+    lender: @sheet.rounding.index_at_drawing(drawing),
+  }
 }
 
 // Returns the closures that there's still no room for.

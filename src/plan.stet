@@ -55,8 +55,8 @@ pub fn exposure_for(
   claim if succeeds {
     every sound in sounds {
       if closes_lips(sound, table) {
-        any index in 0..result.sheet.rounding.file_cues.size {
-          voices(result.sheet.rounding.file_cues, index, sound, table)
+        any index in 0..result.file_cues().size {
+          voices(result.file_cues(), index, sound, table)
             and (result.shows(index) or result.left_out().has(index))
         }
       }

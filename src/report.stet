@@ -2,9 +2,9 @@
 import printf
 import unicode
 import ./dialogue { Cue, Microseconds, Sound, opens_lips }
-import ./exposure { Exposure }
+import ./exposure { Exposure, Loan }
 import ./grid { Drawing, Frame, Grid }
-import ./rounding { CueIndex, Rounding }
+import ./rounding { CueIndex }
 import ./shapes { Table, Unmarked }
 
 // Passes on one row at a time, so that a long sheet is never all in memory.
@@ -16,17 +16,14 @@ pub fn write_sheet<E>(planned: Exposure, write_line: fn(Str) fails E) {
   }
 
   grid = planned.grid()
-  rounding = planned.sheet.rounding
   write_line(heading(planned))
   write_line("")
 
+  shape_names = List.filled_by(planned.cue_count(), index => planned.mouth_of(index).shape)
   columns = Columns {
     frame: widest(["Frame", "{grid.frames}"]),
     time: widest(["Time", time_text(grid.start_time(grid.frames - 1))]),
-    shape: max(
-      widest(["Shape"]),
-      widest(List.filled_by(rounding.cue_count(), index => rounding.mouth_of(index).shape)),
-    ),
+    shape: max(widest(["Shape"]), widest(shape_names)),
   }
 
   write_line(columns.row("Frame", "Time", "Shape", "Sounds"))
@@ -35,7 +32,7 @@ pub fn write_sheet<E>(planned: Exposure, write_line: fn(Str) fails E) {
   for frame in 0..grid.frames {
     index = planned.index_at_frame(frame)
     sounds = if index == previous { "" } else { caption(planned, frame) }
-    write_line(frame_row(columns, grid, frame, rounding.mouth_of(index).shape, sounds))
+    write_line(frame_row(columns, grid, frame, planned.mouth_of(index).shape, sounds))
     previous = index
   }
 }
@@ -59,11 +56,11 @@ fn frame_row(columns: Columns, grid: Grid, frame: Frame, shape: Str, sounds: Str
 // What's written beside the first frame of a cue. The closing silence has no sounds, and never
 // borrows.
 fn caption(planned: Exposure, frame: Frame) -> Text {
-  cue = planned.sheet.rounding.file_cues.get(planned.index_at_frame(frame)) else return ""
+  cue = planned.file_cues().get(planned.index_at_frame(frame)) else return ""
   sounds = cue.sounds.join(" ")
   lender = planned.lender_of_frame(frame) else return sounds
   how = if planned.replaces_at_frame(frame) { "replaces" } else { "borrowed from" }
-  "{sounds} ({how} {planned.sheet.rounding.mouth_of(lender).shape})"
+  "{sounds} ({how} {planned.mouth_of(lender).shape})"
 }
 
 // The width of each column but the last.
@@ -121,14 +118,12 @@ pub fn dialogue_warnings(sounds: [Sound], table: Table, planned: Exposure) -> Li
       + planned.lost_openings().at_rest.size
       + sounds.count(sound => opens_lips(sound, table) and sound.start == sound.end)
   claim every closure in planned.left_out() {
-    any warning in result {
-      warning.line == planned.sheet.rounding.file_cues[closure].line
-    }
+    any warning in result { warning.line == planned.file_cues()[closure].line }
   }
 
   claim every drawing in planned.replaced() {
     any warning in result {
-      warning.line == planned.sheet.rounding.file_cues[planned.sheet.index_at_drawing(drawing)].line
+      warning.line == planned.file_cues()[planned.loan_at_drawing(drawing).closure].line
     }
   }
 
@@ -146,7 +141,7 @@ pub fn dialogue_warnings(sounds: [Sound], table: Table, planned: Exposure) -> Li
 
   claim result.map(warning => warning.line).is_sorted()
 
-  var found = planned.left_out().map(closure => left_out_warning(planned.sheet.rounding, closure))
+  var found = planned.left_out().map(closure => left_out_warning(planned, closure))
   for drawing in planned.replaced() { found.push(replaced_warning(planned, drawing)) }
 
   lost = planned.lost_openings()
@@ -160,25 +155,24 @@ pub fn dialogue_warnings(sounds: [Sound], table: Table, planned: Exposure) -> Li
   found
 }
 
-fn left_out_warning(rounding: Rounding, closure: CueIndex) -> Warning {
-  cause = if rounding.is_too_early(closure) { ", which the lead puts before frame 1" } else { "" }
-  no_room(rounding.file_cues[closure], "it's left out", cause)
+fn left_out_warning(planned: Exposure, closure: CueIndex) -> Warning {
+  cause = if planned.is_too_early(closure) { ", which the lead puts before frame 1" } else { "" }
+  no_room(planned.file_cues()[closure], "it's left out", cause)
 }
 
 fn replaced_warning(planned: Exposure, drawing: Drawing) -> Warning {
-  sheet = planned.sheet
-  cues = sheet.rounding.file_cues
-  shape = sheet.rounding.mouth_of(sheet.rounding.index_at_drawing(drawing)).shape
+  Loan { closure, lender } = planned.loan_at_drawing(drawing)
+  shape = planned.mouth_of(lender).shape
 
   // On mixed, such a closure can only have given up its last frame, so it starts where it did.
   frame = planned.grid().first_frame(drawing)
-  no_room(cues[sheet.index_at_drawing(drawing)], "it replaces {shape} at frame {frame + 1}")
+  no_room(planned.file_cues()[closure], "it replaces {shape} at frame {frame + 1}")
 }
 
 fn run_together_warning(planned: Exposure, frame: Frame) -> Warning {
-  claim result.line == planned.sheet.rounding.file_cues[planned.index_at_frame(frame)].line
+  claim result.line == planned.file_cues()[planned.index_at_frame(frame)].line
 
-  closure = planned.sheet.rounding.file_cues[planned.index_at_frame(frame)]
+  closure = planned.file_cues()[planned.index_at_frame(frame)]
   outcome = "two closures run together at frame {frame + 1}"
   Warning {
     line: closure.line,
@@ -188,7 +182,7 @@ fn run_together_warning(planned: Exposure, frame: Frame) -> Warning {
 
 fn at_rest_warning(planned: Exposure, frame: Frame) -> Warning {
   // It names the first open cue after the one that's on the frame before.
-  spec cues = planned.sheet.rounding.file_cues
+  spec cues = planned.file_cues()
   claim any index in planned.index_at_frame(frame - 1)..planned.index_at_frame(frame) {
     cues[index].mouth.lips == :open
       and result.line == cues[index].line
@@ -197,9 +191,7 @@ fn at_rest_warning(planned: Exposure, frame: Frame) -> Warning {
       }
   }
 
-  skipped = planned.sheet.rounding.file_cues[
-    planned.index_at_frame(frame - 1)..planned.index_at_frame(frame)
-  ]
+  skipped = planned.file_cues()[planned.index_at_frame(frame - 1)..planned.index_at_frame(frame)]
   opening = skipped.first_where(cue => cue.is_open()) else panic("the lips open before this frame")
   no_room(opening, "the lips don't open before frame {frame + 1}")
 }
