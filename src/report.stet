@@ -19,7 +19,7 @@ pub fn write_sheet<E>(planned: Exposure, write_line: fn(Str) fails E) {
   write_line(heading(planned))
   write_line("")
 
-  shape_names = List.filled_by(planned.cue_count(), index => planned.mouth_of(index).shape)
+  shape_names = List.filled_by(planned.cue_count(), index => planned.mouth_of(index).shape[..])
   columns = Columns {
     frame: widest(["Frame", "{grid.frames}"]),
     time: widest(["Time", time_text(grid.start_time(grid.frames - 1))]),
@@ -76,7 +76,7 @@ fn Columns.row(self, frame: Str, time: Str, shape: Str, sounds: Str) -> Text {
   cells.join("  ").trim_end()
 }
 
-fn widest(cells: [Text]) -> Int {
+fn widest(cells: [Str]) -> Int {
   cells.map(cell => unicode.display_width(printf.replace_control_chars(cell))).max() else 0
 }
 
