@@ -201,7 +201,6 @@ fn Exposure.offers(
 fn Exposure.can_take(self, frame: Frame, index: CueIndex) -> Bool {
   before: Int = if frame > 0 { @index_at_frame(frame - 1) } else { -1 }
   after = if frame + 1 < @grid().frames { @index_at_frame(frame + 1) } else { @cue_count() }
-
   before < index < after and (@index_at_frame(frame) == before or @index_at_frame(frame) == after)
 }
 
@@ -235,6 +234,9 @@ pub fn Exposure.index_at_frame(self, frame: Frame) -> CueIndex {
 }
 
 pub fn Exposure.mouth_at_frame(self, frame: Frame) -> read Mouth {
+  // The claim about the printed rows relies on this to give the shape that was planned.
+  claim result == @sheet.rounding.mouth_of(@index_at_frame(frame))
+
   @mouth_of(@index_at_frame(frame))
 }
 

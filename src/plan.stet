@@ -251,11 +251,21 @@ fn sheet_for(sounds: [Sound], table: Table, rate: FrameRate, hold: Hold, lead: L
   spec cues = spoken.cues
   planned = Sheet(Rounding(spoken, grid, table.rest))
 
+  prove every cue in cues { grid.ticks(cue.start) == ticks_at(cue.start.units, rate) }
+  prove every drawing in 0..grid.drawings() {
+    every index in 0..planned.rounding.cue_count() {
+      (index <= planned.rounding.index_at_drawing(drawing))
+        == (onset(planned.rounding, index) <= grid.middle(drawing))
+    }
+  }
+
   // Rounding gives a drawing to the one cue that spans its middle, and only a loan changes that.
   prove every drawing in 0..grid.drawings() {
     every index in 0..cues.size {
       every start: Int, end: Int {
-        if spans(cues, index, start, end) and has_middle(grid, drawing, start, end) {
+        if end <= end_of(sounds, sounds.size)
+            and spans(cues, index, start, end)
+            and has_middle(grid, drawing, start, end) {
           planned.rounding.index_at_drawing(drawing) == index
         }
       }
