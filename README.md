@@ -1,9 +1,13 @@
 # lipsync
 
-Turns timed speech sounds into an exposure sheet of mouth shapes. When a closing of the lips is so
-brief that rounding to frames would drop it, it borrows a drawing from a neighbor.
+lipsync is a command for animators. It reads the timed speech sounds of a line of dialogue, and your
+table of which mouth shape goes with each sound. It prints an exposure sheet, which lists the shape
+to show on each frame. The lips often close for less than a frame, as for p, b and m, so rounding to
+frames would lose that. lipsync borrows time from a neighboring shape to keep it, without moving the
+rest of the speech, and warns you if there's no room.
 
-Build it with `stet build -o tmp/lipsync`, and then try it on the words "maybe not":
+## Try it
+Build it with `stet build -o tmp/lipsync`, and then run it on the words "maybe not":
 
     $ tmp/lipsync example/maybe.txt --shapes example/shapes.txt --fps 24 --on twos
     16 frames at 24 fps, on twos
@@ -26,14 +30,24 @@ Build it with `stet build -o tmp/lipsync`, and then try it on the words "maybe n
        15  0.583  AI
        16  0.625  AI
 
-Without `--on twos` it works on ones. `--on mixed` stays on twos, and goes to ones only where
-a closure needs the room. The rate may have decimals, as in `--fps 23.976`. `--lead 2` moves the
-mouth two frames before the sound is heard.
+The B lasts only 0.02 s, about half a frame, so it borrows frames 7 and 8 from the vowel before it.
 
-Warnings go to standard error, and the sheet is still printed, with exit code 0. The code is 1 for a
-mistake in a file, 2 for a wrong option or an unreadable file, and 3 if the sheet or a warning
-can't be written. Warnings about the dialogue come in the order of its lines, after any about the
-table. A dialogue that's refused gets only its error.
+These words are used on the sheet and in the rest of this page:
+
+- A **drawing** is one picture of the mouth, which is held for one frame or for two.
+- On **ones**, each frame has its own drawing. On **twos**, each drawing is held for a **pair** of
+  frames, so the shape changes only on frames 1, 3, 5 and so on.
+- A **closure** is a closing of the lips, for a sound whose shape your table marks `(closed)`.
+  Sounds in a row with one shape count as one, so the M and P of "lamp" are a single closure.
+- A **pause** is any silence: a gap between sounds, or a sound whose shape is marked `(rest)`.
+- An **open sound** is any sound that's neither a closure nor a pause, such as a vowel.
+
+| Option | What it does |
+|-|-|
+| `--shapes TABLE` | It names your table of shapes, and is required. |
+| `--fps RATE` | It sets the frames per second, such as 24 or 23.976, and is required. |
+| `--on ones`, `twos` or `mixed` | It sets how long drawings are held. The default is ones. Mixed stays on twos, and goes to ones only where a closure needs the room. |
+| `--lead N` | It moves the mouth N frames before the sound is heard. The default is 0. |
 
 ## The two files
 **The dialogue** has a start, an end and a sound on each line, in order and without overlaps. Times
@@ -41,10 +55,6 @@ are in seconds, as in a label track from Audacity. Any gap is silence.
 
     0.18  0.32  EY
     0.32  0.34  B
-
-Times are rounded to the microsecond. If a sound takes time, and then ends one microsecond before or
-after the next one starts, it ends at that start. So a script may write each end as its start plus
-its duration.
 
 **The table** has a shape and its sounds on each line. Mark the shapes where the lips close with
 `(closed)`, and the one for silence with `(rest)`. If none is marked so, silence shows as `rest`.
@@ -56,50 +66,21 @@ its duration.
 Every sound in the dialogue has to be in the table, in the same case. In both files, a word that
 begins with `#` starts a comment.
 
-A sound may have a colon, as in `AI: a: A:`, but a shape's name may not. So a line is refused if it
-has a second colon, outside any comment, and no space after its first, as in `mouth:AI: AA`.
-
-A line that has no mark, but has the word `closed` in its shape's name, in any case, gets a warning.
-These come in the order of their lines, before all others:
-
-    lipsync: warning: shapes.txt:1: MBP closed isn't marked (closed), so its brief sounds won't be kept
-
-## Who gives way
+## How borrowing works
 Each drawing shows what's spoken at its middle. A closure that gets no drawing that way takes the
 one just before it or just after it:
 
 1. It borrows from a neighbor that has more than one drawing, and tries the earlier neighbor first.
 2. If neither has, there's a warning, and it replaces a neighbor's only drawing: a pause if there is
-   one, or else the earlier sound. It never replaces a closure, or the opening beside one.
+   one, or else the earlier sound. It never replaces a closure, or the drawing beside one.
 3. If it can't do that either, it's left out, with a warning. Mixed or ones may make room.
-
-## When the lips never open
-An open sound is one that's neither `(closed)` nor `(rest)`. On ones and twos it never borrows, so a
-brief one may get no drawing. If the sheet then goes straight from one closure to another, a warning
-names the later one and its first frame:
-
-    lipsync: warning: baby.txt:3: no room to open the lips before B at 0.205s, so two closures run together at frame 5
-
-The two may have different shapes. There's no such warning unless an open sound that takes time lies
-between them.
-
-There's another warning where one frame shows a pause, the frame beside it shows another pause or a
-closure with the resting shape, and an open sound that takes time was spoken between the two. It
-names the first such sound and the later frame:
-
-    lipsync: warning: oh.txt:1: no room for OW at 0.13s, so the lips don't open before frame 5
-
-Each such place gets one, whatever other warnings it has. Any silence is a pause, including the one
-that a lead puts at the end. No frame changes for this, even on mixed, but ones may show the sound.
-
-An open sound that ends when it starts, as in a track of point labels, gets its own warning:
-
-    lipsync: warning: points.txt:2: EY at 0.18s takes no time, so it's left out
 
 ## Mixed
 `--on mixed` starts from the sheet on twos, and gives single frames to the sounds that are left out
-or replaced there, or that would part two closures. Here it opens the lips in "baby":
+or replaced there, or that would part two closures. On twos, the first vowel of "baby" gets no
+drawing, and the lips stay closed for eight frames. Mixed opens them:
 
+    $ tmp/lipsync example/baby.txt --shapes example/shapes.txt --fps 24 --on mixed
     12 frames at 24 fps, on twos, with 1 pair on ones
 
     Frame   Time  Shape  Sounds
@@ -108,7 +89,13 @@ or replaced there, or that would part two closures. Here it opens the lips in "b
         3  0.083  MBP
         4  0.125  E      EY (borrowed from MBP)
         5  0.167  MBP    B
-        …
+        6  0.208  MBP
+        7  0.250  MBP
+        8  0.292  MBP
+        9  0.333  E      IY
+       10  0.375  E
+       11  0.417  E
+       12  0.458  E
 
 There are three rounds, each in spoken order. A sound that gives up a frame always keeps another.
 
@@ -130,15 +117,58 @@ they are, and the heading ends with the lead:
 
     16 frames at 24 fps, on ones, 2 frames ahead
 
-The last sound is still held to the end of its frame. Then silence fills the end of the sheet, and
-gives way like any other pause. A warning gives the line and the time that are in your file, and the
-frame that's on the sheet.
+The last sound is still held to the end of its frame. Then a closing silence fills the end of the
+sheet, and gives way like any other pause. A warning gives the line and the time that are in your
+file, and the frame that's on the sheet.
 
 Whatever is over within the first N frames is dropped. If that's a closure, you're warned:
 
-    lipsync: warning: baby.txt:1: no room for B at 0s, which the lead puts before frame 1, so it's left out
+    $ tmp/lipsync example/baby.txt --shapes example/shapes.txt --fps 24 --lead 4 > /dev/null
+    lipsync: warning: example/baby.txt:2: no room for B at 0s, which the lead puts before frame 1, so it's left out
 
 To keep it, use a smaller lead, or start the recording with some silence.
+
+## Warnings and exit codes
+Warnings go to standard error, and the sheet is still printed, with exit code 0. The code is 1 for a
+mistake in a file, 2 for a wrong option or an unreadable file, and 3 if the sheet or a warning
+can't be written. Warnings about the dialogue come in the order of its lines, after any about the
+table. A dialogue that's refused gets only its error.
+
+Besides the warnings above, three tell you that the lips never open. On ones and twos an open sound
+never borrows, so a brief one may get no drawing. If the sheet then goes straight from one closure
+to another, a warning names the later one and its first frame:
+
+    $ tmp/lipsync example/baby.txt --shapes example/shapes.txt --fps 24 --on twos > /dev/null
+    lipsync: warning: example/baby.txt:4: no room to open the lips before B at 0.205s, so two closures run together at frame 5
+
+The two may have different shapes. There's no such warning unless an open sound that takes time lies
+between them.
+
+There's another warning where one frame shows a pause, the frame beside it shows another pause or a
+closure with the resting shape, and an open sound that takes time was spoken between the two. It
+names the first such sound and the later frame:
+
+    lipsync: warning: oh.txt:1: no room for OW at 0.13s, so the lips don't open before frame 5
+
+Each such place gets one, whatever other warnings it has. Any silence is a pause, including the one
+that a lead puts at the end. No frame changes for this, even on mixed, but ones may show the sound.
+
+An open sound that ends when it starts, as in a track of point labels, gets its own warning:
+
+    lipsync: warning: points.txt:2: EY at 0.18s takes no time, so it's left out
+
+## Fine points of the files
+Times are rounded to the microsecond. If a sound takes time, and then ends one microsecond before or
+after the next one starts, it ends at that start. So a script may write each end as its start plus
+its duration.
+
+A sound may have a colon, as in `AI: a: A:`, but a shape's name may not. So a line is refused if it
+has a second colon, outside any comment, and no space after its first, as in `mouth:AI: AA`.
+
+A line that has no mark, but has the word `closed` in its shape's name, in any case, gets a warning.
+These come in the order of their lines, before all others:
+
+    lipsync: warning: shapes.txt:1: MBP closed isn't marked (closed), so its brief sounds won't be kept
 
 ## Limits
 - Closures choose in turn, and none gives up its choice for the next. So a later one may be left
@@ -158,14 +188,17 @@ To keep it, use a smaller lead, or start the recording with some silence.
   sounds.
 - A colon in a name isn't noticed if a space follows it, so `mouth: AI: AA` is a shape named "mouth"
   with two sounds. Nor is one if it's the only colon on its line, as in `mouth:AI AA`.
+- Rounding may drop a brief pause, even one that's listed last, so a sheet may not end at rest.
 - A sheet is as long on twos as on ones, so an odd one ends with a drawing of one frame.
 - Only the two plain formats above are read.
 
 ## What's proved
-These hold for every dialogue, rate, lead and table, in any run that finishes. They don't rule out a
-panic. Times count to the nearest microsecond, and sounds in a row with one shape are planned as
-one. With a lead, a drawing's "middle" is exactly that many frames later in the dialogue, all
-through the take. On mixed, a "drawing" is one on the sheet on twos that it starts from.
+Stet's prover checks that these hold for every dialogue, rate, lead and table, in any run that
+finishes. They don't rule out a crash.
+
+Times count to the nearest microsecond, and sounds in a row with one shape are planned as one. With
+a lead, a drawing's "middle" is exactly that many frames later in the dialogue, all through the
+take. On mixed, a "drawing" is one on the sheet on twos that it starts from.
 
 **Your files and options**
 - Each entry in the dialogue becomes one sound, with its times and its line. Its end moves exactly
@@ -212,18 +245,19 @@ through the take. On mixed, a "drawing" is one on the sheet on twos that it star
 - The pairs that are counted as on ones are exactly those that show two sounds.
 
 ## What's only tested
-- Reading: the options, splitting the files into lines and words, comments, turning a word into a
-  time, picking out the name, mark and sounds of a table's line, which tables are refused, as for a
-  colon in a name, and which get a warning.
-- Joining up: that the command plans from just what it read in the two files, and passes on every
-  warning to be printed.
-- Planning: which neighbor gives way, when a shape is replaced, that a closure takes just one
-  drawing, and that the last shape is held if the last line takes no time.
-- Mixed: which sounds come back and who gives them a frame, and so that any come back at all.
-- Lead: that the silence at the end gives way like any other pause, and that with no lead, it
-  changes no sheet or warning.
-- Printing: the heading, the text of each row and warning, that the table's warnings come first,
-  writing them all out, and the exit codes.
+- Reading is only tested. That covers the options, lines, words, comments and times, and the name,
+  mark and sounds of a table's line. It also covers which tables are refused or get a warning.
+- Tests alone show that the command plans from just what it read in the two files, and passes on
+  every warning to be printed.
+- In borrowing, tests alone show which neighbor gives way, when a shape is replaced, and that a
+  closure takes just one drawing. They also show that the last shape is held if the last line takes
+  no time.
+- On mixed, tests alone show which sounds come back and who gives them a frame, and so that any come
+  back at all.
+- Tests alone show that a lead's closing silence gives way like any other pause, and that a lead of
+  0 changes no sheet or warning.
+- Printing is only tested. That covers the heading, the text of each row and warning, that the
+  table's warnings come first, writing them all out, and the exit codes.
 
 src/model.tests is a plain model of the sheet and its warnings. Generated dialogues are run through
 the whole command and compared with it, with shared shapes, short gaps, listed silences, leads, and
@@ -232,3 +266,25 @@ every whole rate up to 120 fps. The scripts in test/ try three hours of speech, 
 Printed mixed sheets and their warnings are also checked against those on twos, and sheets with a
 lead against those for a dialogue whose times were edited by hand. Ends are also written as start +
 duration at six sample rates, and shapes are given generated names, with `closed` or colons in them.
+
+## Working on the code
+NOTES.md has the rules that must always hold. To check a change, run `stet prove --thorough` and
+then `stet test --thorough --scripts`. A run goes through the modules in src/ in this order:
+
+| Module | What it does |
+|-|-|
+| main.stet | It reads the options and the files, prints, and chooses the exit code. |
+| source.stet, shapes.stet | They split a file into words, and read the table. |
+| plan.stet | It joins the next five modules, and its claims state the rules in terms of the file's sounds. |
+| dialogue.stet | It reads the sounds, and makes *cues* of them, which are stretches of time with one mouth shape. |
+| grid.stet | It turns times into frames and drawings. It counts in *ticks*, which are exact fractions of a frame. |
+| rounding.stet | It gives each drawing to the cue at its middle, and handles both ends of a sheet with a lead. |
+| sheet.stet | It lends drawings to the closures that rounding dropped. |
+| exposure.stet | It gives out single frames on mixed, and finds the openings of the lips that were lost. |
+| report.stet | It words the sheet and every warning. |
+
+A module's own tests are beside it, and shorthand.tests reads their short dialogues, such as
+"a20 m1". The tests in src/command/ run the whole command, with the helpers in main.tests. There,
+against_model.tests and rules.tests check generated dialogues, and the other files mostly have worked
+examples, by subject. The model, rules.tests and the claims' spec functions repeat the program's
+logic on purpose, so that one slip can't change both.

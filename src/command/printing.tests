@@ -112,12 +112,3 @@ test "a name in a warning can't control the terminal" with scenarios {
   expect lipsync(dialogue, "--fps 1", table).stderr
     == "lipsync: warning: line:2: no room for m\\x1b at 0.9s, so it replaces AI at frame 1\n"
 }
-
-const example_dialogue: [u8] = embed "../../example/maybe.txt"
-const example_table: [u8] = embed "../../example/shapes.txt"
-
-test "the example keeps the B of \"maybe\"" with scenarios {
-  outcome = lipsync(example_dialogue, "--fps 24 --on twos", example_table)
-  expect outcome.stderr == ""
-  expect shapes_shown(outcome) == "rest rest MBP MBP E E MBP MBP E E etc etc AI AI AI AI"
-}
