@@ -25,26 +25,22 @@ These are in the animator's words, and hold on ones, twos and mixed unless they 
 
 ## Other rules
 - A line may end with LF, CR LF, CR alone, or a Unicode line end (U+0085, U+2028 or U+2029).
-- Times are compared to the nearest microsecond, and so are the frames' own. So at 24 fps, a
-  dialogue that ends at 0.666667 has 16 frames. A sound that starts at a drawing's middle gets it.
-- The last sound is held to the end of its frame. With a lead, silence follows it, and is one pause
-  with any silence that's listed last. With none, the sheet ends on a listed silence only if that
-  gets the last drawing. Rounding may drop a brief one.
+- The frames' own times count to the nearest microsecond too. So at 24 fps, a dialogue that ends at
+  0.666667 has 16 frames. A sound that starts at a drawing's middle gets it.
+- With a lead, the closing silence is one pause with any silence that's listed last. With none, the
+  sheet ends on a listed silence only if that gets the last drawing, and rounding may drop a brief
+  one.
 - A closure that's over within the lead never borrows, even on mixed. One that takes no time, just
   as the lead ends, falls at the start of frame 1, so it still has to appear.
 - An open sound that takes no time gets its warning even within the lead.
 - If the lead is as long as the sheet, or longer, the sheet is still printed, with silence on it.
-- Sounds in a row with the same shape count as one, so the M and P of "lamp" are a single closure.
-- A warning about such a closure gives the time and the line of its first sound.
-- A closure that takes no time still has to appear. Any other brief sound may be dropped by
-  rounding, with no warning but those of rules 9, 10 and 11. Mixed brings it back only to part two
-  closures.
+- A warning about several sounds with one shape gives the time and the line of the first.
+- A closure that takes no time still has to appear.
 - A resting drawing between two closures keeps them from running together, even if it has the same
   shape as they do. An open sound that's lost beside it then gets the warning of rule 10.
-- A dropped closure gets one drawing, and only one that's right beside it.
 - Spare drawings go to closures in the order they're spoken, before anything is replaced.
-- On mixed, only the longest open sound between two closures may part them. If it finds no frame, a
-  shorter one isn't tried. Sounds in a row with one shape are measured together.
+- On mixed, if the longest open sound between two closures finds no frame, a shorter one isn't
+  tried.
 - On mixed, a pair counts as on ones if its frames show two sounds, even of one shape. The last
   frame of an odd sheet is no pair.
 - A shape may have several lines in the table, and may be `(rest)` on one and `(closed)` on another.
