@@ -81,6 +81,9 @@ fn is_over_in_lead(file_cues: [Cue], index: CueIndex, grid: Grid) -> Bool {
 pub fn Rounding.cue_count(self) -> Size { @edges.size }
 
 pub fn Rounding.mouth_of(self, index: CueIndex) -> read Mouth {
+  // A cue from the file is shown with its own mouth, even on a drawing that it borrowed.
+  claim if index < @file_cues.size { result == @file_cues[index].mouth }
+
   if index < @file_cues.size { @file_cues[index].mouth } else { @rest }
 }
 
