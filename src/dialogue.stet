@@ -151,6 +151,9 @@ pub fn Dialogue.new(sounds: [Sound], table: Table) -> Dialogue {
   proved require has_rising_lines(sounds)
   claim succeeds == is_playable(sounds, table)
   claim if succeeds { result.length.units == end_of(sounds, sounds.size) }
+  claim if succeeds {
+    every sound in sounds { sound.end <= result.length }
+  }
 
   // No closure is lost, however brief, and nor is any other sound that takes time.
   claim if succeeds {

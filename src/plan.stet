@@ -259,6 +259,9 @@ fn sheet_for(sounds: [Sound], table: Table, rate: FrameRate, hold: Hold, lead: L
     }
   }
 
+  // No sound outlasts the dialogue, so none reaches into the closing silence.
+  prove every sound in sounds { sound.end.units <= end_of(sounds, sounds.size) }
+
   // Rounding gives a drawing to the one cue that spans its middle, and only a loan changes that.
   prove every drawing in 0..grid.drawings() {
     every index in 0..cues.size {
